@@ -1,0 +1,64 @@
+// Draws the house from above. Each square is two columns wide, so that it looks square.
+import extra/tui { Color, Frame, Style }
+import ./house { Room, Spot, Tile }
+import ./scene { Scene }
+
+pub const columns = 2 * house.width
+
+pub table Sprite | emoji: Str | ascii: Str | color: u8 {
+  cat            | "🐈"       | "@@"       | 214
+}
+
+pub fn Sprite.glyph(self, is_ascii: Bool) -> Str {
+  if is_ascii { @ascii } else { @emoji }
+}
+
+// The colors are from the terminal's palette of 256. Each tile can be told by its glyph alone.
+data Look { glyph: Str, color: u8, background: u8 }
+
+table look(tile: Tile) -> Look {
+  :wall  => Look { glyph: "##", color: 240, background: 240 }
+  :gap   => Look { glyph: "()", color: 87, background: 236 }
+  :door  => Look { glyph: "/ ", color: 179, background: 233 }
+  :floor => Look { glyph: "  ", color: 240, background: 233 }
+  :mud   => Look { glyph: "~~", color: 137, background: 233 }
+  :low   => Look { glyph: "--", color: 180, background: 94 }
+  :high  => Look { glyph: "==", color: 153, background: 24 }
+}
+
+const shut_door = Look { glyph: "[]", color: 232, background: 179 }
+
+// Where each room's name is written on the wall, as a column and a row.
+table label_position(room: Room) -> (Int, Int) {
+  :study       => (4, 0)
+  :living_room => (20, 0)
+  :bedroom     => (40, 0)
+  :hall        => (26, 6)
+  :kitchen     => (6, 14)
+  :dining_room => (21, 14)
+  :garden      => (40, 14)
+}
+
+fn sprite_at(scene: Scene, spot: Spot) -> Sprite? {
+  if spot == scene.cat { :cat } else { none }
+}
+
+pub fn draw(edit frame: Frame, scene: Scene, is_ascii: Bool) {
+  for spot in house.spots {
+    ground = if scene.is_shut(spot) { shut_door } else { look(spot.tile()) }
+    background = Color.numbered(ground.background)
+    if sprite_at(scene, spot) is some(sprite) {
+      style = Style { color: :numbered(sprite.color), background, bold: true }
+      frame.put(2 * spot.x, spot.y, sprite.glyph(is_ascii), style)
+    } else {
+      style = Style { color: :numbered(ground.color), background }
+      frame.put(2 * spot.x, spot.y, ground.glyph, style)
+    }
+  }
+
+  label = Style { color: :numbered(253), background: :numbered(look(:wall).background) }
+  for room in Room.all {
+    (column, row) = label_position(room)
+    frame.put(column, row, " {room.title} ", label)
+  }
+}

@@ -1,0 +1,100 @@
+// The parts of the house that never change: its plan, its rooms, and who can walk where.
+
+pub const width = 26
+pub const height = 15
+
+// `#` is a wall, `%` a gap in one, `+` a door, `o` low furniture, `H` high furniture and `~` mud.
+const plan: List<Text> = [
+  "##########################",
+  "#.HHHo.%..........#..ooo.#",
+  "#......#..ooo....o#..ooo.#",
+  "#......#.........H#......#",
+  "#.oo...#.....oo..H#..ooo.#",
+  "#......#..........#......#",
+  "##+#######.########+######",
+  "#................~.......#",
+  "#.....ooo........~.......#",
+  "##.############.######+###",
+  "#........#.......#.......#",
+  "#........#..ooo..#...~~..#",
+  "#........#.......%~..~~..#",
+  "#.HHHHo..%.......#.......#",
+  "##########################",
+]
+
+pub table Direction | dx: Int | dy: Int {
+  north             | 0       | -1
+  east              | 1       | 0
+  south             | 0       | 1
+  west              | -1      | 0
+}
+
+// A square of the plan.
+pub data Spot { x: Int, y: Int } where 0 <= x < width and 0 <= y < height
+
+pub fn Spot.new(x: Int, y: Int) -> Spot { Spot { x, y } }
+
+// Every square, row by row.
+pub const spots: List<Spot> = List.filled_by(width * height, i => Spot(i % width, i / width))
+
+// Requires a square inside the outer wall, as is every square that someone can stand on.
+pub fn Spot.next(self, direction: Direction) -> Spot { Spot(@x + direction.dx, @y + direction.dy) }
+
+pub table Tile | level: Int {
+  wall         | 0
+  gap          | 0
+  door         | 0
+  floor        | 0
+  mud          | 0
+  low          | 1
+  high         | 2
+}
+
+pub fn Spot.tile(self) -> Tile {
+  match plan[@y][@x] {
+    '#' => :wall
+    '%' => :gap
+    '+' => :door
+    '.' => :floor
+    '~' => :mud
+    'o' => :low
+    'H' => :high
+    else => panic("the plan has an unknown character")
+  }
+}
+
+// The bounds are those of the room's floor, inside its walls.
+pub table Room | title: Str    | left: Int | top: Int | right: Int | bottom: Int {
+  study        | "study"       | 1         | 1        | 6          | 5
+  living_room  | "living room" | 8         | 1        | 17         | 5
+  bedroom      | "bedroom"     | 19        | 1        | 24         | 5
+  hall         | "hall"        | 1         | 7        | 24         | 8
+  kitchen      | "kitchen"     | 1         | 10       | 8          | 13
+  dining_room  | "dining room" | 10        | 10       | 16         | 13
+  garden       | "garden"      | 18        | 10       | 24         | 13
+}
+
+// Returns none for a wall, and for a doorway or a gap in one.
+pub fn Spot.room(self) -> Room? {
+  for room in Room.all {
+    if room.left <= @x <= room.right and room.top <= @y <= room.bottom { return room }
+  }
+
+  none
+}
+
+pub table Walker | top_level: Int | fits_gaps: Bool {
+  cat            | 2              | true
+  dog            | 1              | false
+  owner          | 0              | false
+}
+
+pub fn Walker.can_stand(self, spot: Spot) -> Bool {
+  tile = spot.tile()
+  tile != :wall and (tile != :gap or @fits_gaps) and tile.level <= @top_level
+}
+
+// For two squares that are side by side. Pets climb one level at a time, and jump down any number.
+pub fn Walker.can_step(self, from: Spot, to: Spot) -> Bool {
+  @can_stand(from) and @can_stand(to) and to.tile().level <= from.tile().level + 1
+}

@@ -1,0 +1,33 @@
+// What the screen shows, and what each key does.
+import extra/term_ui as ui
+import extra/tui { Key, Style }
+import ./app { App }
+import ./board
+import ./house { Direction }
+
+table keys(direction: Direction) -> [Key; 2] {
+  :north => [:up, :char('k')]
+  :east  => [:right, :char('l')]
+  :south => [:down, :char('j')]
+  :west  => [:left, :char('h')]
+}
+
+// This runs again after every key, so change the state only inside a handler.
+pub fn show(edit app: App) {
+  ui.label("BLAME THE DOG", style: Style { bold: true })
+  ui.canvas(:fixed(board.columns), :fixed(house.height), (edit frame) => {
+    board.draw(edit frame, app.scene, app.is_ascii)
+  })
+
+  ui.text(app.notice)
+  ui.spacer()
+  ui.label("arrows move  q quit", style: Style { dim: true })
+
+  for direction in Direction.all {
+    for key in keys(direction) {
+      if ui.is_pressed(key) { app.move(direction) }
+    }
+  }
+
+  if ui.is_pressed(:char('q')) { ui.quit() }
+}

@@ -1,0 +1,26 @@
+// A Session runs the view with no terminal.
+
+// Returns the text on an 80 by 24 screen after these keys are typed.
+fn screen_after(keys: Str, is_ascii: Bool = true) -> Text {
+  var app = App { is_ascii }, session = ui.Session.new((80, 24))
+  session.send_keys(keys)
+  frame = session.render((edit provider) => with ui.View = edit provider { show(edit app) })
+  frame.text()
+}
+
+test "the cat starts on the sofa, in emoji or in ASCII" {
+  expect screen_after("").contains("--@@--")
+  expect screen_after("", is_ascii: false).contains("--🐈--")
+}
+
+test "the arrows and h, j, k and l move her" {
+  expect screen_after(each("l", "\x1b[C")).contains("----@@")
+  expect screen_after(each("h", "\x1b[D")).contains("@@----")
+  expect screen_after(each("khhhh", "\x1b[Ahhhh")).contains("--  @@")
+  expect screen_after(each("jk", "\x1b[Bk")).contains("--@@--")
+}
+
+test "a refused move says why, until the next move" {
+  expect screen_after("kk").contains("That's a wall.")
+  expect not screen_after("kkj").contains("That's a wall.")
+}
