@@ -1,12 +1,26 @@
 // Draws the house from above. Each square is two columns wide, so that it looks square.
 import extra/tui { Color, Frame, Style }
-import ./house { Room, Spot, Tile }
+import ./house { Room, Spot, Thing, Tile }
 import ./scene { Scene }
 
 pub const columns = 2 * house.width
 
 pub table Sprite | emoji: Str | ascii: Str | color: u8 {
   cat            | "🐈"       | "@@"       | 214
+  ship           | "⛵"       | "Sh"       | 231
+  clock          | "⏰"       | "Cl"       | 231
+  trophy         | "🏆"       | "Tr"       | 231
+  vase           | "🏺"       | "Va"       | 231
+  teacup         | "🍵"       | "Te"       | 231
+  wreck          | "💥"       | "**"       | 203
+}
+
+pub table sprite_of(thing: Thing) -> Sprite {
+  :ship   => :ship
+  :clock  => :clock
+  :trophy => :trophy
+  :vase   => :vase
+  :teacup => :teacup
 }
 
 pub fn Sprite.glyph(self, is_ascii: Bool) -> Str {
@@ -27,6 +41,7 @@ table look(tile: Tile) -> Look {
 }
 
 const shut_door = Look { glyph: "[]", color: 232, background: 179 }
+const teetering_background: u8 = 160
 
 // Where each room's name is written on the wall, as a column and a row.
 table label_position(room: Room) -> (Int, Int) {
@@ -40,12 +55,26 @@ table label_position(room: Room) -> (Int, Int) {
 }
 
 fn sprite_at(scene: Scene, spot: Spot) -> Sprite? {
-  if spot == scene.cat { :cat } else { none }
+  if spot == scene.cat { return :cat }
+  if scene.thing_at(spot) is some(thing) { return sprite_of(thing) }
+  if scene.has_wreck_at(spot) { return :wreck }
+  none
+}
+
+fn ground_at(scene: Scene, spot: Spot) -> Look {
+  if scene.is_shut(spot) { return shut_door }
+
+  ground = look(spot.tile())
+  if scene.thing_at(spot) is some(thing) and scene.placement(thing).condition is :teetering(_) {
+    return Look { ..ground, background: teetering_background }
+  }
+
+  ground
 }
 
 pub fn draw(edit frame: Frame, scene: Scene, is_ascii: Bool) {
   for spot in house.spots {
-    ground = if scene.is_shut(spot) { shut_door } else { look(spot.tile()) }
+    ground = ground_at(scene, spot)
     background = Color.numbered(ground.background)
     if sprite_at(scene, spot) is some(sprite) {
       style = Style { color: :numbered(sprite.color), background, bold: true }

@@ -98,3 +98,13 @@ pub fn Walker.can_stand(self, spot: Spot) -> Bool {
 pub fn Walker.can_step(self, from: Spot, to: Spot) -> Bool {
   @can_stand(from) and @can_stand(to) and to.tile().level <= from.tile().level + 1
 }
+
+// The precious things. Each starts on a straight run of furniture that's open at both ends, so
+// that it can't be pushed into a corner.
+pub table Thing | home: Spot {
+  ship          | Spot(3, 1)
+  clock         | Spot(17, 3)
+  trophy        | Spot(22, 4)
+  vase          | Spot(7, 8)
+  teacup        | Spot(13, 11)
+}

@@ -3,7 +3,7 @@ import extra/term_ui as ui
 import extra/tui { Key, Style }
 import ./app { App }
 import ./board
-import ./house { Direction }
+import ./house { Direction, Thing }
 
 table keys(direction: Direction) -> [Key; 2] {
   :north => [:up, :char('k')]
@@ -15,8 +15,12 @@ table keys(direction: Direction) -> [Key; 2] {
 // This runs again after every key, so change the state only inside a handler.
 pub fn show(edit app: App) {
   ui.label("BLAME THE DOG", style: Style { bold: true })
-  ui.canvas(:fixed(board.columns), :fixed(house.height), (edit frame) => {
-    board.draw(edit frame, app.scene, app.is_ascii)
+  ui.row(height: :fixed(house.height), gap: 1, () => {
+    ui.canvas(
+      :fixed(board.columns),
+      draw: (edit frame) => board.draw(edit frame, app.scene, app.is_ascii),
+    )
+    ui.column(width: :fill, () => sidebar(app))
   })
 
   ui.text(app.notice)
@@ -30,4 +34,16 @@ pub fn show(edit app: App) {
   }
 
   if ui.is_pressed(:char('q')) { ui.quit() }
+}
+
+fn sidebar(app: App) {
+  for thing in Thing.all {
+    status = match app.scene.placement(thing).condition {
+      :standing => ""
+      :teetering(_) => "teetering"
+      :broken(_) => "broken"
+    }
+
+    ui.label("{board.sprite_of(thing).glyph(app.is_ascii)} {thing.name.pad_end(7)}{status}")
+  }
 }

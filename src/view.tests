@@ -24,3 +24,10 @@ test "a refused move says why, until the next move" {
   expect screen_after("kk").contains("That's a wall.")
   expect not screen_after("kkj").contains("That's a wall.")
 }
+
+test "a thing that's knocked off leaves a wreck" {
+  to_the_edge = "hjjjjjhjhhh"
+  expect screen_after(to_the_edge).contains("Va vase   teetering")
+  expect screen_after(to_the_edge + "h").contains("**--@@--")
+  expect screen_after(to_the_edge + "h").contains("Va vase   broken")
+}
