@@ -1,6 +1,5 @@
 // The state of the interface, and what the player can do to it.
-import ./house { Direction }
-import ./scene { Scene }
+import ./scene { Action, Scene }
 
 pub data App {
   is_ascii: Bool = false,
@@ -9,7 +8,7 @@ pub data App {
   notice: Text = "",
 }
 
-pub fn App.move(edit self, direction: Direction) {
+pub fn App.play(edit self, action: Action) {
   @notice.clear()
-  @scene.move_cat(direction) catch refusal { @notice = refusal.message }
+  @scene.play(action) catch refusal { @notice = refusal.message }
 }

@@ -7,6 +7,8 @@ pub const columns = 2 * house.width
 
 pub table Sprite | emoji: Str | ascii: Str | color: u8 {
   cat            | "🐈"       | "@@"       | 214
+  dog            | "🐕"       | "dd"       | 223
+  sausage        | "🌭"       | "c>"       | 210
   ship           | "⛵"       | "Sh"       | 231
   clock          | "⏰"       | "Cl"       | 231
   trophy         | "🏆"       | "Tr"       | 231
@@ -41,6 +43,7 @@ table look(tile: Tile) -> Look {
 }
 
 const shut_door = Look { glyph: "[]", color: 232, background: 179 }
+const basket = Look { glyph: "\\/", color: 174, background: 52 }
 const teetering_background: u8 = 160
 
 // Where each room's name is written on the wall, as a column and a row.
@@ -56,13 +59,16 @@ table label_position(room: Room) -> (Int, Int) {
 
 fn sprite_at(scene: Scene, spot: Spot) -> Sprite? {
   if spot == scene.cat { return :cat }
+  if spot == scene.dog { return :dog }
   if scene.thing_at(spot) is some(thing) { return sprite_of(thing) }
+  if scene.sausages.has(spot) { return :sausage }
   if scene.has_wreck_at(spot) { return :wreck }
   none
 }
 
 fn ground_at(scene: Scene, spot: Spot) -> Look {
   if scene.is_shut(spot) { return shut_door }
+  if spot == house.dog_basket { return basket }
 
   ground = look(spot.tile())
   if scene.thing_at(spot) is some(thing) and scene.placement(thing).condition is :teetering(_) {

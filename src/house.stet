@@ -40,6 +40,9 @@ pub const spots: List<Spot> = List.filled_by(width * height, i => Spot(i % width
 // Requires a square inside the outer wall, as is every square that someone can stand on.
 pub fn Spot.next(self, direction: Direction) -> Spot { Spot(@x + direction.dx, @y + direction.dy) }
 
+// The number of steps between two squares if nothing were in the way.
+pub fn Spot.distance(self, other: Spot) -> Int { (@x - other.x).abs() + (@y - other.y).abs() }
+
 pub table Tile | level: Int {
   wall         | 0
   gap          | 0
@@ -62,6 +65,9 @@ pub fn Spot.tile(self) -> Tile {
     else => panic("the plan has an unknown character")
   }
 }
+
+pub const doors: List<Spot> = spots.filter(spot => spot.tile() == :door)
+pub const dog_basket = Spot(7, 10)
 
 // The bounds are those of the room's floor, inside its walls.
 pub table Room | title: Str    | left: Int | top: Int | right: Int | bottom: Int {

@@ -1,27 +1,39 @@
 // What's really going on in the house, whatever the owner believes.
 import ./house { Direction, Spot, Thing, Walker }
+import ./routes { Ways }
+
+const turns_to_eat = 5
+
+pub type Action = move(Direction) | wait | drop
 
 // Why the cat can't do something. A refused action changes nothing, and takes no turn.
 pub table Refusal | message: Str {
   wall            | "That's a wall."
   too_high        | "Too high. Climb something low first."
   stuck           | "It won't go that way. Try from another side."
+  no_sausage      | "You have nothing to drop. Try the kitchen counter."
 }
 
 // A broken thing's `at` is where it fell from.
 pub data Placement { at: Spot, condition: Condition = :standing }
 pub type Condition = standing | teetering(over: Spot) | broken(wreck: Spot)
 
-pub type Cause = paw
+pub type Cause = paw | tail
 
 // Something that happened this turn, which the player is told of and the owner may notice.
-pub type Event = nudged(Thing) | fell(Thing, Cause)
+pub type Event = nudged(Thing) | fell(Thing, Cause) | took_sausage | dog_eats
 
 pub type Scene {
+  pub readonly turn: Size = 0,
   pub readonly cat: Spot = Spot(11, 2),
+  pub readonly has_sausage: Bool = false,
+  pub readonly dog: Spot = Spot(9, 4),
+  // How many more turns the dog will spend eating.
+  meal_left: Size = 0,
+  pub readonly sausages: List<Spot> = [Spot(2, 13), Spot(4, 13)],
   pub readonly open_doors: Set<Spot> = Set(),
   placements: List<Placement> = Thing.all.map(thing => Placement { at: thing.home }),
-  pub readonly events: List<Event> = [],
+  events: List<Event> = [],
 }
 
 pub fn Scene.new() -> Scene { Scene {} }
@@ -46,8 +58,23 @@ pub fn Scene.has_wreck_at(self, spot: Spot) -> Bool {
   @placements.any(placement => placement.condition == :broken(spot))
 }
 
+// Returns what has happened since the last call.
+pub fn Scene.take_events(edit self) -> List<Event> { replace(edit @events, []) }
+
+// Plays the pets' part of a turn: the cat's action, and then the dog's.
+pub fn Scene.play(edit self, action: Action) {
+  match action {
+    :move(direction) => @move_cat(direction)
+    :wait => {}
+    :drop => @drop_sausage()
+  }
+
+  @move_dog()
+  @turn += 1
+}
+
 // Moves the cat one square, or has her open the door or nudge the thing that's there.
-pub fn Scene.move_cat(edit self, direction: Direction) {
+fn Scene.move_cat(edit self, direction: Direction) {
   target = @cat.next(direction)
   if not Walker.cat.can_stand(target) { fail Refusal.wall }
   if not Walker.cat.can_step(@cat, target) { fail Refusal.too_high }
@@ -57,8 +84,23 @@ pub fn Scene.move_cat(edit self, direction: Direction) {
   } else if @thing_at(target) is some(thing) {
     @nudge(thing, direction)
   } else {
-    @cat = target
+    @step_cat(target)
   }
+}
+
+fn Scene.step_cat(edit self, to: Spot) {
+  @cat = to
+  if not @has_sausage and @sausages.find(to) is some(index) {
+    _ = @sausages.remove(index)
+    @has_sausage = true
+    @events.push(:took_sausage)
+  }
+}
+
+fn Scene.drop_sausage(edit self) {
+  if not @has_sausage { fail Refusal.no_sausage }
+  @has_sausage = false
+  @sausages.push(@cat)
 }
 
 // A thing slides along its furniture. At an edge, one nudge leaves it teetering and the next
@@ -66,13 +108,13 @@ pub fn Scene.move_cat(edit self, direction: Direction) {
 fn Scene.nudge(edit self, thing: Thing, direction: Direction) {
   Placement { at, condition } = @placement(thing)
   beyond = at.next(direction)
-  if not Walker.cat.can_stand(beyond) or beyond.tile().level > at.tile().level {
+  if not Walker.cat.can_stand(beyond) or beyond.tile().level > at.tile().level or beyond == @dog {
     fail Refusal.stuck
   }
 
   if beyond.tile().level == at.tile().level {
     @placements[Int(thing)] = Placement { at: beyond }
-    @cat = at
+    @step_cat(at)
     @events.push(:nudged(thing))
   } else if condition is :teetering(_) {
     @topple(thing, beyond, :paw)
@@ -85,4 +127,37 @@ fn Scene.nudge(edit self, thing: Thing, direction: Direction) {
 fn Scene.topple(edit self, thing: Thing, onto: Spot, cause: Cause) {
   @placements[Int(thing)].condition = :broken(onto)
   @events.push(:fell(thing, cause))
+}
+
+// The dog makes for the nearest sausage that he can get to, or else for his basket.
+fn Scene.move_dog(edit self) {
+  if @meal_left == 0 and @sausages.find(@dog) is some(index) {
+    _ = @sausages.remove(index)
+    @meal_left = turns_to_eat
+    @events.push(:dog_eats)
+  }
+
+  if @meal_left > 0 {
+    @meal_left -= 1
+    return @wag()
+  }
+
+  ways = Ways { walker: :dog, blocked: @obstacles() }
+  route = ways.shortest([@dog], @sausages) else ways.shortest([@dog], [house.dog_basket])
+  if route is some([_, next, ..]) { @dog = next }
+}
+
+fn Scene.obstacles(self) -> List<Spot> {
+  unbroken = @placements.filter(placement => placement.condition is not :broken(_))
+  house.doors.filter(door => @is_shut(door)) + unbroken.map(placement => placement.at)
+}
+
+// His tail sweeps off whatever is teetering on the low furniture beside him.
+fn Scene.wag(edit self) {
+  for thing in Thing.all {
+    Placement { at, condition } = @placement(thing)
+    if condition is :teetering(over) and at.distance(@dog) == 1 and at.tile() == :low {
+      @topple(thing, over, :tail)
+    }
+  }
 }

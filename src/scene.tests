@@ -50,3 +50,53 @@ test "wherever a thing is pushed, there's an edge beyond it" {
   beyond = at.next(direction)
   expect Walker.cat.can_stand(beyond) and beyond.tile().level < at.tile().level
 }
+
+fn Scene.wait(edit self, turns: Int) {
+  for _ in 0..turns { @play(:wait) }
+}
+
+test "the cat carries one sausage at a time" {
+  var scene = Scene { cat: Spot(5, 13) }
+  expect scene.play(:drop) fails Refusal.no_sausage
+  for _ in 0..3 { scene.play(:move(:west)) }
+  expect scene.has_sausage and scene.sausages == [Spot(2, 13)]
+  scene.play(:move(:north))
+  scene.play(:drop)
+  expect not scene.has_sausage and scene.sausages == [Spot(2, 13), Spot(2, 12)]
+}
+
+test "the dog goes to his basket while the sausages are out of reach" {
+  var scene = Scene.new()
+  scene.wait(30)
+  expect scene.dog == house.dog_basket and scene.sausages.size == 2
+}
+
+test "a shut door keeps the dog from a sausage until the cat opens it" {
+  var scene = Scene { cat: Spot(2, 5), dog: house.dog_basket, sausages: [Spot(1, 5)] }
+  scene.wait(3)
+  expect scene.dog == house.dog_basket
+  scene.play(:move(:south))
+  scene.wait(11)
+  expect scene.dog == Spot(1, 5) and scene.take_events() == [:dog_eats]
+  scene.wait(turns_to_eat - 1 + 11)
+  expect scene.dog == house.dog_basket and scene.sausages.is_empty()
+}
+
+test "the dog's tail topples only what's teetering, low down and right beside him" {
+  (thing, at, meal, falls) = each(
+    (Thing.vase, Spot(8, 8), Spot(8, 7), true),
+    (Thing.vase, Spot(8, 8), Spot(9, 7), false),
+    (Thing.clock, Spot(17, 4), Spot(16, 4), false),
+  )
+  is_teetering = each(true, false)
+  var scene = Scene { dog: meal, sausages: [meal] }
+  condition: Condition = if is_teetering { :teetering(at.next(:west)) } else { :standing }
+  scene.placements[Int(thing)] = Placement { at, condition }
+  scene.wait(1)
+  expect scene.events.has(:fell(thing, :tail)) == (falls and is_teetering)
+}
+
+test "a thing can't be pushed onto the dog" {
+  var scene = Scene { cat: Spot(6, 8), dog: Spot(8, 8) }
+  expect scene.play(:move(:east)) fails Refusal.stuck
+}

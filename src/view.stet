@@ -25,14 +25,16 @@ pub fn show(edit app: App) {
 
   ui.text(app.notice)
   ui.spacer()
-  ui.label("arrows move  q quit", style: Style { dim: true })
+  ui.label("arrows move  space wait  d drop  q quit", style: Style { dim: true })
 
   for direction in Direction.all {
     for key in keys(direction) {
-      if ui.is_pressed(key) { app.move(direction) }
+      if ui.is_pressed(key) { app.play(:move(direction)) }
     }
   }
 
+  if ui.is_pressed(:char(' ')) { app.play(:wait) }
+  if ui.is_pressed(:char('d')) { app.play(:drop) }
   if ui.is_pressed(:char('q')) { ui.quit() }
 }
 

@@ -26,7 +26,7 @@ test "a refused move says why, until the next move" {
 }
 
 test "a thing that's knocked off leaves a wreck" {
-  to_the_edge = "hjjjjjhjhhh"
+  to_the_edge = "hjjjjjhj  hhh"  // She waits for the dog to get out of the way.
   expect screen_after(to_the_edge).contains("Va vase   teetering")
   expect screen_after(to_the_edge + "h").contains("**--@@--")
   expect screen_after(to_the_edge + "h").contains("Va vase   broken")
