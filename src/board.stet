@@ -15,6 +15,8 @@ pub table Sprite | emoji: Str | ascii: Str | color: u8 {
   vase           | "🏺"       | "Va"       | 231
   teacup         | "🍵"       | "Te"       | 231
   wreck          | "💥"       | "**"       | 203
+  cat_prints     | "∴ "       | ":."       | 214
+  dog_prints     | "🐾"       | "oo"       | 137
 }
 
 pub table sprite_of(thing: Thing) -> Sprite {
@@ -58,11 +60,13 @@ table label_position(room: Room) -> (Int, Int) {
 }
 
 fn sprite_at(scene: Scene, spot: Spot) -> Sprite? {
-  if spot == scene.cat { return :cat }
-  if spot == scene.dog { return :dog }
+  if spot == scene.cat.at { return :cat }
+  if spot == scene.dog.at { return :dog }
   if scene.thing_at(spot) is some(thing) { return sprite_of(thing) }
   if scene.sausages.has(spot) { return :sausage }
   if scene.has_wreck_at(spot) { return :wreck }
+  if scene.prints.has((:cat, spot)) { return :cat_prints }
+  if scene.prints.has((:dog, spot)) { return :dog_prints }
   none
 }
 

@@ -95,6 +95,11 @@ pub table Walker | top_level: Int | fits_gaps: Bool {
   owner          | 0              | false
 }
 
+pub table Pet | walker: Walker {
+  cat         | :cat
+  dog         | :dog
+}
+
 pub fn Walker.can_stand(self, spot: Spot) -> Bool {
   tile = spot.tile()
   tile != :wall and (tile != :gap or @fits_gaps) and tile.level <= @top_level

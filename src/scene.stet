@@ -1,8 +1,10 @@
 // What's really going on in the house, whatever the owner believes.
-import ./house { Direction, Spot, Thing, Walker }
+import ./house { Direction, Pet, Spot, Thing, Walker }
 import ./routes { Ways }
 
 const turns_to_eat = 5
+const steps_to_dry = 12
+const turns_to_fade = 60
 
 pub type Action = move(Direction) | wait | drop
 
@@ -18,6 +20,9 @@ pub table Refusal | message: Str {
 pub data Placement { at: Spot, condition: Condition = :standing }
 pub type Condition = standing | teetering(over: Spot) | broken(wreck: Spot)
 
+// `muddy_steps` is how many more steps will leave prints.
+pub data Animal { at: Spot, muddy_steps: Size = 0 }
+
 pub type Cause = paw | tail
 
 // Something that happened this turn, which the player is told of and the owner may notice.
@@ -25,14 +30,16 @@ pub type Event = nudged(Thing) | fell(Thing, Cause) | took_sausage | dog_eats
 
 pub type Scene {
   pub readonly turn: Size = 0,
-  pub readonly cat: Spot = Spot(11, 2),
+  pub readonly cat: Animal = Animal { at: Spot(11, 2) },
   pub readonly has_sausage: Bool = false,
-  pub readonly dog: Spot = Spot(9, 4),
+  pub readonly dog: Animal = Animal { at: Spot(9, 4) },
   // How many more turns the dog will spend eating.
   meal_left: Size = 0,
   pub readonly sausages: List<Spot> = [Spot(2, 13), Spot(4, 13)],
   pub readonly open_doors: Set<Spot> = Set(),
   placements: List<Placement> = Thing.all.map(thing => Placement { at: thing.home }),
+  // Each print, and the turn on which it will have faded.
+  pub readonly prints: Map<(Pet, Spot), Int> = Map(),
   events: List<Event> = [],
 }
 
@@ -40,6 +47,10 @@ pub fn Scene.new() -> Scene { Scene {} }
 
 pub fn Scene.is_shut(self, spot: Spot) -> Bool {
   spot.tile() == :door and not @open_doors.has(spot)
+}
+
+pub fn Scene.spot_of(self, pet: Pet) -> Spot {
+  if pet == :cat { @cat.at } else { @dog.at }
 }
 
 pub fn Scene.placement(self, thing: Thing) -> Placement { @placements[Int(thing)] }
@@ -65,19 +76,21 @@ pub fn Scene.take_events(edit self) -> List<Event> { replace(edit @events, []) }
 pub fn Scene.play(edit self, action: Action) {
   match action {
     :move(direction) => @move_cat(direction)
-    :wait => {}
+    :wait => @cat.muddy_steps = 0  // She spends it washing her paws.
     :drop => @drop_sausage()
   }
 
   @move_dog()
   @turn += 1
+  now = @turn
+  @prints.retain((_, fades) => now < fades)
 }
 
 // Moves the cat one square, or has her open the door or nudge the thing that's there.
 fn Scene.move_cat(edit self, direction: Direction) {
-  target = @cat.next(direction)
+  target = @cat.at.next(direction)
   if not Walker.cat.can_stand(target) { fail Refusal.wall }
-  if not Walker.cat.can_step(@cat, target) { fail Refusal.too_high }
+  if not Walker.cat.can_step(@cat.at, target) { fail Refusal.too_high }
 
   if @is_shut(target) {
     @open_doors.add(target)
@@ -88,8 +101,19 @@ fn Scene.move_cat(edit self, direction: Direction) {
   }
 }
 
+fn Scene.step(edit self, pet: Pet, to: Spot) {
+  edit animal = if pet == :cat { @cat } else { @dog }
+  animal.at = to
+  if to.tile() == :mud {
+    animal.muddy_steps = steps_to_dry
+  } else if animal.muddy_steps > 0 {
+    animal.muddy_steps -= 1
+    @prints[(pet, to)] = @turn + turns_to_fade
+  }
+}
+
 fn Scene.step_cat(edit self, to: Spot) {
-  @cat = to
+  @step(:cat, to)
   if not @has_sausage and @sausages.find(to) is some(index) {
     _ = @sausages.remove(index)
     @has_sausage = true
@@ -100,7 +124,7 @@ fn Scene.step_cat(edit self, to: Spot) {
 fn Scene.drop_sausage(edit self) {
   if not @has_sausage { fail Refusal.no_sausage }
   @has_sausage = false
-  @sausages.push(@cat)
+  @sausages.push(@cat.at)
 }
 
 // A thing slides along its furniture. At an edge, one nudge leaves it teetering and the next
@@ -108,7 +132,9 @@ fn Scene.drop_sausage(edit self) {
 fn Scene.nudge(edit self, thing: Thing, direction: Direction) {
   Placement { at, condition } = @placement(thing)
   beyond = at.next(direction)
-  if not Walker.cat.can_stand(beyond) or beyond.tile().level > at.tile().level or beyond == @dog {
+  if not Walker.cat.can_stand(beyond)
+      or beyond.tile().level > at.tile().level
+      or beyond == @dog.at {
     fail Refusal.stuck
   }
 
@@ -131,7 +157,7 @@ fn Scene.topple(edit self, thing: Thing, onto: Spot, cause: Cause) {
 
 // The dog makes for the nearest sausage that he can get to, or else for his basket.
 fn Scene.move_dog(edit self) {
-  if @meal_left == 0 and @sausages.find(@dog) is some(index) {
+  if @meal_left == 0 and @sausages.find(@dog.at) is some(index) {
     _ = @sausages.remove(index)
     @meal_left = turns_to_eat
     @events.push(:dog_eats)
@@ -143,8 +169,8 @@ fn Scene.move_dog(edit self) {
   }
 
   ways = Ways { walker: :dog, blocked: @obstacles() }
-  route = ways.shortest([@dog], @sausages) else ways.shortest([@dog], [house.dog_basket])
-  if route is some([_, next, ..]) { @dog = next }
+  route = ways.shortest([@dog.at], @sausages) else ways.shortest([@dog.at], [house.dog_basket])
+  if route is some([_, next, ..]) { @step(:dog, next) }
 }
 
 fn Scene.obstacles(self) -> List<Spot> {
@@ -156,7 +182,7 @@ fn Scene.obstacles(self) -> List<Spot> {
 fn Scene.wag(edit self) {
   for thing in Thing.all {
     Placement { at, condition } = @placement(thing)
-    if condition is :teetering(over) and at.distance(@dog) == 1 and at.tile() == :low {
+    if condition is :teetering(over) and at.distance(@dog.at) == 1 and at.tile() == :low {
       @topple(thing, over, :tail)
     }
   }

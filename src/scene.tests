@@ -1,42 +1,42 @@
 test "a wall and a high shelf stop the cat" {
-  var scene = Scene { cat: Spot(1, 1) }
+  var scene = Scene { cat: Animal { at: Spot(1, 1) } }
   expect scene.move_cat(:north) fails Refusal.wall
   expect scene.move_cat(:east) fails Refusal.too_high
-  expect scene.cat == Spot(1, 1)
+  expect scene.cat.at == Spot(1, 1)
 }
 
 test "the cat opens a door with one move, and enters it with the next" {
-  var scene = Scene { cat: Spot(2, 7) }
+  var scene = Scene { cat: Animal { at: Spot(2, 7) } }
   scene.move_cat(:north)
-  expect scene.cat == Spot(2, 7) and not scene.is_shut(Spot(2, 6))
+  expect scene.cat.at == Spot(2, 7) and not scene.is_shut(Spot(2, 6))
   scene.move_cat(:north)
-  expect scene.cat == Spot(2, 6)
+  expect scene.cat.at == Spot(2, 6)
 }
 
 test "a thing slides to the edge, teeters and falls" {
-  var scene = Scene { cat: Spot(6, 8) }
+  var scene = Scene { cat: Animal { at: Spot(6, 8) } }
   scene.move_cat(:east)
-  expect scene.placement(:vase) == Placement { at: Spot(8, 8) } and scene.cat == Spot(7, 8)
+  expect scene.placement(:vase) == Placement { at: Spot(8, 8) } and scene.cat.at == Spot(7, 8)
   scene.move_cat(:east)
-  expect scene.placement(:vase).condition == :teetering(Spot(9, 8)) and scene.cat == Spot(7, 8)
+  expect scene.placement(:vase).condition == :teetering(Spot(9, 8)) and scene.cat.at == Spot(7, 8)
   scene.move_cat(:east)
   expect scene.has_wreck_at(Spot(9, 8)) and scene.thing_at(Spot(8, 8)) is none
   expect scene.events == [:nudged(:vase), :nudged(:vase), :fell(:vase, :paw)]
 }
 
 test "a thing can't be pushed into a wall, or reached from two levels down" {
-  var scene = Scene { cat: Spot(7, 7) }
+  var scene = Scene { cat: Animal { at: Spot(7, 7) } }
   expect scene.move_cat(:south) fails Refusal.stuck
-  scene.cat = Spot(3, 2)
+  scene.cat.at = Spot(3, 2)
   expect scene.move_cat(:north) fails Refusal.too_high
   expect scene.events.is_empty()
 }
 
 test "a teetering thing that's pushed back along its table stands again" {
-  var scene = Scene { cat: Spot(13, 10) }
+  var scene = Scene { cat: Animal { at: Spot(13, 10) } }
   scene.move_cat(:south)
   expect scene.placement(:teacup).condition is :teetering(_)
-  scene.cat = Spot(12, 11)
+  scene.cat.at = Spot(12, 11)
   scene.move_cat(:east)
   expect scene.placement(:teacup) == Placement { at: Spot(14, 11) }
 }
@@ -56,7 +56,7 @@ fn Scene.wait(edit self, turns: Int) {
 }
 
 test "the cat carries one sausage at a time" {
-  var scene = Scene { cat: Spot(5, 13) }
+  var scene = Scene { cat: Animal { at: Spot(5, 13) } }
   expect scene.play(:drop) fails Refusal.no_sausage
   for _ in 0..3 { scene.play(:move(:west)) }
   expect scene.has_sausage and scene.sausages == [Spot(2, 13)]
@@ -68,18 +68,23 @@ test "the cat carries one sausage at a time" {
 test "the dog goes to his basket while the sausages are out of reach" {
   var scene = Scene.new()
   scene.wait(30)
-  expect scene.dog == house.dog_basket and scene.sausages.size == 2
+  expect scene.dog.at == house.dog_basket and scene.sausages.size == 2
 }
 
 test "a shut door keeps the dog from a sausage until the cat opens it" {
-  var scene = Scene { cat: Spot(2, 5), dog: house.dog_basket, sausages: [Spot(1, 5)] }
+  var scene = Scene {
+    cat: Animal { at: Spot(2, 5) },
+    dog: Animal { at: house.dog_basket },
+    sausages: [Spot(1, 5)],
+  }
+
   scene.wait(3)
-  expect scene.dog == house.dog_basket
+  expect scene.dog.at == house.dog_basket
   scene.play(:move(:south))
   scene.wait(11)
-  expect scene.dog == Spot(1, 5) and scene.take_events() == [:dog_eats]
+  expect scene.dog.at == Spot(1, 5) and scene.take_events() == [:dog_eats]
   scene.wait(turns_to_eat - 1 + 11)
-  expect scene.dog == house.dog_basket and scene.sausages.is_empty()
+  expect scene.dog.at == house.dog_basket and scene.sausages.is_empty()
 }
 
 test "the dog's tail topples only what's teetering, low down and right beside him" {
@@ -89,7 +94,7 @@ test "the dog's tail topples only what's teetering, low down and right beside hi
     (Thing.clock, Spot(17, 4), Spot(16, 4), false),
   )
   is_teetering = each(true, false)
-  var scene = Scene { dog: meal, sausages: [meal] }
+  var scene = Scene { dog: Animal { at: meal }, sausages: [meal] }
   condition: Condition = if is_teetering { :teetering(at.next(:west)) } else { :standing }
   scene.placements[Int(thing)] = Placement { at, condition }
   scene.wait(1)
@@ -97,6 +102,28 @@ test "the dog's tail topples only what's teetering, low down and right beside hi
 }
 
 test "a thing can't be pushed onto the dog" {
-  var scene = Scene { cat: Spot(6, 8), dog: Spot(8, 8) }
+  var scene = Scene { cat: Animal { at: Spot(6, 8) }, dog: Animal { at: Spot(8, 8) } }
   expect scene.play(:move(:east)) fails Refusal.stuck
+}
+
+test "muddy paws leave twelve prints, which fade in an hour" {
+  var scene = Scene { cat: Animal { at: Spot(18, 7) }, dog: Animal { at: house.dog_basket } }
+  for _ in 0..15 { scene.play(:move(:west)) }
+  expect scene.prints.keys() == List.filled_by(12, i => (Pet.cat, Spot(16 - i, 7)))
+  scene.wait(45)
+  expect scene.prints.size == 12
+  scene.wait(12)
+  expect scene.prints.is_empty()
+}
+
+test "waiting washes the cat's paws" {
+  var scene = Scene { cat: Animal { at: Spot(18, 7) } }
+  for action in [Action.move(:west), :wait, :move(:west)] { scene.play(action) }
+  expect scene.prints.is_empty()
+}
+
+test "the dog leaves prints of his own" {
+  var scene = Scene { dog: Animal { at: Spot(18, 7) } }
+  scene.wait(20)
+  expect scene.prints.size == 12 and scene.prints.all(((pet, _), _) => pet == :dog)
 }
