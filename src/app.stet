@@ -1,14 +1,15 @@
 // The state of the interface, and what the player can do to it.
-import ./scene { Action, Scene }
+import ./game { Game }
+import ./scene { Action }
 
 pub data App {
   is_ascii: Bool = false,
-  scene: Scene = Scene.new(),
+  game: Game = Game.new(),
   // Why the last key did nothing.
   notice: Text = "",
 }
 
 pub fn App.play(edit self, action: Action) {
   @notice.clear()
-  @scene.play(action) catch refusal { @notice = refusal.message }
+  @game.play(action) catch refusal { @notice = refusal.message }
 }

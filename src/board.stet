@@ -1,5 +1,6 @@
 // Draws the house from above. Each square is two columns wide, so that it looks square.
 import extra/tui { Color, Frame, Style }
+import ./game { Game }
 import ./house { Room, Spot, Thing, Tile }
 import ./scene { Scene }
 
@@ -7,6 +8,7 @@ pub const columns = 2 * house.width
 
 pub table Sprite | emoji: Str | ascii: Str | color: u8 {
   cat            | "🐈"       | "@@"       | 214
+  owner          | "👴"       | "Mr"       | 231
   dog            | "🐕"       | "dd"       | 223
   sausage        | "🌭"       | "c>"       | 210
   ship           | "⛵"       | "Sh"       | 231
@@ -59,8 +61,10 @@ table label_position(room: Room) -> (Int, Int) {
   :garden      => (40, 14)
 }
 
-fn sprite_at(scene: Scene, spot: Spot) -> Sprite? {
+fn sprite_at(game: Game, spot: Spot) -> Sprite? {
+  scene = game.scene
   if spot == scene.cat.at { return :cat }
+  if spot == game.owner.at { return :owner }
   if spot == scene.dog.at { return :dog }
   if scene.thing_at(spot) is some(thing) { return sprite_of(thing) }
   if scene.sausages.has(spot) { return :sausage }
@@ -82,11 +86,11 @@ fn ground_at(scene: Scene, spot: Spot) -> Look {
   ground
 }
 
-pub fn draw(edit frame: Frame, scene: Scene, is_ascii: Bool) {
+pub fn draw(edit frame: Frame, game: Game, is_ascii: Bool) {
   for spot in house.spots {
-    ground = ground_at(scene, spot)
+    ground = ground_at(game.scene, spot)
     background = Color.numbered(ground.background)
-    if sprite_at(scene, spot) is some(sprite) {
+    if sprite_at(game, spot) is some(sprite) {
       style = Style { color: :numbered(sprite.color), background, bold: true }
       frame.put(2 * spot.x, spot.y, sprite.glyph(is_ascii), style)
     } else {

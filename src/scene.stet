@@ -5,6 +5,7 @@ import ./routes { Ways }
 const turns_to_eat = 5
 const steps_to_dry = 12
 const turns_to_fade = 60
+const slam_range = 4
 
 pub type Action = move(Direction) | wait | drop
 
@@ -23,7 +24,7 @@ pub type Condition = standing | teetering(over: Spot) | broken(wreck: Spot)
 // `muddy_steps` is how many more steps will leave prints.
 pub data Animal { at: Spot, muddy_steps: Size = 0 }
 
-pub type Cause = paw | tail
+pub type Cause = paw | tail | slam
 
 // Something that happened this turn, which the player is told of and the owner may notice.
 pub type Event = nudged(Thing) | fell(Thing, Cause) | took_sausage | dog_eats
@@ -93,7 +94,7 @@ fn Scene.move_cat(edit self, direction: Direction) {
   if not Walker.cat.can_step(@cat.at, target) { fail Refusal.too_high }
 
   if @is_shut(target) {
-    @open_doors.add(target)
+    @open_door(target)
   } else if @thing_at(target) is some(thing) {
     @nudge(thing, direction)
   } else {
@@ -184,6 +185,22 @@ fn Scene.wag(edit self) {
     Placement { at, condition } = @placement(thing)
     if condition is :teetering(over) and at.distance(@dog.at) == 1 and at.tile() == :low {
       @topple(thing, over, :tail)
+    }
+  }
+}
+
+pub fn Scene.open_door(edit self, door: Spot) { @open_doors.add(door) }
+
+// The bang shakes off whatever is teetering nearby, even through a wall. A pet in the doorway
+// keeps the door open.
+pub fn Scene.slam_door(edit self, door: Spot) {
+  if door == @cat.at or door == @dog.at { return }
+
+  _ = @open_doors.swap_remove(door)
+  for thing in Thing.all {
+    Placement { at, condition } = @placement(thing)
+    if condition is :teetering(over) and at.distance(door) <= slam_range {
+      @topple(thing, over, :slam)
     }
   }
 }

@@ -127,3 +127,21 @@ test "the dog leaves prints of his own" {
   scene.wait(20)
   expect scene.prints.size == 12 and scene.prints.all(((pet, _), _) => pet == :dog)
 }
+
+test "a slammed door shakes off what's teetering nearby" {
+  var scene = Scene { cat: Animal { at: Spot(17, 2) } }
+  for _ in 0..2 { scene.play(:move(:south)) }
+  scene.slam_door(Spot(22, 9))
+  expect scene.placement(:clock).condition is :teetering(_)
+  scene.slam_door(Spot(19, 6))
+  expect scene.events.last() == :fell(:clock, :slam)
+    and scene.placement(:trophy).condition == :standing
+}
+
+test "a door isn't shut on a pet" {
+  door = Spot(2, 6)
+  var scene = each(Scene { cat: Animal { at: door } }, Scene { dog: Animal { at: door } })
+  scene.open_door(door)
+  scene.slam_door(door)
+  expect not scene.is_shut(door)
+}

@@ -4,6 +4,7 @@ import extra/tui { Key, Style }
 import ./app { App }
 import ./board
 import ./house { Direction, Thing }
+import ./timetable { Chore }
 
 table keys(direction: Direction) -> [Key; 2] {
   :north => [:up, :char('k')]
@@ -18,7 +19,7 @@ pub fn show(edit app: App) {
   ui.row(height: :fixed(house.height), gap: 1, () => {
     ui.canvas(
       :fixed(board.columns),
-      draw: (edit frame) => board.draw(edit frame, app.scene, app.is_ascii),
+      draw: (edit frame) => board.draw(edit frame, app.game, app.is_ascii),
     )
     ui.column(width: :fill, () => sidebar(app))
   })
@@ -39,8 +40,30 @@ pub fn show(edit app: App) {
 }
 
 fn sidebar(app: App) {
+  turn = app.game.scene.turn
+  ui.label("{timetable.clock(turn)}   {timetable.last_turn - turn} turns left", style: Style {
+    bold: true,
+  })
+
+  ui.label("")
+  thing_list(app)
+  ui.label("")
+  chore_list(turn)
+}
+
+fn chore_list(turn: Size) {
+  current = timetable.chore_at(turn)
+  ui.label("His afternoon", style: Style { bold: true })
+  for chore in Chore.all[Int(current)..].first_items(3) {
+    ui.label("{timetable.clock(chore.start).pad_start(5)} {chore.title}", style: Style {
+      dim: chore != current,
+    })
+  }
+}
+
+fn thing_list(app: App) {
   for thing in Thing.all {
-    status = match app.scene.placement(thing).condition {
+    status = match app.game.scene.placement(thing).condition {
       :standing => ""
       :teetering(_) => "teetering"
       :broken(_) => "broken"

@@ -31,3 +31,9 @@ test "a thing that's knocked off leaves a wreck" {
   expect screen_after(to_the_edge + "h").contains("**--@@--")
   expect screen_after(to_the_edge + "h").contains("Va vase   broken")
 }
+
+test "the sidebar shows the time, and what he'll do next" {
+  screen = screen_after(" ".repeat(45))
+  expect screen.contains("12:45   315 turns left") and screen.contains(" 1:20 tea, dining room")
+  expect not screen.contains("12:00 read")
+}
