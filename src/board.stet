@@ -2,12 +2,12 @@
 import extra/tui { Color, Frame, Style }
 import ./game { Game }
 import ./house { Room, Spot, Thing, Tile }
-import ./scene { Scene }
 
 pub const columns = 2 * house.width
 
 pub table Sprite | emoji: Str | ascii: Str | color: u8 {
   cat            | "🐈"       | "@@"       | 214
+  sleeper        | "😴"       | "Zz"       | 231
   owner          | "👴"       | "Mr"       | 231
   dog            | "🐕"       | "dd"       | 223
   sausage        | "🌭"       | "c>"       | 210
@@ -46,6 +46,17 @@ table look(tile: Tile) -> Look {
   :high  => Look { glyph: "==", color: 153, background: 24 }
 }
 
+// How a tile looks while the owner can see it.
+table lit_look(tile: Tile) -> Look {
+  :wall  => look(:wall)
+  :gap   => Look { ..look(:gap), background: 58 }
+  :door  => Look { glyph: "/.", color: 179, background: 58 }
+  :floor => Look { glyph: " .", color: 143, background: 58 }
+  :mud   => Look { glyph: "~~", color: 180, background: 58 }
+  :low   => Look { glyph: "--", color: 230, background: 136 }
+  :high  => Look { glyph: "==", color: 195, background: 32 }
+}
+
 const shut_door = Look { glyph: "[]", color: 232, background: 179 }
 const basket = Look { glyph: "\\/", color: 174, background: 52 }
 const teetering_background: u8 = 160
@@ -64,7 +75,10 @@ table label_position(room: Room) -> (Int, Int) {
 fn sprite_at(game: Game, spot: Spot) -> Sprite? {
   scene = game.scene
   if spot == scene.cat.at { return :cat }
-  if spot == game.owner.at { return :owner }
+  if spot == game.owner.at {
+    return if game.owner.is_asleep { :sleeper } else { :owner }
+  }
+
   if spot == scene.dog.at { return :dog }
   if scene.thing_at(spot) is some(thing) { return sprite_of(thing) }
   if scene.sausages.has(spot) { return :sausage }
@@ -74,11 +88,17 @@ fn sprite_at(game: Game, spot: Spot) -> Sprite? {
   none
 }
 
-fn ground_at(scene: Scene, spot: Spot) -> Look {
+fn ground_at(game: Game, spot: Spot) -> Look {
+  scene = game.scene
   if scene.is_shut(spot) { return shut_door }
   if spot == house.dog_basket { return basket }
 
-  ground = look(spot.tile())
+  ground = if game.owner.senses().sees(scene, spot) {
+    lit_look(spot.tile())
+  } else {
+    look(spot.tile())
+  }
+
   if scene.thing_at(spot) is some(thing) and scene.placement(thing).condition is :teetering(_) {
     return Look { ..ground, background: teetering_background }
   }
@@ -88,7 +108,7 @@ fn ground_at(scene: Scene, spot: Spot) -> Look {
 
 pub fn draw(edit frame: Frame, game: Game, is_ascii: Bool) {
   for spot in house.spots {
-    ground = ground_at(game.scene, spot)
+    ground = ground_at(game, spot)
     background = Color.numbered(ground.background)
     if sprite_at(game, spot) is some(sprite) {
       style = Style { color: :numbered(sprite.color), background, bold: true }

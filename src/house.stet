@@ -80,6 +80,11 @@ pub table Room | title: Str    | left: Int | top: Int | right: Int | bottom: Int
   garden       | "garden"      | 18        | 10       | 24         | 13
 }
 
+// Whether the square is in this room or in its walls.
+pub fn Room.touches(self, spot: Spot) -> Bool {
+  @left - 1 <= spot.x <= @right + 1 and @top - 1 <= spot.y <= @bottom + 1
+}
+
 // Returns none for a wall, and for a doorway or a gap in one.
 pub fn Spot.room(self) -> Room? {
   for room in Room.all {

@@ -7,7 +7,7 @@ const steps_to_dry = 12
 const turns_to_fade = 60
 const slam_range = 4
 
-pub type Action = move(Direction) | wait | drop
+pub type Action = move(Direction) | wait | drop | meow
 
 // Why the cat can't do something. A refused action changes nothing, and takes no turn.
 pub table Refusal | message: Str {
@@ -27,7 +27,16 @@ pub data Animal { at: Spot, muddy_steps: Size = 0 }
 pub type Cause = paw | tail | slam
 
 // Something that happened this turn, which the player is told of and the owner may notice.
-pub type Event = nudged(Thing) | fell(Thing, Cause) | took_sausage | dog_eats
+pub type Event = nudged(Thing) | fell(Thing, Cause) | took_sausage | dog_eats | meowed
+
+// Which pet touched which thing, if that's what happened.
+pub fn Event.toucher(self) -> (Pet, Thing)? {
+  match self {
+    :nudged(thing) | :fell(thing, :paw) => (:cat, thing)
+    :fell(thing, :tail) => (:dog, thing)
+    else => none
+  }
+}
 
 pub type Scene {
   pub readonly turn: Size = 0,
@@ -79,6 +88,7 @@ pub fn Scene.play(edit self, action: Action) {
     :move(direction) => @move_cat(direction)
     :wait => @cat.muddy_steps = 0  // She spends it washing her paws.
     :drop => @drop_sausage()
+    :meow => @events.push(:meowed)
   }
 
   @move_dog()

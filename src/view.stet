@@ -26,7 +26,7 @@ pub fn show(edit app: App) {
 
   ui.text(app.notice)
   ui.spacer()
-  ui.label("arrows move  space wait  d drop  q quit", style: Style { dim: true })
+  ui.label("arrows move  space wait  d drop  m meow  q quit", style: Style { dim: true })
 
   for direction in Direction.all {
     for key in keys(direction) {
@@ -36,6 +36,7 @@ pub fn show(edit app: App) {
 
   if ui.is_pressed(:char(' ')) { app.play(:wait) }
   if ui.is_pressed(:char('d')) { app.play(:drop) }
+  if ui.is_pressed(:char('m')) { app.play(:meow) }
   if ui.is_pressed(:char('q')) { ui.quit() }
 }
 

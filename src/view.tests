@@ -37,3 +37,7 @@ test "the sidebar shows the time, and what he'll do next" {
   expect screen.contains("12:45   315 turns left") and screen.contains(" 1:20 tea, dining room")
   expect not screen.contains("12:00 read")
 }
+
+test "dots mark the floor that he can see" {
+  expect screen_after("").contains("##            ## . . . . . . . . . .##            ##")
+}

@@ -1,0 +1,20 @@
+// What the owner has seen and heard. His memory is a list of observations, oldest first.
+import ./house { Pet, Spot, Thing }
+
+pub type Fact =
+  | saw(Pet, Spot)
+  | heard(Pet, Spot)
+  | saw_door(Spot, is_open: Bool)
+  | saw_touch(Pet, Thing)
+  | saw_prints(Pet, Spot)
+  | heard_crash(Thing)  // He knows each thing by its sound.
+
+pub data Observation { turn: Size, fact: Fact }
+
+// Where he saw or heard the pet, if that's what this observation is.
+pub fn Observation.whereabouts(self, pet: Pet) -> Spot? {
+  match @fact {
+    :saw(who, spot) | :heard(who, spot) if who == pet => spot
+    else => none
+  }
+}
