@@ -67,6 +67,7 @@ pub fn Spot.tile(self) -> Tile {
 }
 
 pub const doors: List<Spot> = spots.filter(spot => spot.tile() == :door)
+pub const gaps: List<Spot> = spots.filter(spot => spot.tile() == :gap)
 pub const dog_basket = Spot(7, 10)
 
 // The bounds are those of the room's floor, inside its walls.

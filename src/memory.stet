@@ -7,6 +7,8 @@ pub type Fact =
   | saw_door(Spot, is_open: Bool)
   | saw_touch(Pet, Thing)
   | saw_prints(Pet, Spot)
+  | saw_gap(Spot)
+  | saw_wreck(Thing, fell_from: Spot)
   | heard_crash(Thing)  // He knows each thing by its sound.
 
 pub data Observation { turn: Size, fact: Fact }
@@ -16,5 +18,13 @@ pub fn Observation.whereabouts(self, pet: Pet) -> Spot? {
   match @fact {
     :saw(who, spot) | :heard(who, spot) if who == pet => spot
     else => none
+  }
+}
+
+// He learns of a gap by finding it, or by finding that a pet has been in it.
+pub fn Observation.reveals(self, gap: Spot) -> Bool {
+  match @fact {
+    :saw(_, spot) | :heard(_, spot) | :saw_prints(_, spot) | :saw_gap(spot) => spot == gap
+    else => false
   }
 }

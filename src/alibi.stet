@@ -1,0 +1,138 @@
+// Whether a pet could have been at a crash, going by the owner's memory and the plan of the house.
+// This module never sees the scene.
+import ./house { Direction, Pet, Spot }
+import ./memory { Observation }
+import ./routes { Ways }
+
+// A journey that the pet would have had to make: to the crash from where he last knew it to be, or
+// from the crash to where it next turned up.
+pub data Leg {
+  sighting: Observation,
+  turns_had: Int,
+  // The turns that the shortest route he knows would take, or none if he knows of no route.
+  turns_needed: Int?,
+  // How he knows of the gaps on that route, and that the doors it had to avoid were shut.
+  route_evidence: List<Observation>,
+}
+
+pub fn Leg.is_impossible(self) -> Bool {
+  not (@turns_needed is some(needed) and needed <= @turns_had)
+}
+
+// A leg is none if he has no sighting on that side of the crash.
+pub type Alibi = cannot_climb | journey(before: Leg?, after: Leg?)
+
+pub fn Alibi.clears(self) -> Bool {
+  :journey(before, after) = self else return true
+  (before is some(there) and there.is_impossible())
+    or (after is some(back) and back.is_impossible())
+}
+
+pub fn Alibi.legs(self) -> List<Leg> {
+  :journey(before, after) = self else return []
+  [before, after].filter_map(leg => leg)
+}
+
+// The pet's alibi for something that fell from `perch` on `crash_turn`.
+pub fn of(memory: [Observation], pet: Pet, perch: Spot, crash_turn: Size) -> Alibi {
+  if not pet.walker.can_stand(perch) { return :cannot_climb }
+
+  reach = within_reach(pet, perch)
+  last = memory.last_where(seen => seen.turn <= crash_turn and seen.whereabouts(pet) is not none)
+  next = memory.first_where(seen => seen.turn >= crash_turn and seen.whereabouts(pet) is not none)
+  :journey(
+    last.map(
+      seen => leg(
+        memory,
+        pet,
+        seen,
+        Stop { turn: seen.turn, spots: [spot_in(seen, pet)] },
+        Stop { turn: crash_turn, spots: reach },
+      )
+    ),
+    next.map(
+      seen => leg(
+        memory,
+        pet,
+        seen,
+        Stop { turn: crash_turn, spots: reach },
+        Stop { turn: seen.turn, spots: [spot_in(seen, pet)] },
+      )
+    ),
+  )
+}
+
+fn spot_in(sighting: Observation, pet: Pet) -> Spot {
+  sighting.whereabouts(pet) else panic("a sighting says where the pet was")
+}
+
+// The squares from which the pet could knock something off `perch`.
+fn within_reach(pet: Pet, perch: Spot) -> List<Spot> {
+  Direction.all
+      .map(direction => perch.next(direction))
+      .filter(spot => pet.walker.can_step(spot, perch))
+    + [perch]
+}
+
+// One end of a leg: the pet had to be on one of these squares on this turn.
+data Stop { turn: Size, spots: List<Spot> }
+
+fn leg(memory: [Observation], pet: Pet, sighting: Observation, from: Stop, to: Stop) -> Leg {
+  unknown_gaps = house.gaps.filter(gap => not memory.any(seen => seen.reveals(gap)))
+  shut_doors =
+    house.doors.filter(door => shut_throughout(memory, door, from.turn, to.turn) is not none)
+  ways = Ways { walker: pet.walker, blocked: unknown_gaps + shut_doors }
+  route = ways.shortest(from.spots, to.spots)
+
+  var route_evidence = List<Observation>()
+  for gap in house.gaps {
+    if route is some(squares)
+        and squares.has(gap)
+        and memory.first_where(seen => seen.reveals(gap)) is some(seen) {
+      route_evidence.push(seen)
+    }
+  }
+
+  for door in doors_that_matter(ways, from.spots, to.spots) {
+    (first, last) =
+      shut_throughout(memory, door, from.turn, to.turn) else panic("only a shut door is blocked")
+    route_evidence.extend([first, last])
+  }
+
+  Leg {
+    sighting,
+    turns_had: to.turn - from.turn,
+    turns_needed: route.map(squares => squares.size - 1),
+    route_evidence,
+  }
+}
+
+// He counts a door as shut only if he saw it so both before and after, and never open in between.
+// Returns those two looks at it.
+fn shut_throughout(
+  memory: [Observation],
+  door: Spot,
+  from_turn: Size,
+  to_turn: Size,
+) -> (Observation, Observation)? {
+  looks = memory.filter(seen => seen.fact is :saw_door(spot, _) and spot == door)
+  before = try looks.find_last_where(look => look.turn <= from_turn)
+  after = try looks.find_where(look => look.turn >= to_turn)
+  if looks[min(before, after)..=max(before, after)].any(look => look.fact is :saw_door(_, true)) {
+    return none
+  }
+
+  (looks[before], looks[after])
+}
+
+// Leaves out each blocked door that wouldn't shorten the route, so that a verdict doesn't list it.
+fn doors_that_matter(ways: Ways, starts: [Spot], goals: [Spot]) -> List<Spot> {
+  length = ways.shortest(starts, goals)?.size
+  var blocked = ways.blocked
+  for door in house.doors.filter(door => ways.blocked.has(door)) {
+    without = Ways { walker: ways.walker, blocked: blocked.filter(spot => spot != door) }
+    if without.shortest(starts, goals)?.size == length { blocked = without.blocked }
+  }
+
+  blocked.filter(spot => spot.tile() == :door)
+}
