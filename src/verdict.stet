@@ -1,0 +1,97 @@
+// Whom the owner blames for a crash, going by his memory alone. This module never sees the scene.
+import ./alibi { Alibi }
+import ./house { Pet, Spot, Thing }
+import ./memory { Observation }
+
+pub type Conclusion = blames(Pet) | accident | undecided
+
+// What he makes of one pet.
+pub data Finding {
+  alibi: Alibi,
+  // What points to the pet, if its alibi doesn't clear it.
+  marks: List<Observation>,
+}
+
+pub data Verdict {
+  thing: Thing,
+  crash: Observation,
+  wreck: Observation,
+  cat: Finding,
+  dog: Finding,
+  conclusion: Conclusion,
+}
+
+// Returns none until he has both heard the crash and examined the wreck.
+pub fn judge(memory: [Observation], thing: Thing) -> Verdict? {
+  crash = try memory.first_where(seen => seen.fact == :heard_crash(thing))
+  wreck = try memory.first_where(seen => seen.fact is :saw_wreck(broken, _) and broken == thing)
+  :saw_wreck(_, perch) = wreck.fact else panic("it was chosen for being a wreck")
+
+  incident = Incident { thing, perch, crash_turn: crash.turn, examined_turn: wreck.turn }
+  (cat, dog) = (finding(memory, :cat, incident), finding(memory, :dog, incident))
+  conclusion = conclude(suspicion(cat, crash.turn), suspicion(dog, crash.turn))
+  Verdict { thing, crash, wreck, cat, dog, conclusion }
+}
+
+data Incident { thing: Thing, perch: Spot, crash_turn: Size, examined_turn: Size }
+
+fn finding(memory: [Observation], pet: Pet, incident: Incident) -> Finding {
+  Incident { thing, perch, crash_turn, examined_turn } = incident
+  pet_alibi = alibi.of(memory, pet, perch, crash_turn)
+  if pet_alibi.clears() { return Finding { alibi: pet_alibi, marks: [] } }
+
+  touch = memory.last_where(seen => seen.fact == :saw_touch(pet, thing) and seen.turn <= crash_turn)
+  prints = memory.first_where(seen => {
+    seen.turn == examined_turn
+      and seen.fact is :saw_prints(who, spot)
+      and who == pet
+      and is_at_scene(spot, perch)
+  })
+
+  var marks = List<Observation>()
+  if touch is some(seen) { marks.push(seen) }
+  if prints is some(seen) { marks.push(seen) }
+  Finding { alibi: pet_alibi, marks }
+}
+
+// Whether prints on this square count as being at the scene.
+pub fn is_at_scene(spot: Spot, perch: Spot) -> Bool {
+  spot.distance(perch) <= 2 and spot.room() == perch.room()
+}
+
+// From the weakest to the strongest.
+type Suspicion = cleared | possible | marked | witnessed
+
+fn suspicion(found: Finding, crash_turn: Size) -> Suspicion {
+  if found.alibi.clears() { return :cleared }
+  if found.marks.any(mark => mark.fact is :saw_touch(_, _) and mark.turn == crash_turn) {
+    return :witnessed
+  }
+
+  if found.marks.is_empty() { :possible } else { :marked }
+}
+
+fn conclude(cat: Suspicion, dog: Suspicion) -> Conclusion {
+  if Int(cat) > Int(dog) { return :blames(:cat) }
+  if Int(dog) > Int(cat) { return :blames(:dog) }
+  if cat == :cleared { :accident } else { :undecided }
+}
+
+pub fn Verdict.finding(self, pet: Pet) -> Finding {
+  if pet == :cat { @cat } else { @dog }
+}
+
+pub fn Verdict.spares_cat(self) -> Bool { @conclusion is :blames(:dog) | :accident }
+
+// The observations that his finding on this pet rests on, apart from the crash and the wreck.
+pub fn Finding.evidence(self) -> List<Observation> {
+  var evidence = List<Observation>()
+  for leg in @alibi.legs() { evidence.extend([leg.sighting] + leg.route_evidence) }
+  evidence + @marks
+}
+
+// Every observation that supports the verdict, once each and oldest first.
+pub fn Verdict.evidence(self) -> List<Observation> {
+  cited = @cat.evidence() + @dog.evidence() + [@crash, @wreck]
+  Set.of(cited).keys().sorted_by(seen => seen.turn)
+}
