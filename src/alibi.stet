@@ -1,6 +1,6 @@
 // Whether a pet could have been at a crash, going by the owner's memory and the plan of the house.
 // This module never sees the scene.
-import ./house { Direction, Pet, Spot }
+import ./house { Pet, Spot }
 import ./memory { Observation }
 import ./routes { Ways }
 
@@ -19,7 +19,7 @@ pub fn Leg.is_impossible(self) -> Bool {
   not (@turns_needed is some(needed) and needed <= @turns_had)
 }
 
-// A leg is none if he has no sighting on that side of the crash.
+// A leg is none if he has no sighting on that side of the crash, or needs none.
 pub type Alibi = cannot_climb | journey(before: Leg?, after: Leg?)
 
 pub fn Alibi.clears(self) -> Bool {
@@ -37,45 +37,28 @@ pub fn Alibi.legs(self) -> List<Leg> {
 pub fn of(memory: [Observation], pet: Pet, perch: Spot, crash_turn: Size) -> Alibi {
   if not pet.walker.can_stand(perch) { return :cannot_climb }
 
-  reach = within_reach(pet, perch)
+  crash = Stop { turn: crash_turn, spots: within_reach(pet, perch) }
   last = memory.last_where(seen => seen.turn <= crash_turn and seen.whereabouts(pet) is not none)
   next = memory.first_where(seen => seen.turn >= crash_turn and seen.whereabouts(pet) is not none)
-  :journey(
-    last.map(
-      seen => leg(
-        memory,
-        pet,
-        seen,
-        Stop { turn: seen.turn, spots: [spot_in(seen, pet)] },
-        Stop { turn: crash_turn, spots: reach },
-      )
-    ),
-    next.map(
-      seen => leg(
-        memory,
-        pet,
-        seen,
-        Stop { turn: crash_turn, spots: reach },
-        Stop { turn: seen.turn, spots: [spot_in(seen, pet)] },
-      )
-    ),
-  )
-}
+  before = last.map(seen => leg(memory, pet, seen, stop_at(seen, pet), crash))
 
-fn spot_in(sighting: Observation, pet: Pet) -> Spot {
-  sighting.whereabouts(pet) else panic("a sighting says where the pet was")
+  // If he had the pet in view as the thing fell, that one sighting settles it.
+  if last?.turn == crash_turn { return :journey(before, none) }
+  :journey(before, next.map(seen => leg(memory, pet, seen, crash, stop_at(seen, pet))))
 }
 
 // The squares from which the pet could knock something off `perch`.
 fn within_reach(pet: Pet, perch: Spot) -> List<Spot> {
-  Direction.all
-      .map(direction => perch.next(direction))
-      .filter(spot => pet.walker.can_step(spot, perch))
-    + [perch]
+  perch.neighbors().filter(spot => pet.walker.can_step(spot, perch)) + [perch]
 }
 
 // One end of a leg: the pet had to be on one of these squares on this turn.
 data Stop { turn: Size, spots: List<Spot> }
+
+fn stop_at(sighting: Observation, pet: Pet) -> Stop {
+  spot = sighting.whereabouts(pet) else panic("a sighting says where the pet was")
+  Stop { turn: sighting.turn, spots: [spot] }
+}
 
 fn leg(memory: [Observation], pet: Pet, sighting: Observation, from: Stop, to: Stop) -> Leg {
   unknown_gaps = house.gaps.filter(gap => not memory.any(seen => seen.reveals(gap)))

@@ -70,3 +70,7 @@ test "a door doesn't count as shut if he saw it open, or hasn't looked since" {
     100,
   )
 }
+
+test "a pet that he saw at the crash isn't cleared by where it turns up next" {
+  expect not is_cleared([at(10, :saw(:cat, Spot(4, 1))), at(17, :saw(:cat, sofa))], 10)
+}

@@ -10,6 +10,8 @@ pub data App {
 }
 
 pub fn App.play(edit self, action: Action) {
+  if @game.is_over() { return }
+
   @notice.clear()
   @game.play(action) catch refusal { @notice = refusal.message }
 }

@@ -1,5 +1,7 @@
 import ./house
+import ./plays { game_after }
 import ./timetable { Chore }
+import ./verdict { Conclusion }
 
 fn Game.wait_until(edit self, turn: Int) {
   while @scene.turn < turn { @play(:wait) }
@@ -30,4 +32,46 @@ test "he remembers the cat until he leaves the room, and again when she meows ne
   for _ in 0..5 { game.play(:move(:east)) }
   game.play(:meow)
   expect game.last_seen() == 139
+}
+
+fn conclusions(script: Str) -> List<Conclusion> {
+  game_after(script).owner.verdicts.map(verdict => verdict.conclusion)
+}
+
+test "she's blamed for what she breaks in front of him" {
+  expect conclusions("6l 3j 10.") == [:blames(:cat)]
+}
+
+test "he steadies what he sees teetering, and goes back to his chore" {
+  expect game_after("6l 2j").scene.placement(:clock).condition is :teetering(_)
+  game = game_after("6l 2j 20.")
+  expect game.scene.placement(:clock).condition == :standing and game.owner.at == Chore.reading.spot
+}
+
+test "a shut room clears her, if she came and went by a gap that he doesn't know" {
+  expect conclusions("50. k 6h 4h 3l 5l 60.") == [:accident]
+}
+
+test "it doesn't if he watched her use the gap" {
+  expect conclusions("k 6h 4h 3l 5l 60.") == [:blames(:cat)]
+}
+
+test "if he finds her at the scene, he searches the room and finds the gap" {
+  expect conclusions("50. k 6h 4h 60.") == [:blames(:cat)]
+}
+
+test "a crash wakes him" {
+  expect game_after("140. 6l 2j").owner.is_asleep
+  expect not game_after("140. 6l 3j").owner.is_asleep
+}
+
+test "a crash on the last turn still gets its verdict" {
+  game = game_after("351. 6l 3j")
+  expect game.is_over() and game.owner.verdicts.size == 1
+}
+
+test "a day with nothing broken is unfinished, and one with her blamed is lost" {
+  expect not game_after("359.").is_over() and game_after("360.").is_over()
+  expect outcome(game_after("360.").owner.verdicts) == :unfinished
+  expect outcome(game_after("6l 3j 10.").owner.verdicts) == :suspected
 }

@@ -40,6 +40,8 @@ pub const spots: List<Spot> = List.filled_by(width * height, i => Spot(i % width
 // Requires a square inside the outer wall, as is every square that someone can stand on.
 pub fn Spot.next(self, direction: Direction) -> Spot { Spot(@x + direction.dx, @y + direction.dy) }
 
+pub fn Spot.neighbors(self) -> List<Spot> { Direction.all.map(direction => @next(direction)) }
+
 // The number of steps between two squares if nothing were in the way.
 pub fn Spot.distance(self, other: Spot) -> Int { (@x - other.x).abs() + (@y - other.y).abs() }
 
@@ -93,6 +95,11 @@ pub fn Spot.room(self) -> Room? {
   }
 
   none
+}
+
+// Whether prints on this square count as being at the scene of a fall from `perch`.
+pub fn Spot.is_at_scene(self, perch: Spot) -> Bool {
+  @distance(perch) <= 2 and @room() == perch.room()
 }
 
 pub table Walker | top_level: Int | fits_gaps: Bool {

@@ -1,15 +1,26 @@
 // What the owner does with his turn, and what he remembers of it.
-import ./house { Spot }
+import ./house { Room, Spot, Thing, Walker }
 import ./memory { Fact, Observation }
 import ./routes { Ways }
 import ./scene { Event, Scene }
 import ./senses { Senses }
 import ./timetable { Chore }
+import ./verdict { Verdict }
+
+const turns_to_examine = 3
+
+// A crash comes first, then anything that he has seen teetering, and then his chores.
+pub type Task = investigate(Thing) | steady(Thing) | chore(Chore)
 
 pub type Owner {
   pub readonly at: Spot = Chore.reading.spot,
   pub readonly is_asleep: Bool = false,
   pub readonly memory: List<Observation> = [],
+  pub readonly verdicts: List<Verdict> = [],
+  // The crashes that he has heard and not yet judged, oldest first.
+  pub readonly unexplained: List<Thing> = [],
+  turns_examining: Size = 0,
+  to_steady: Thing? = none,
 }
 
 // He has just been around the house, and shut all the doors himself.
@@ -36,7 +47,20 @@ pub fn Owner.take_turn(edit self, edit scene: Scene) -> List<Event> {
 }
 
 fn Owner.notice(edit self, scene: Scene, events: [Event]) {
-  @remember(scene.turn, @senses().perceive(scene, events))
+  facts = @senses().perceive(scene, events)
+  @remember(scene.turn, facts)
+  for fact in facts {
+    if fact is :heard_crash(thing) { @unexplained.push(thing) }
+  }
+
+  for thing in Thing.all {
+    placement = scene.placement(thing)
+    if placement.condition is :teetering(_) and @senses().sees(scene, placement.at) {
+      @to_steady = some(@to_steady else thing)
+    }
+  }
+
+  if @to_steady is some(thing) and facts.has(:heard_crash(thing)) { @to_steady = none }
 }
 
 fn Owner.remember(edit self, turn: Size, facts: [Fact]) {
@@ -47,10 +71,47 @@ fn Owner.remember(edit self, turn: Size, facts: [Fact]) {
   }
 }
 
+pub fn Owner.task(self, turn: Size) -> Task {
+  if @unexplained.first() is some(thing) { return :investigate(thing) }
+  if @to_steady is some(thing) { return :steady(thing) }
+  :chore(timetable.chore_at(turn))
+}
+
 fn Owner.act(edit self, edit scene: Scene) {
-  chore = timetable.chore_at(scene.turn)
-  has_arrived = @walk_to([chore.spot], edit scene)
-  @is_asleep = has_arrived and chore == :nap
+  @is_asleep = false
+  match @task(scene.turn) {
+    :investigate(thing) => if @walk_to(floor_beside(scene.placement(thing).at), edit scene) {
+      @examine(thing, scene)
+    }
+    :steady(thing) => if @walk_to(floor_beside(scene.placement(thing).at), edit scene) {
+      scene.steady(thing)
+      @to_steady = none
+    }
+    :chore(chore) => if @walk_to([chore.spot], edit scene) { @is_asleep = chore == :nap }
+  }
+}
+
+fn floor_beside(perch: Spot) -> List<Spot> {
+  perch.neighbors().filter(spot => Walker.owner.can_stand(spot))
+}
+
+fn Owner.examine(edit self, thing: Thing, scene: Scene) {
+  @turns_examining += 1
+  if @turns_examining < turns_to_examine { return }
+
+  @turns_examining = 0
+  searches_room = @has_seen_cat_in(scene.placement(thing).at.room(), since: thing)
+  @remember(scene.turn, senses.examine(scene, thing, searches_room))
+  @verdicts.push(verdict.judge(@memory, thing) else panic("he has heard it and examined it"))
+  _ = @unexplained.remove(0)
+}
+
+// Finding her at the scene makes him wonder how she got in. Without this, she could sit beside a
+// wreck in a shut room and be cleared.
+fn Owner.has_seen_cat_in(self, room: Room?, since: Thing) -> Bool {
+  crash =
+    @memory.find_where(seen => seen.fact == :heard_crash(since)) else panic("he heard the crash")
+  @memory[crash..].any(seen => seen.whereabouts(:cat) is some(spot) and spot.room() == room)
 }
 
 // Takes one step, or returns true if he's already there. Opening a door takes him a turn, and he

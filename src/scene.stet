@@ -214,3 +214,8 @@ pub fn Scene.slam_door(edit self, door: Spot) {
     }
   }
 }
+
+pub fn Scene.steady(edit self, thing: Thing) {
+  edit placement = @placements[Int(thing)]
+  if placement.condition is :teetering(_) { placement.condition = :standing }
+}

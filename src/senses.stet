@@ -1,5 +1,5 @@
 // What the owner can see and hear. This is the only way from the scene into his memory.
-import ./house { Pet, Spot }
+import ./house { Pet, Spot, Thing }
 import ./memory { Fact }
 import ./scene { Event, Scene }
 
@@ -54,6 +54,21 @@ pub fn Senses.perceive(self, scene: Scene, events: [Event]) -> List<Fact> {
         and @sees(scene, scene.placement(thing).at) {
       facts.push(:saw_touch(pet, thing))
     }
+  }
+
+  facts
+}
+
+// What he finds when he stands over a wreck. If he also searches the room, he finds its gaps.
+pub fn examine(scene: Scene, thing: Thing, searches_room: Bool) -> List<Fact> {
+  perch = scene.placement(thing).at
+  var facts: List<Fact> = [:saw_wreck(thing, perch)]
+  for (pet, spot), _ in scene.prints {
+    if spot.is_at_scene(perch) { facts.push(:saw_prints(pet, spot)) }
+  }
+
+  if searches_room and perch.room() is some(room) {
+    for gap in house.gaps.filter(spot => room.touches(spot)) { facts.push(:saw_gap(gap)) }
   }
 
   facts

@@ -45,18 +45,13 @@ fn finding(memory: [Observation], pet: Pet, incident: Incident) -> Finding {
     seen.turn == examined_turn
       and seen.fact is :saw_prints(who, spot)
       and who == pet
-      and is_at_scene(spot, perch)
+      and spot.is_at_scene(perch)
   })
 
   var marks = List<Observation>()
   if touch is some(seen) { marks.push(seen) }
   if prints is some(seen) { marks.push(seen) }
   Finding { alibi: pet_alibi, marks }
-}
-
-// Whether prints on this square count as being at the scene.
-pub fn is_at_scene(spot: Spot, perch: Spot) -> Bool {
-  spot.distance(perch) <= 2 and spot.room() == perch.room()
 }
 
 // From the weakest to the strongest.
