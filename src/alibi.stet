@@ -28,9 +28,15 @@ pub fn Alibi.clears(self) -> Bool {
     or (after is some(back) and back.is_impossible())
 }
 
-pub fn Alibi.legs(self) -> List<Leg> {
+fn Alibi.legs(self) -> List<Leg> {
   :journey(before, after) = self else return []
   [before, after].filter_map(leg => leg)
+}
+
+// One impossible leg is enough to clear a pet. Otherwise he has to have considered them all.
+pub fn Alibi.deciding_legs(self) -> List<Leg> {
+  legs = @legs()
+  if legs.first_where(leg => leg.is_impossible()) is some(leg) { [leg] } else { legs }
 }
 
 // The pet's alibi for something that fell from `perch` on `crash_turn`.

@@ -15,3 +15,10 @@ pub fn App.play(edit self, action: Action) {
   @notice.clear()
   @game.play(action) catch refusal { @notice = refusal.message }
 }
+
+// The cat sits still until the day is over.
+pub fn App.end_day(edit self) {
+  while not @game.is_over() { @play(:wait) }
+}
+
+pub fn App.restart(edit self) { self = App { is_ascii: @is_ascii } }

@@ -81,7 +81,7 @@ pub fn Verdict.spares_cat(self) -> Bool { @conclusion is :blames(:dog) | :accide
 // The observations that his finding on this pet rests on, apart from the crash and the wreck.
 pub fn Finding.evidence(self) -> List<Observation> {
   var evidence = List<Observation>()
-  for leg in @alibi.legs() { evidence.extend([leg.sighting] + leg.route_evidence) }
+  for leg in @alibi.deciding_legs() { evidence.extend([leg.sighting] + leg.route_evidence) }
   evidence + @marks
 }
 

@@ -4,6 +4,7 @@ import extra/tui { Key, Style }
 import ./app { App }
 import ./board
 import ./house { Direction, Thing }
+import ./report { Tone }
 import ./timetable { Chore }
 
 table keys(direction: Direction) -> [Key; 2] {
@@ -16,6 +17,31 @@ table keys(direction: Direction) -> [Key; 2] {
 // This runs again after every key, so change the state only inside a handler.
 pub fn show(edit app: App) {
   ui.label("BLAME THE DOG", style: Style { bold: true })
+  if app.game.is_over() { end_of_day(edit app) } else { afternoon(edit app) }
+  if ui.is_pressed(:char('q')) { ui.quit() }
+}
+
+table style_of(tone: Tone) -> Style {
+  :heading   => Style { bold: true, underline: true }
+  :evidence  => Style { color: :cyan }
+  :reasoning => Style { italic: true }
+  :good_news => Style { color: :green, bold: true }
+  :bad_news  => Style { color: :red, bold: true }
+  :plain     => Style {}
+}
+
+fn end_of_day(edit app: App) {
+  ui.panel("His reasoning", height: :fill, padding: (1, 0), () => ui.scroll("report", () => {
+    for line in report.lines(app.game.owner.verdicts) {
+      ui.text(line.text, style: style_of(line.tone))
+    }
+  }))
+
+  ui.label("arrows scroll  r play again  q quit", style: Style { dim: true })
+  if ui.is_pressed(:char('r')) { app.restart() }
+}
+
+fn afternoon(edit app: App) {
   ui.row(height: :fixed(house.height), gap: 1, () => {
     ui.canvas(
       :fixed(board.columns),
@@ -26,7 +52,9 @@ pub fn show(edit app: App) {
 
   ui.text(app.notice)
   ui.spacer()
-  ui.label("arrows move  space wait  d drop  m meow  q quit", style: Style { dim: true })
+  ui.label("arrows move  space wait  d drop  m meow  e end the day  q quit", style: Style {
+    dim: true,
+  })
 
   for direction in Direction.all {
     for key in keys(direction) {
@@ -37,7 +65,7 @@ pub fn show(edit app: App) {
   if ui.is_pressed(:char(' ')) { app.play(:wait) }
   if ui.is_pressed(:char('d')) { app.play(:drop) }
   if ui.is_pressed(:char('m')) { app.play(:meow) }
-  if ui.is_pressed(:char('q')) { ui.quit() }
+  if ui.is_pressed(:char('e')) { app.end_day() }
 }
 
 fn sidebar(app: App) {

@@ -41,3 +41,8 @@ test "the sidebar shows the time, and what he'll do next" {
 test "dots mark the floor that he can see" {
   expect screen_after("").contains("##            ## . . . . . . . . . .##            ##")
 }
+
+test "e ends the day and shows his reasoning, and r starts again" {
+  expect screen_after("lllllljjje").contains("Verdict: It was the cat.")
+  expect screen_after("lllllljjjer") == screen_after("")
+}

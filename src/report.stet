@@ -1,0 +1,152 @@
+// Puts the owner's verdicts into words, for the end of the day.
+import ./alibi { Leg }
+import ./game
+import ./house { Pet, Room, Spot, Thing }
+import ./memory { Fact, Observation }
+import ./timetable
+import ./verdict { Conclusion, Verdict }
+
+pub type Tone = heading | evidence | reasoning | good_news | bad_news | plain
+pub data Line { tone: Tone, text: Text }
+
+pub fn lines(verdicts: [Verdict]) -> List<Line> {
+  var all = summary(verdicts)
+  for verdict in verdicts {
+    all.extend([Line { tone: :plain, text: "" }] + explain(verdict))
+  }
+
+  all
+}
+
+fn summary(verdicts: [Verdict]) -> List<Line> {
+  broken = verdicts.size
+  on_dog = verdicts.count(verdict => verdict.conclusion == :blames(:dog))
+  on_cat = verdicts.count(verdict => not verdict.spares_cat())
+  headline = match game.outcome(verdicts) {
+    :won => Line { tone: :good_news, text: "YOU WIN. {reward(on_dog)}" }
+    :suspected => Line {
+      tone: :bad_news,
+      text: "YOU LOSE. He's on to you, and you sleep in the shed.",
+    }
+    :unfinished => Line {
+      tone: :bad_news,
+      text: "YOU LOSE. Your name is clean, but your work isn't done.",
+    }
+  }
+
+  tally = "Broken: {broken} of {Thing.all.size}.  Blamed on the dog: {on_dog}.  Held against you: {on_cat}."
+  [headline, Line { tone: :plain, text: tally }]
+}
+
+// Only three of the things are low enough for the dog.
+table reward(blamed_on_dog: Int) -> Str {
+  0    => "Rank: Poltergeist. He's telephoning a priest."
+  1    => "Rank: Innocent Bystander. You get the warm chair."
+  2    => "Rank: Perfect Angel. There's salmon for supper."
+  else => "Rank: Criminal Mastermind. The dog's basket is yours."
+}
+
+// Lists a verdict's observations by number, and then the reasoning that cites them.
+fn explain(verdict: Verdict) -> List<Line> {
+  evidence = verdict.evidence()
+  var all: List<Line> = [Line { tone: :heading, text: "The {verdict.thing.name}" }]
+  for index, seen in evidence {
+    text = "{"[{index + 1}]".pad_start(4)} {timetable.clock(seen.turn).pad_start(5)}  {describe(seen.fact)}"
+    all.push(Line { tone: :evidence, text })
+  }
+
+  for pet in Pet.all {
+    all.push(Line { tone: :reasoning, text: reasoning(verdict, pet, evidence) })
+  }
+
+  tone: Tone = if verdict.spares_cat() { :good_news } else { :bad_news }
+  all + [Line { tone, text: "Verdict: {pronounce(verdict.conclusion)}" }]
+}
+
+pub table pronounce(conclusion: Conclusion) -> Str {
+  :blames(:cat) => "It was the cat."
+  :blames(:dog) => "It was the dog. Bad dog!"
+  :accident     => "Neither could have done it. It must have been an accident."
+  :undecided    => "It could have been either, so the cat isn't in the clear."
+}
+
+table pronoun(pet: Pet) -> Str {
+  :cat => "she"
+  :dog => "he"
+}
+
+fn reasoning(verdict: Verdict, pet: Pet, evidence: [Observation]) -> Text {
+  finding = verdict.finding(pet)
+  if finding.alibi == :cannot_climb {
+    return "The {pet.name}: I know that {pronoun(pet)} can't climb that high {cite([verdict.wreck], evidence)}. Cleared."
+  }
+
+  arguments = finding.alibi.deciding_legs().map(leg => argue(leg, pet, verdict, evidence))
+  marks = finding.marks.map(mark => {
+    clue = if mark.fact is :saw_prints(_, _) { "left prints there" } else { "was seen to knock it" }
+    "And {pronoun(pet)} {clue} {cite([mark], evidence)}."
+  })
+
+  ending = if finding.alibi.clears() { "Cleared." } else { "Not cleared." }
+  "The {pet.name}: {(arguments + marks).join(" ")} {ending}"
+}
+
+fn argue(leg: Leg, pet: Pet, verdict: Verdict, evidence: [Observation]) -> Text {
+  spot = leg.sighting.whereabouts(pet) else panic("a sighting says where the pet was")
+  number = cite([leg.sighting], evidence)
+  (sighting, thing) = ("{place(spot)} {number}", "the {verdict.thing.name}")
+  is_before = leg.sighting.turn <= verdict.crash.turn
+  (from, to) = if is_before { (sighting, thing) } else { (thing, sighting) }
+  given = if leg.route_evidence.is_empty() {
+    ""
+  } else {
+    ", given {cite(leg.route_evidence, evidence)}"
+  }
+
+  needed = leg.turns_needed else return "I know of no route from {from} to {to}{given}."
+  if needed == 0 {
+    return "I know that {pronoun(pet)} was within reach of it {number}."
+  }
+
+  turns = needed.with_noun("turn", "turns")
+  had = if leg.turns_had == 0 { "no time at all" } else { "{leg.turns_had}" }
+  "My shortest route from {from} to {to} takes {turns}{given}, and {pronoun(pet)} had {had}."
+}
+
+fn cite(cited: [Observation], evidence: [Observation]) -> Text {
+  numbers =
+    cited.map(seen => 1 + (evidence.find(seen) else panic("a verdict lists all that it cites")))
+  numbers.map(number => "[{number}]").join("")
+}
+
+fn describe(fact: Fact) -> Text {
+  match fact {
+    :saw(pet, spot) => "I saw the {pet.name} in {place(spot)}."
+    :heard(pet, spot) => "I heard the {pet.name} in {place(spot)}."
+    :saw_door(spot, is_open) =>
+      "I saw that the {room_off_hall(spot).title} door was {if is_open { "open" } else { "shut" }}."
+    :saw_touch(pet, thing) => "I saw the {pet.name} knock the {thing.name}."
+    :saw_prints(pet, spot) => "I found the {pet.name}'s prints in {place(spot)}."
+    :saw_gap(spot) => "I searched, and found {place(spot)}."
+    :saw_wreck(thing, perch) =>
+      "I found that the {thing.name} fell from {furniture(perch)} in {place(perch)}."
+    :heard_crash(thing) => "I heard the {thing.name} smash."
+  }
+}
+
+fn furniture(perch: Spot) -> Str {
+  if perch.tile() == :high { "a high shelf" } else { "a low table" }
+}
+
+pub fn place(spot: Spot) -> Text {
+  if spot.room() is some(room) { return "the {room.title}" }
+  if spot.tile() != :gap { return "the {room_off_hall(spot).title} doorway" }
+
+  rooms = Room.all.filter(room => room.touches(spot))
+  "the gap between the {rooms.map(room => "{room.title}").join(" and the ")}"
+}
+
+fn room_off_hall(doorway: Spot) -> Room {
+  Room.all.first_where(room => room != :hall and room.touches(doorway))
+    else panic("every doorway joins a room to the hall")
+}
