@@ -1,5 +1,7 @@
 // One afternoon, a turn at a time.
+import ./alibi
 import ./house { Thing }
+import ./memory { Observation }
 import ./owner { Owner }
 import ./scene { Action, Event, Scene }
 import ./timetable
@@ -38,6 +40,20 @@ fn Game.pass_turn(edit self, action: Action) {
 
 pub fn Game.is_over(self) -> Bool {
   @scene.turn >= timetable.last_turn or @owner.verdicts.size == Thing.all.size
+}
+
+pub type Forecast = no_alibi | alibi_for(turns: Int) | no_route
+
+// For how many of the coming turns this thing could fall with the cat cleared, if he learned
+// nothing more of her. It supposes that he'll find the doors as they are now.
+pub fn Game.forecast(self, thing: Thing) -> Forecast {
+  turn = @scene.turn + 1
+  looks =
+    house.doors.map(door => Observation { turn, fact: :saw_door(door, not @scene.is_shut(door)) })
+  cat_alibi = alibi.of(@owner.memory + looks, :cat, @scene.placement(thing).at, turn)
+  :journey(some(leg), _) = cat_alibi else panic("she can climb anything, and he sees her at noon")
+  needed = leg.turns_needed else return :no_route
+  if leg.is_impossible() { :alibi_for(needed - leg.turns_had) } else { :no_alibi }
 }
 
 pub fn outcome(verdicts: [Verdict]) -> Outcome {

@@ -75,3 +75,15 @@ test "a day with nothing broken is unfinished, and one with her blamed is lost" 
   expect outcome(game_after("360.").owner.verdicts) == :unfinished
   expect outcome(game_after("6l 3j 10.").owner.verdicts) == :suspected
 }
+
+test "the forecast counts down while she's out of his sight" {
+  expect game_after("45.").forecast(:clock) == :alibi_for(5)
+  expect game_after("49.").forecast(:clock) == :alibi_for(1)
+  expect game_after("50.").forecast(:clock) == :no_alibi
+}
+
+test "the forecast knows that opening a door ends a shut room's alibi" {
+  to_the_study_door = "60. h 5j 8h"
+  expect game_after(to_the_study_door).forecast(:ship) == :no_route
+  expect game_after(to_the_study_door + "k").forecast(:ship) == :no_alibi
+}

@@ -3,9 +3,9 @@ import extra/term_ui as ui
 import extra/tui { Key, Style }
 import ./app { App }
 import ./board
-import ./house { Direction, Thing }
+import ./house { Direction }
 import ./report { Tone }
-import ./timetable { Chore }
+import ./sidebar
 
 table keys(direction: Direction) -> [Key; 2] {
   :north => [:up, :char('k')]
@@ -47,7 +47,7 @@ fn afternoon(edit app: App) {
       :fixed(board.columns),
       draw: (edit frame) => board.draw(edit frame, app.game, app.is_ascii),
     )
-    ui.column(width: :fill, () => sidebar(app))
+    ui.column(width: :fill, () => sidebar.show(app.game, app.is_ascii))
   })
 
   ui.text(app.notice)
@@ -66,38 +66,4 @@ fn afternoon(edit app: App) {
   if ui.is_pressed(:char('d')) { app.play(:drop) }
   if ui.is_pressed(:char('m')) { app.play(:meow) }
   if ui.is_pressed(:char('e')) { app.end_day() }
-}
-
-fn sidebar(app: App) {
-  turn = app.game.scene.turn
-  ui.label("{timetable.clock(turn)}   {timetable.last_turn - turn} turns left", style: Style {
-    bold: true,
-  })
-
-  ui.label("")
-  thing_list(app)
-  ui.label("")
-  chore_list(turn)
-}
-
-fn chore_list(turn: Size) {
-  current = timetable.chore_at(turn)
-  ui.label("His afternoon", style: Style { bold: true })
-  for chore in Chore.all[Int(current)..].first_items(3) {
-    ui.label("{timetable.clock(chore.start).pad_start(5)} {chore.title}", style: Style {
-      dim: chore != current,
-    })
-  }
-}
-
-fn thing_list(app: App) {
-  for thing in Thing.all {
-    status = match app.game.scene.placement(thing).condition {
-      :standing => ""
-      :teetering(_) => "teetering"
-      :broken(_) => "broken"
-    }
-
-    ui.label("{board.sprite_of(thing).glyph(app.is_ascii)} {thing.name.pad_end(7)}{status}")
-  }
 }

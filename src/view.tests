@@ -27,9 +27,9 @@ test "a refused move says why, until the next move" {
 
 test "a thing that's knocked off leaves a wreck" {
   to_the_edge = "hjjjjjhj  hhh"  // She waits for the dog to get out of the way.
-  expect screen_after(to_the_edge).contains("Va vase   teetering")
+  expect screen_after(to_the_edge).contains("Va vase!")
   expect screen_after(to_the_edge + "h").contains("**--@@--")
-  expect screen_after(to_the_edge + "h").contains("Va vase   broken")
+  expect screen_after(to_the_edge + "h").contains("Va vase    CRASH!")
 }
 
 test "the sidebar shows the time, and what he'll do next" {
@@ -45,4 +45,12 @@ test "dots mark the floor that he can see" {
 test "e ends the day and shows his reasoning, and r starts again" {
   expect screen_after("lllllljjje").contains("Verdict: It was the cat.")
   expect screen_after("lllllljjjer") == screen_after("")
+}
+
+test "the sidebar follows a crash from the alibi to the verdict" {
+  expect screen_after("").contains("He can see you.")
+    and screen_after("").contains("Cl clock   alibi for 5")
+  expect screen_after(" ".repeat(50)).contains("Last noticed at 12:45.")
+  expect screen_after("lllllljjj").contains("He heard the clock fall!")
+  expect screen_after("lllllljjj       ").contains("Cl clock   x you're blamed")
 }
