@@ -1,7 +1,7 @@
 // Whether a pet could have been at a crash, going by the owner's memory and the plan of the house.
 // This module never sees the scene.
 import ./house { Pet, Spot }
-import ./memory { Observation }
+import ./memory { Observation, knows_gap }
 import ./routes { Ways }
 
 // A journey that the pet would have had to make: to the crash from where he last knew it to be, or
@@ -67,7 +67,7 @@ fn stop_at(sighting: Observation, pet: Pet) -> Stop {
 }
 
 fn leg(memory: [Observation], pet: Pet, sighting: Observation, from: Stop, to: Stop) -> Leg {
-  unknown_gaps = house.gaps.filter(gap => not memory.any(seen => seen.reveals(gap)))
+  unknown_gaps = house.gaps.filter(gap => not knows_gap(memory, gap))
   shut_doors =
     house.doors.filter(door => shut_throughout(memory, door, from.turn, to.turn) is not none)
   ways = Ways { walker: pet.walker, blocked: unknown_gaps + shut_doors }

@@ -2,6 +2,7 @@
 import extra/tui { Color, Frame, Style }
 import ./game { Game }
 import ./house { Room, Spot, Thing, Tile }
+import ./memory
 
 pub const columns = 2 * house.width
 
@@ -58,6 +59,7 @@ table lit_look(tile: Tile) -> Look {
 }
 
 const shut_door = Look { glyph: "[]", color: 232, background: 179 }
+const known_gap = Look { glyph: "><", color: 203, background: 236 }
 const basket = Look { glyph: "\\/", color: 174, background: 52 }
 const teetering_background: u8 = 160
 
@@ -91,6 +93,7 @@ fn sprite_at(game: Game, spot: Spot) -> Sprite? {
 fn ground_at(game: Game, spot: Spot) -> Look {
   scene = game.scene
   if scene.is_shut(spot) { return shut_door }
+  if spot.tile() == :gap and memory.knows_gap(game.owner.memory, spot) { return known_gap }
   if spot == house.dog_basket { return basket }
 
   ground = if game.owner.senses().sees(scene, spot) {

@@ -28,3 +28,5 @@ pub fn Observation.reveals(self, gap: Spot) -> Bool {
     else => false
   }
 }
+
+pub fn knows_gap(memory: [Observation], gap: Spot) -> Bool { memory.any(seen => seen.reveals(gap)) }

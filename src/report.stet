@@ -59,8 +59,11 @@ fn explain(verdict: Verdict) -> List<Line> {
     all.push(Line { tone: :reasoning, text: reasoning(verdict, pet, evidence) })
   }
 
-  tone: Tone = if verdict.spares_cat() { :good_news } else { :bad_news }
-  all + [Line { tone, text: "Verdict: {pronounce(verdict.conclusion)}" }]
+  all + [Line { tone: tone_of(verdict), text: "Verdict: {pronounce(verdict.conclusion)}" }]
+}
+
+pub fn tone_of(verdict: Verdict) -> Tone {
+  if verdict.spares_cat() { :good_news } else { :bad_news }
 }
 
 pub table pronounce(conclusion: Conclusion) -> Str {

@@ -27,7 +27,13 @@ pub data Animal { at: Spot, muddy_steps: Size = 0 }
 pub type Cause = paw | tail | slam
 
 // Something that happened this turn, which the player is told of and the owner may notice.
-pub type Event = nudged(Thing) | fell(Thing, Cause) | took_sausage | dog_eats | meowed
+pub type Event =
+  | nudged(Thing)
+  | fell(Thing, Cause)
+  | steadied(Thing)
+  | took_sausage
+  | dog_eats
+  | meowed
 
 // Which pet touched which thing, if that's what happened.
 pub fn Event.toucher(self) -> (Pet, Thing)? {
@@ -216,6 +222,8 @@ pub fn Scene.slam_door(edit self, door: Spot) {
 }
 
 pub fn Scene.steady(edit self, thing: Thing) {
-  edit placement = @placements[Int(thing)]
-  if placement.condition is :teetering(_) { placement.condition = :standing }
+  if @placement(thing).condition is :teetering(_) {
+    @placements[Int(thing)].condition = :standing
+    @events.push(:steadied(thing))
+  }
 }

@@ -7,6 +7,8 @@ import ./house { Direction }
 import ./report { Tone }
 import ./sidebar
 
+const news_rows = 5
+
 table keys(direction: Direction) -> [Key; 2] {
   :north => [:up, :char('k')]
   :east  => [:right, :char('l')]
@@ -18,6 +20,7 @@ table keys(direction: Direction) -> [Key; 2] {
 pub fn show(edit app: App) {
   ui.label("BLAME THE DOG", style: Style { bold: true })
   if app.game.is_over() { end_of_day(edit app) } else { afternoon(edit app) }
+  if ui.is_pressed(:char('u')) { app.undo() }
   if ui.is_pressed(:char('q')) { ui.quit() }
 }
 
@@ -37,7 +40,7 @@ fn end_of_day(edit app: App) {
     }
   }))
 
-  ui.label("arrows scroll  r play again  q quit", style: Style { dim: true })
+  ui.label("arrows scroll  u undo  r play again  q quit", style: Style { dim: true })
   if ui.is_pressed(:char('r')) { app.restart() }
 }
 
@@ -50,9 +53,10 @@ fn afternoon(edit app: App) {
     ui.column(width: :fill, () => sidebar.show(app.game, app.is_ascii))
   })
 
-  ui.text(app.notice)
   ui.spacer()
-  ui.label("arrows move  space wait  d drop  m meow  e end the day  q quit", style: Style {
+  for line in app.news.last_items(news_rows) { ui.label(line.text, style: style_of(line.tone)) }
+  ui.label(app.notice, style: Style { color: :yellow })
+  ui.label("arrows move  space wait  d drop  m meow  u undo  e end the day  q quit", style: Style {
     dim: true,
   })
 

@@ -54,3 +54,23 @@ test "the sidebar follows a crash from the alibi to the verdict" {
   expect screen_after("lllllljjj").contains("He heard the clock fall!")
   expect screen_after("lllllljjj       ").contains("Cl clock   x you're blamed")
 }
+
+test "the news tells her what he has noticed" {
+  screen = screen_after("lllllljjj       ")
+  expect screen.contains("12:07  You nudge the clock along. He saw that.")
+  expect screen.contains("12:16  \"It was the cat.\"")
+  expect screen_after("m").contains("he hears where you are")
+  expect screen_after(" ".repeat(60) + "m").contains("too far away to hear")
+}
+
+test "a gap that he has found is announced, and drawn differently" {
+  screen = screen_after("khhhhh")
+  expect screen.contains("12:05  He now knows about the gap between the study and the living room.")
+  expect screen.contains("@@><")
+}
+
+test "u takes back a turn, or the ending of the day, and a refused move isn't a turn" {
+  expect screen_after("lllllljjjuu") == screen_after("llllllj")
+  expect screen_after("llllllje" + "u") == screen_after("llllllj")
+  expect screen_after("kku") == screen_after("") and screen_after("uu") == screen_after("")
+}

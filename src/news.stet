@@ -1,0 +1,61 @@
+// What the player is told as the afternoon goes on.
+import ./game { Game }
+import ./house { Thing }
+import ./memory { knows_gap }
+import ./report { Line }
+import ./scene { Event }
+import ./timetable
+
+// The news of the turn that led from one game to the other.
+pub fn between(before: Game, after: Game) -> List<Line> {
+  var lines = after.events.map(event => tell(event, after))
+  for gap in house.gaps {
+    if knows_gap(after.owner.memory, gap) and not knows_gap(before.owner.memory, gap) {
+      lines.push(Line { tone: :bad_news, text: "He now knows about {report.place(gap)}." })
+    }
+  }
+
+  for verdict in after.owner.verdicts[before.owner.verdicts.size..] {
+    lines.push(Line {
+      tone: report.tone_of(verdict),
+      text: "\"{report.pronounce(verdict.conclusion)}\"",
+    })
+  }
+
+  time = timetable.clock(after.scene.turn).pad_start(5)
+  lines.map(line => Line { ..line, text: "{time}  {line.text}" })
+}
+
+fn tell(event: Event, game: Game) -> Line {
+  text = describe(event, game)
+  if event.toucher() is some((:cat, thing))
+      and game.owner.memory.last_where(seen => seen.fact == :saw_touch(:cat, thing))?.turn
+        == game.scene.turn {
+    return Line { tone: :bad_news, text: "{text} He saw that." }
+  }
+
+  Line { tone: :plain, text }
+}
+
+fn describe(event: Event, game: Game) -> Text {
+  match event {
+    :nudged(thing) if has_slid(thing, game) => "You nudge the {thing.name} along."
+    :nudged(thing) => "The {thing.name} teeters on the edge."
+    :fell(thing, :paw) => "CRASH! You send the {thing.name} over."
+    :fell(thing, :tail) => "CRASH! The dog's tail sweeps the {thing.name} off."
+    :fell(thing, :slam) => "CRASH! The slam of the door shakes the {thing.name} off."
+    :steadied(thing) => "He tuts, and moves the {thing.name} back from the edge."
+    :took_sausage => "You pick up a sausage."
+    :dog_eats => "The dog wolfs down the sausage, wagging wildly."
+    :meowed if is_heard(game) => "You meow, and he hears where you are."
+    :meowed => "You meow, but he's too far away to hear."
+  }
+}
+
+fn has_slid(thing: Thing, game: Game) -> Bool {
+  game.scene.placement(thing).condition == :standing and not game.events.has(:steadied(thing))
+}
+
+fn is_heard(game: Game) -> Bool {
+  game.owner.memory.last_where(seen => seen.fact is :heard(_, _))?.turn == game.scene.turn
+}
