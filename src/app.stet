@@ -6,6 +6,7 @@ import ./scene { Action }
 
 pub data App {
   is_ascii: Bool = false,
+  shows_help: Bool = false,
   game: Game = Game.new(),
   news: List<Line> = [],
   // Why the last key did nothing.

@@ -1,5 +1,5 @@
 // Draws the house from above. Each square is two columns wide, so that it looks square.
-import extra/tui { Color, Frame, Style }
+import extra/tui { Frame, Run, Style }
 import ./game { Game }
 import ./house { Room, Spot, Thing, Tile }
 import ./memory
@@ -34,10 +34,24 @@ pub fn Sprite.glyph(self, is_ascii: Bool) -> Str {
   if is_ascii { @ascii } else { @emoji }
 }
 
-// The colors are from the terminal's palette of 256. Each tile can be told by its glyph alone.
-data Look { glyph: Str, color: u8, background: u8 }
+pub fn Sprite.run(self, is_ascii: Bool, background: u8 = 233) -> Run {
+  Run {
+    text: @glyph(is_ascii),
+    style: Style { color: :numbered(@color), background: :numbered(background), bold: true },
+  }
+}
 
-table look(tile: Tile) -> Look {
+// The colors are from the terminal's palette of 256. Each tile can be told by its glyph alone.
+pub data Look { glyph: Str, color: u8, background: u8 }
+
+pub fn Look.run(self) -> Run {
+  Run {
+    text: @glyph,
+    style: Style { color: :numbered(@color), background: :numbered(@background) },
+  }
+}
+
+pub table look(tile: Tile) -> Look {
   :wall  => Look { glyph: "##", color: 240, background: 240 }
   :gap   => Look { glyph: "()", color: 87, background: 236 }
   :door  => Look { glyph: "/ ", color: 179, background: 233 }
@@ -48,7 +62,7 @@ table look(tile: Tile) -> Look {
 }
 
 // How a tile looks while the owner can see it.
-table lit_look(tile: Tile) -> Look {
+pub table lit_look(tile: Tile) -> Look {
   :wall  => look(:wall)
   :gap   => Look { ..look(:gap), background: 58 }
   :door  => Look { glyph: "/.", color: 179, background: 58 }
@@ -58,7 +72,7 @@ table lit_look(tile: Tile) -> Look {
   :high  => Look { glyph: "==", color: 195, background: 32 }
 }
 
-const shut_door = Look { glyph: "[]", color: 232, background: 179 }
+pub const shut_door = Look { glyph: "[]", color: 232, background: 179 }
 const known_gap = Look { glyph: "><", color: 203, background: 236 }
 const basket = Look { glyph: "\\/", color: 174, background: 52 }
 const teetering_background: u8 = 160
@@ -112,14 +126,13 @@ fn ground_at(game: Game, spot: Spot) -> Look {
 pub fn draw(edit frame: Frame, game: Game, is_ascii: Bool) {
   for spot in house.spots {
     ground = ground_at(game, spot)
-    background = Color.numbered(ground.background)
-    if sprite_at(game, spot) is some(sprite) {
-      style = Style { color: :numbered(sprite.color), background, bold: true }
-      frame.put(2 * spot.x, spot.y, sprite.glyph(is_ascii), style)
+    run = if sprite_at(game, spot) is some(sprite) {
+      sprite.run(is_ascii, ground.background)
     } else {
-      style = Style { color: :numbered(ground.color), background }
-      frame.put(2 * spot.x, spot.y, ground.glyph, style)
+      ground.run()
     }
+
+    frame.put(2 * spot.x, spot.y, run.text, run.style)
   }
 
   label = Style { color: :numbered(253), background: :numbered(look(:wall).background) }

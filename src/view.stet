@@ -3,6 +3,7 @@ import extra/term_ui as ui
 import extra/tui { Key, Style }
 import ./app { App }
 import ./board
+import ./help
 import ./house { Direction }
 import ./report { Tone }
 import ./sidebar
@@ -19,9 +20,25 @@ table keys(direction: Direction) -> [Key; 2] {
 // This runs again after every key, so change the state only inside a handler.
 pub fn show(edit app: App) {
   ui.label("BLAME THE DOG", style: Style { bold: true })
-  if app.game.is_over() { end_of_day(edit app) } else { afternoon(edit app) }
-  if ui.is_pressed(:char('u')) { app.undo() }
+  if app.shows_help {
+    help_page(edit app)
+  } else {
+    if app.game.is_over() { end_of_day(edit app) } else { afternoon(edit app) }
+    if ui.is_pressed(:char('u')) { app.undo() }
+    if ui.is_pressed(:char('?')) { app.shows_help = true }
+  }
+
   if ui.is_pressed(:char('q')) { ui.quit() }
+}
+
+fn key_line(text: Str) { ui.label(text, style: Style { dim: true }) }
+
+fn help_page(edit app: App) {
+  help.show(app.is_ascii)
+  key_line("space play  q quit")
+  for key in [Key.char(' '), :enter, :escape, :char('?')] {
+    if ui.is_pressed(key) { app.shows_help = false }
+  }
 }
 
 table style_of(tone: Tone) -> Style {
@@ -40,7 +57,7 @@ fn end_of_day(edit app: App) {
     }
   }))
 
-  ui.label("arrows scroll  u undo  r play again  q quit", style: Style { dim: true })
+  key_line("arrows scroll  u undo  r play again  q quit")
   if ui.is_pressed(:char('r')) { app.restart() }
 }
 
@@ -56,9 +73,7 @@ fn afternoon(edit app: App) {
   ui.spacer()
   for line in app.news.last_items(news_rows) { ui.label(line.text, style: style_of(line.tone)) }
   ui.label(app.notice, style: Style { color: :yellow })
-  ui.label("arrows move  space wait  d drop  m meow  u undo  e end the day  q quit", style: Style {
-    dim: true,
-  })
+  key_line("arrows move  space wait  d drop  m meow  u undo  e end the day  ? help  q quit")
 
   for direction in Direction.all {
     for key in keys(direction) {

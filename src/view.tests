@@ -74,3 +74,17 @@ test "u takes back a turn, or the ending of the day, and a refused move isn't a 
   expect screen_after("llllllje" + "u") == screen_after("llllllj")
   expect screen_after("kku") == screen_after("") and screen_after("uu") == screen_after("")
 }
+
+test "the help fits on one screen, and takes no turns" {
+  expect screen_after("?").contains("Break all five") and screen_after("?").contains("in his sight")
+  expect screen_after("l?lu" + each(" ", "\r", "?")) == screen_after("l")
+}
+
+test "any keys can be pressed on a screen of any size" (columns: u8, rows: u8, choices: List<u8>) {
+  var app = App {}, session = ui.Session.new((Int(columns), Int(rows)))
+  for choice in choices.first_items(30) {
+    _ = session.render((edit provider) => with ui.View = edit provider { show(edit app) })
+    events = session.active_events()
+    session.send_event(events[choice % events.size])
+  }
+}

@@ -29,8 +29,8 @@ fn main() {
   :started(child) = exec.start(program, options) else panic("it didn't start")
   terminal = Exec.stream(child, :input) else panic("it has no terminal")
   var screen = tui.Pane.new(80, 24, 0)
-  wait_for(terminal, edit screen, "BLAME THE DOG")
-  terminal.add("kk".bytes)
+  wait_for(terminal, edit screen, "Break all five")
+  terminal.add(" kk".bytes)
   wait_for(terminal, edit screen, "That's a wall.")
   terminal.add("q".bytes)
 

@@ -1,0 +1,68 @@
+// The page that opens the game and explains it.
+import extra/term_ui as ui
+import extra/tui { Run, Style }
+import ./board { Sprite }
+import ./house { Thing, Tile }
+
+const story = """
+  Break all five precious things by six o'clock, and be in the clear for every one. Walk into a thing to nudge it. At an edge it teeters, and then it falls.
+  """
+
+const reasoning = """
+  After a crash your owner thinks of where he last saw each pet, and where he saw it next. He clears a pet if the shortest route he knows takes more turns than it had. If he can clear neither, he looks for prints.
+  """
+
+const tricks: List<Text> = [
+  "He doesn't know the gaps in the walls. Don't be seen in one, or at a wreck.",
+  "A meow tells him where you are from ten squares away, even through walls.",
+  "The dog comes for a dropped sausage, if you've opened the doors. As he eats, his tail sweeps off whatever teeters on a low table right beside him.",
+  "Your owner slams doors, which shakes off whatever teeters within four squares. But if he sees a thing teetering, he puts it right.",
+  "Mud leaves prints, the dog's too. Wait a turn to wash your paws.",
+]
+
+pub fn show(is_ascii: Bool) {
+  ui.scroll("help", () => {
+    ui.text(story)
+    ui.label("")
+    ui.text(reasoning)
+    ui.label("")
+    for trick in tricks {
+      ui.row(() => {
+        ui.label("- ", width: :fixed(2))
+        ui.text(trick, width: :fill)
+      })
+    }
+
+    ui.label("")
+    legend(is_ascii)
+  })
+}
+
+fn legend(is_ascii: Bool) {
+  cast: List<(Sprite, Str)> = [
+    (:cat, "you"),
+    (:owner, "owner"),
+    (:dog, "dog"),
+    (:sausage, "sausage"),
+    (:cat_prints, "your prints"),
+    (:dog_prints, "his prints"),
+  ]
+  ui.styled_text(cast.flat_map(((sprite, name)) => entry(sprite.run(is_ascii), name)))
+  ui.styled_text(
+    Thing.all.flat_map(thing => entry(board.sprite_of(thing).run(is_ascii), thing.name))
+  )
+
+  tiles: List<(Tile, Str)> = [
+    (:low, "low"),
+    (:high, "high (climb from low)"),
+    (:gap, "gap"),
+    (:mud, "mud"),
+  ]
+  ui.styled_text(
+    tiles.flat_map(((tile, name)) => entry(board.look(tile).run(), name))
+      + entry(board.shut_door.run(), "door")
+      + entry(board.lit_look(:floor).run(), "in his sight")
+  )
+}
+
+fn entry(symbol: Run, name: Str) -> List<Run> { [symbol, Run { text: " {name}  " }] }
