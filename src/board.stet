@@ -99,6 +99,7 @@ fn sprite_at(game: Game, spot: Spot) -> Sprite? {
   if scene.thing_at(spot) is some(thing) { return sprite_of(thing) }
   if scene.sausages.has(spot) { return :sausage }
   if scene.has_wreck_at(spot) { return :wreck }
+  if scene.is_shut(spot) { return none }  // Prints in a doorway mustn't hide that the door is shut.
   if scene.prints.has((:cat, spot)) { return :cat_prints }
   if scene.prints.has((:dog, spot)) { return :dog_prints }
   none

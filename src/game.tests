@@ -87,3 +87,23 @@ test "the forecast knows that opening a door ends a shut room's alibi" {
   expect game_after(to_the_study_door).forecast(:ship) == :no_route
   expect game_after(to_the_study_door + "k").forecast(:ship) == :no_alibi
 }
+
+test "the day can be won, with the dog blamed for all that he can reach" {
+  game = game_after(plays.best_day)
+  expect game.is_over() and outcome(game.owner.verdicts) == :won
+  expect game.owner.verdicts.map(verdict => (verdict.thing, verdict.conclusion)) == [
+    (:trophy, :blames(:dog)),
+    (:vase, :blames(:dog)),
+    (:clock, :accident),
+    (:teacup, :blames(:dog)),
+    (:ship, :accident),
+  ]
+  expect game == game_after(plays.best_day)
+}
+
+test "four things aren't enough, and nor is a verdict that leaves her in doubt" {
+  var verdicts = game_after(plays.best_day).owner.verdicts
+  expect outcome(verdicts[..4]) == :unfinished
+  verdicts[each(0..5)].conclusion = :undecided
+  expect outcome(verdicts) == :suspected
+}

@@ -32,3 +32,13 @@ pub fn game_after(script: Str) -> Game {
   for key in keys(script).chars { game.play(action(key)) }
   game
 }
+
+// The dog wags the trophy off, and leaves muddy prints in the bedroom.
+pub const trophy_job = "h 5j 8h 4j 4l 2j 2h k 2h 5k 17l . 3k l k 3l d 3h 3j 4h . 4j 22."
+
+pub const best_day = trophy_job
+  + "4k 5h 5k 7l 2j 4h 2j 2m 3h 2j h j 10."  // The clock is left teetering.
+  + "4h"  // She breaks the vase among the dog's prints. He comes out, and his slam fells the clock.
+  + "k 5h 4j 4l 2j 4h 6k 13l 3j 2h j d"  // The second sausage goes beside the teacup.
+  + "2l 3k 5h 6k 2h 12m"  // She meows through the study wall as it falls.
+  + "7h 5l 35."  // He has left the study and shut it, so she goes in by the gap for the ship.

@@ -132,7 +132,7 @@ fn describe(fact: Fact) -> Text {
     :saw_prints(pet, spot) => "I found the {pet.name}'s prints in {place(spot)}."
     :saw_gap(spot) => "I searched, and found {place(spot)}."
     :saw_wreck(thing, perch) =>
-      "I found that the {thing.name} fell from {furniture(perch)} in {place(perch)}."
+      "I found the {thing.name} below {furniture(perch)} in {place(perch)}."
     :heard_crash(thing) => "I heard the {thing.name} smash."
   }
 }

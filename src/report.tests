@@ -14,7 +14,7 @@ test "a verdict lists its observations, and the reasoning cites them" {
      [2] 12:45  I saw that the study door was shut.
      [3]  1:01  I heard the ship smash.
      [4]  1:03  I saw that the study door was shut.
-     [5]  1:35  I found that the ship fell from a high shelf in the study.
+     [5]  1:35  I found the ship below a high shelf in the study.
     The cat: I know of no route from the living room [1] to the ship, given [2][4]. Cleared.
     The dog: I know that he can't climb that high [5]. Cleared.
     Verdict: Neither could have done it. It must have been an accident.

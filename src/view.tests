@@ -1,5 +1,7 @@
 // A Session runs the view with no terminal.
 
+import ./plays
+
 // Returns the text on an 80 by 24 screen after these keys are typed.
 fn screen_after(keys: Str, is_ascii: Bool = true) -> Text {
   var app = App { is_ascii }, session = ui.Session.new((80, 24))
@@ -87,4 +89,14 @@ test "any keys can be pressed on a screen of any size" (columns: u8, rows: u8, c
     events = session.active_events()
     session.send_event(events[choice % events.size])
   }
+}
+
+test "a door that's shut over prints still looks shut" {
+  expect screen_after(plays.keys(plays.trophy_job + "15.")).contains("hall ######[]###")
+}
+
+test "a winning day ends in a report that scrolls to the last verdict" {
+  winning_keys = plays.keys(plays.best_day)
+  expect screen_after(winning_keys).contains("YOU WIN. Rank: Criminal Mastermind.")
+  expect screen_after(winning_keys + "\x1b[F").contains("I heard the ship smash.")
 }

@@ -32,6 +32,8 @@ fn main() {
   wait_for(terminal, edit screen, "Break all five")
   terminal.add(" kk".bytes)
   wait_for(terminal, edit screen, "That's a wall.")
+  terminal.add("lllllljjjje".bytes)
+  wait_for(terminal, edit screen, "Verdict: It was the cat.")
   terminal.add("q".bytes)
 
   // Read to the end, since it can't end while the terminal's buffer is full.
