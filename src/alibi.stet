@@ -39,8 +39,29 @@ pub fn Alibi.deciding_legs(self) -> List<Leg> {
   if legs.first_where(leg => leg.is_impossible()) is some(leg) { [leg] } else { legs }
 }
 
+// The pet can climb there, and had time both to get there and to get to where it turned up next.
+pub spec fn had_the_chance(memory: [Observation], pet: Pet, perch: Spot, crash_turn: Size) -> Bool {
+  crash = Stop { turn: crash_turn, spots: within_reach(pet, perch) }
+  last = memory.last_where(seen => seen.turn <= crash_turn and seen.whereabouts(pet) is not none)
+  next = memory.first_where(seen => seen.turn >= crash_turn and seen.whereabouts(pet) is not none)
+  pet.walker.can_stand(perch)
+    and (if last is some(seen) { could_travel(memory, pet, stop_at(seen, pet), crash) })
+    and (if last?.turn != crash_turn and next is some(seen) {
+      could_travel(memory, pet, crash, stop_at(seen, pet))
+    })
+}
+
+pub spec fn Alibi.rests_on(self, memory: [Observation]) -> Bool {
+  every leg in @legs() {
+    memory.has(leg.sighting) and every seen in leg.route_evidence { memory.has(seen) }
+  }
+}
+
 // The pet's alibi for something that fell from `perch` on `crash_turn`.
 pub fn of(memory: [Observation], pet: Pet, perch: Spot, crash_turn: Size) -> Alibi {
+  claim result.clears() == not had_the_chance(memory, pet, perch, crash_turn)
+  claim result.rests_on(memory)
+
   if not pet.walker.can_stand(perch) { return :cannot_climb }
 
   crash = Stop { turn: crash_turn, spots: within_reach(pet, perch) }
@@ -66,11 +87,27 @@ fn stop_at(sighting: Observation, pet: Pet) -> Stop {
   Stop { turn: sighting.turn, spots: [spot] }
 }
 
-fn leg(memory: [Observation], pet: Pet, sighting: Observation, from: Stop, to: Stop) -> Leg {
+// The ways through the house that he believes were open to the pet between two turns.
+fn known_ways(memory: [Observation], pet: Pet, from_turn: Size, to_turn: Size) -> Ways {
   unknown_gaps = house.gaps.filter(gap => not knows_gap(memory, gap))
   shut_doors =
-    house.doors.filter(door => shut_throughout(memory, door, from.turn, to.turn) is not none)
-  ways = Ways { walker: pet.walker, blocked: unknown_gaps + shut_doors }
+    house.doors.filter(door => shut_throughout(memory, door, from_turn, to_turn) is not none)
+  Ways { walker: pet.walker, blocked: unknown_gaps + shut_doors }
+}
+
+// Whether any route that he knows of fits in the turns between two stops.
+spec fn could_travel(memory: [Observation], pet: Pet, from: Stop, to: Stop) -> Bool {
+  any route: List<Spot> {
+    known_ways(memory, pet, from.turn, to.turn).is_route(from.spots, to.spots, route)
+      and route.size - 1 <= to.turn - from.turn
+  }
+}
+
+fn leg(memory: [Observation], pet: Pet, sighting: Observation, from: Stop, to: Stop) -> Leg {
+  claim result.is_impossible() == not could_travel(memory, pet, from, to)
+  claim result.sighting == sighting and every seen in result.route_evidence { memory.has(seen) }
+
+  ways = known_ways(memory, pet, from.turn, to.turn)
   route = ways.shortest(from.spots, to.spots)
 
   var route_evidence = List<Observation>()

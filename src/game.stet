@@ -57,6 +57,14 @@ pub fn Game.forecast(self, thing: Thing) -> Forecast {
 }
 
 pub fn outcome(verdicts: [Verdict]) -> Outcome {
+  claim (result == :won)
+    == ((every thing: Thing {
+      any verdict in verdicts { verdict.thing == thing }
+    })
+      and every verdict in verdicts {
+        verdict.conclusion != :blames(:cat) and verdict.conclusion != :undecided
+      })
+
   if not verdicts.all(verdict => verdict.spares_cat()) { return :suspected }
   if Thing.all.all(thing => verdicts.any(verdict => verdict.thing == thing)) {
     :won

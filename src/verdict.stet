@@ -23,6 +23,35 @@ pub data Verdict {
 
 // Returns none until he has both heard the crash and examined the wreck.
 pub fn judge(memory: [Observation], thing: Thing) -> Verdict? {
+  claim (result is not none)
+    == (memory.any(seen => seen.fact == :heard_crash(thing))
+      and memory.any(seen => seen.fact is :saw_wreck(broken, _) and broken == thing))
+  claim if result is some(verdict) {
+    verdict.thing == thing
+      and verdict.crash.fact == :heard_crash(thing)
+      and verdict.wreck.fact is :saw_wreck(_, perch)
+      and every pet: Pet {
+        verdict.finding(pet).alibi.clears()
+          == not alibi.had_the_chance(memory, pet, perch, verdict.crash.turn)
+      }
+  }
+
+  // A pet that's cleared is never blamed, and never left under suspicion.
+  claim if result is some(verdict) and verdict.cat.alibi.clears() { verdict.spares_cat() }
+  claim if result is some(verdict) and verdict.dog.alibi.clears() {
+    verdict.conclusion is :blames(:cat) | :accident
+  }
+
+  // It's an accident only if neither could have done it.
+  claim if result is some(verdict) {
+    (verdict.conclusion == :accident) == (verdict.cat.alibi.clears() and verdict.dog.alibi.clears())
+  }
+
+  // He makes nothing up.
+  claim if result is some(verdict) {
+    every seen in verdict.evidence() { memory.has(seen) }
+  }
+
   crash = try memory.first_where(seen => seen.fact == :heard_crash(thing))
   wreck = try memory.first_where(seen => seen.fact is :saw_wreck(broken, _) and broken == thing)
   :saw_wreck(_, perch) = wreck.fact else panic("it was chosen for being a wreck")
@@ -33,9 +62,15 @@ pub fn judge(memory: [Observation], thing: Thing) -> Verdict? {
   Verdict { thing, crash, wreck, cat, dog, conclusion }
 }
 
+spec fn Finding.rests_on(self, memory: [Observation]) -> Bool {
+  @alibi.rests_on(memory) and every mark in @marks { memory.has(mark) }
+}
+
 data Incident { thing: Thing, perch: Spot, crash_turn: Size, examined_turn: Size }
 
 fn finding(memory: [Observation], pet: Pet, incident: Incident) -> Finding {
+  claim result.rests_on(memory)
+
   Incident { thing, perch, crash_turn, examined_turn } = incident
   pet_alibi = alibi.of(memory, pet, perch, crash_turn)
   if pet_alibi.clears() { return Finding { alibi: pet_alibi, marks: [] } }
@@ -80,6 +115,12 @@ pub fn Verdict.spares_cat(self) -> Bool { @conclusion is :blames(:dog) | :accide
 
 // The observations that his finding on this pet rests on, apart from the crash and the wreck.
 pub fn Finding.evidence(self) -> List<Observation> {
+  claim every memory: List<Observation> {
+    if @rests_on(memory) {
+      every seen in result { memory.has(seen) }
+    }
+  }
+
   var evidence = List<Observation>()
   for leg in @alibi.deciding_legs() { evidence.extend([leg.sighting] + leg.route_evidence) }
   evidence + @marks
@@ -87,6 +128,14 @@ pub fn Finding.evidence(self) -> List<Observation> {
 
 // Every observation that supports the verdict, once each and oldest first.
 pub fn Verdict.evidence(self) -> List<Observation> {
+  claim every seen: Observation {
+    result.has(seen)
+      == (seen == @crash
+        or seen == @wreck
+        or @cat.evidence().has(seen)
+        or @dog.evidence().has(seen))
+  }
+
   cited = @cat.evidence() + @dog.evidence() + [@crash, @wreck]
   Set.of(cited).keys().sorted_by(seen => seen.turn)
 }
