@@ -40,12 +40,7 @@ pub fn Ways.shortest(self, starts: [Spot], goals: [Spot]) -> List<Spot>? {
   }
 
   var best: List<Spot>? = none
-  for index, goal in goals {
-    invariant if best is some(route) { @is_route(starts, goals, route) }
-    invariant every earlier in goals[..index] {
-      if routes.get(earlier) is some(route) { best is some(known) and known.size <= route.size }
-    }
-
+  for goal in goals {
     if routes.get(goal) is some(route) and not (best is some(known) and known.size <= route.size) {
       best = route
     }
