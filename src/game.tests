@@ -1,4 +1,5 @@
-import ./house
+import ./house { Spot }
+import ./memory { knows_gap }
 import ./plays { game_after }
 import ./timetable { Chore }
 import ./verdict { Conclusion }
@@ -106,4 +107,18 @@ test "four things aren't enough, and nor is a verdict that leaves her in doubt" 
   expect outcome(verdicts[..4]) == :unfinished
   verdicts[each(0..5)].conclusion = :undecided
   expect outcome(verdicts) == :suspected
+}
+
+test "muddy prints give a gap away, unless she washes before she goes through" {
+  (onto_the_garden_mud, gap) = ("h 5j 5l 5j 3l", Spot(17, 12))
+  expect knows_gap(game_after(onto_the_garden_mud + "2h 50.").owner.memory, gap)
+  expect not knows_gap(game_after(onto_the_garden_mud + ". 2h 50.").owner.memory, gap)
+}
+
+test "a gap is a short cut that he can't account for, even with the door open" {
+  // She opens the study door, and comes back to the living room to be seen before he leaves it.
+  game = game_after("h 5j 8h k 8l 6k 2h 18. 7h 5l 40.")
+  leg = game.owner.verdicts[0].cat.alibi.deciding_legs()[0]
+  expect leg.turns_needed is some(needed) and needed > leg.turns_had
+  expect game.owner.verdicts[0].conclusion == :accident
 }

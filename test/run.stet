@@ -1,6 +1,4 @@
 // Types into the built program, PROGRAM, on a terminal of its own, and checks what it draws.
-//
-// Keep this to starting, a key or two and quitting. Test whole screens with a ui.Session.
 import exec
 import net
 import settings
@@ -34,6 +32,10 @@ fn main() {
   wait_for(terminal, edit screen, "That's a wall.")
   terminal.add("lllllljjjje".bytes)
   wait_for(terminal, edit screen, "Verdict: It was the cat.")
+
+  // The longest day there can be: a key for every turn until six o'clock.
+  terminal.add("r{"m".repeat(360)}".bytes)
+  wait_for(terminal, edit screen, "Broken: 0 of 5.")
   terminal.add("q".bytes)
 
   // Read to the end, since it can't end while the terminal's buffer is full.
