@@ -17,3 +17,29 @@
 5. Every crash gets one verdict, and I win only if all five things are broken and no verdict
    points at me.
 6. The day can be won, and the same keys always play out the same way.
+
+## Other rules that a player would notice
+- A turn is a minute, and the day has 360. It ends early at the fifth verdict. A crash just before
+  six is still investigated, while the cat sits still.
+- The house and his timetable are the same every day. A refused move takes no turn.
+- Pets climb one level at a time and jump down any number. The dog gets onto low furniture only, and
+  can't open doors or use gaps. The cat can open a door, but not shut it. Nobody blocks anybody.
+- He sees all of his own room, and in a straight line through open doorways. Asleep he sees nothing,
+  but still hears. A meow carries 10 squares, and a crash is heard everywhere. Ranges are counted
+  along rows and columns.
+- He judges a crash after three turns at the wreck, and never reopens a verdict. Crashes come before
+  steadying what he has seen teetering, and that before his chores.
+- A pet is cleared by either journey: from its last sighting to the crash, or from the crash to its
+  next sighting. Hearing a meow counts as a sighting.
+- He counts a door as shut for a journey only if he saw it shut before and after, and never open in
+  between. He slams each door behind him, unless a pet is in it.
+- He learns of a gap by seeing or hearing the cat in it, or seeing her prints in it. If he notices
+  her in a wreck's room before his verdict, he searches that room and finds its gaps.
+- If only one pet has no alibi, he blames it. If neither has, being seen to knock the thing off
+  counts most, and then prints within two squares or having been seen to nudge it. A tie is a doubt.
+- Muddy paws leave 12 prints, which last 60 turns. Only the cat washes.
+- There are two sausages, and she carries one at a time. The dog eats for 5 turns, and his tail
+  topples what's teetering on low furniture beside him. A slam topples what's teetering within 4
+  squares.
+- The sidebar's alibis go by what he knows now, so one can still be lost if he sees her again or
+  learns of a gap before his verdict.
