@@ -1,72 +1,10 @@
 // Plays days of random mischief, and checks the rules in NOTES.md against what really happened.
-import random
-import ./game { Game }
+import ./days { Day, random_day }
 import ./house { Direction, Pet, Spot, Thing }
 import ./memory { Fact, Observation, knows_gap }
 import ./plays
 import ./report
-import ./routes { Ways }
-import ./scene { Action, Event }
 import ./verdict { Conclusion, Verdict }
-
-// Where everyone was at the end of a turn, and what happened in it.
-data Truth { cat: Spot, dog: Spot, events: List<Event> }
-
-type Day { game: Game, truths: List<Truth> }
-
-fn truth_of(game: Game) -> Truth {
-  Truth { cat: game.scene.cat.at, dog: game.scene.dog.at, events: game.events }
-}
-
-fn Day.play(edit self, action: Action) {
-  if @game.is_over() { return }
-
-  before = copy @game
-  @game.play(action) catch _ {
-    expect @game == before
-    return
-  }
-
-  // The last action may run on for several turns, which go unrecorded.
-  if @game.scene.turn == @truths.size { @truths.push(truth_of(@game)) }
-}
-
-// Walks toward the goal, nudging whatever is in the way.
-fn Day.walk_to(edit self, goal: Spot) {
-  for _ in 0..60 {
-    at = @game.scene.cat.at
-    some([_, next, ..]) = Ways { walker: :cat }.shortest([at], [goal]) else return
-    @play(
-      :move(Direction.all.first_where(direction => at.next(direction) == next) else panic("a step"))
-    )
-    if @game.scene.thing_at(next) is some(thing)
-        and @game.scene.placement(thing).condition is :teetering(_) {
-      return
-    }
-  }
-}
-
-fn random_day(seed: u64) -> Day {
-  var rng = random.new(seed), day = Day { game: Game.new(), truths: [truth_of(Game.new())] }
-  squares = house.spots.filter(spot => spot.tile() != :wall)
-  while not day.game.is_over() {
-    match rng.below(9) {
-      0..=2 => day.walk_to(day.game.scene.placement(Thing.all[rng.below(5)]).at)
-      3 => day.walk_to(squares[rng.below(squares.size)])
-      4 => if day.game.scene.sausages.first() is some(sausage) { day.walk_to(sausage) }
-      5 => day.play(:drop)
-      6 => day.play(:meow)
-      7 => day.play(:move(Direction.all[rng.below(4)]))
-      else => for _ in 0..rng.below(20) { day.play(:wait) }
-    }
-  }
-
-  day
-}
-
-fn memory_at(day: Day, verdict: Verdict) -> List<Observation> {
-  day.game.owner.memory.filter(seen => seen.turn <= verdict.wreck.turn)
-}
 
 // A plain model of the clearing rule. It shares no route-finding or reasoning with the game, and
 // spreads out the squares that the pet could be on, one turn at a time.
@@ -150,18 +88,17 @@ fn model_clears(memory: [Observation], pet: Pet, perch: Spot, crash: Int) -> Boo
 
 fn check_memory(day: Day) {
   for seen in day.game.owner.memory {
-    truth = day.truths.get(seen.turn) else continue
+    truth = day.turns[seen.turn]
     match seen.fact {
-      :saw(pet, spot) => expect spot == if pet == :cat { truth.cat } else { truth.dog }
-      :heard(_, spot) => expect spot == truth.cat and truth.events.has(:meowed)
+      :saw(pet, spot) => expect spot == truth.last.scene.spot_of(pet)
+      :heard(_, spot) => expect spot == truth.last.scene.cat.at and truth.events().has(:meowed)
       :heard_crash(thing) =>
-        expect truth.events.any(event => event is :fell(fallen, _) and fallen == thing)
+        expect truth.events().any(event => event is :fell(fallen, _) and fallen == thing)
       :saw_touch(:cat, thing) =>
-        expect truth.events.has(:nudged(thing)) or truth.events.has(:fell(thing, :paw))
-      :saw_touch(:dog, thing) => expect truth.events.has(:fell(thing, :tail))
-      :saw_prints(pet, spot) => expect day.truths[..=seen.turn].any(
-        past => spot == if pet == :cat { past.cat } else { past.dog }
-      )
+        expect truth.events().has(:nudged(thing)) or truth.events().has(:fell(thing, :paw))
+      :saw_touch(:dog, thing) => expect truth.events().has(:fell(thing, :tail))
+      :saw_prints(pet, spot) =>
+        expect day.turns[..=seen.turn].any(past => spot == past.last.scene.spot_of(pet))
       :saw_wreck(thing, perch) => expect day.game.scene.placement(thing).at == perch
       :saw_gap(spot) => expect spot.tile() == :gap
       :saw_door(spot, _) => expect spot.tile() == :door
@@ -170,7 +107,7 @@ fn check_memory(day: Day) {
 }
 
 fn check_verdict(day: Day, given: Verdict) {
-  memory = memory_at(day, given)
+  memory = day.memory_at(given)
   perch = day.game.scene.placement(given.thing).at
   for pet in Pet.all {
     expect given.finding(pet).alibi.clears() == model_clears(memory, pet, perch, given.crash.turn)
@@ -185,10 +122,13 @@ fn check_verdict(day: Day, given: Verdict) {
   expect Pet.all.all(pet => again.finding(pet).alibi.clears() == given.finding(pet).alibi.clears())
 
   // He's never fooled, unless it's by a gap.
-  truth = day.truths.get(given.crash.turn) else return
-  if truth.events.has(:fell(given.thing, :tail)) { expect not given.dog.alibi.clears() }
-  if truth.events.has(:fell(given.thing, :paw)) and given.cat.alibi.clears() {
-    expect day.truths.any(past => past.cat.tile() == :gap and not knows_gap(memory, past.cat))
+  truth = day.turns[given.crash.turn]
+  if truth.events().has(:fell(given.thing, :tail)) { expect not given.dog.alibi.clears() }
+  if truth.events().has(:fell(given.thing, :paw)) and given.cat.alibi.clears() {
+    expect day.turns.any(
+      past => past.last.scene.cat.at.tile() == :gap
+        and not knows_gap(memory, past.last.scene.cat.at)
+    )
   }
 }
 

@@ -1,0 +1,91 @@
+// Plays whole days and records what really happened, for the tests of several modules.
+import random
+import ./game { Game }
+import ./house { Direction, Spot, Thing }
+import ./memory { Observation }
+import ./owner { Owner }
+import ./routes { Ways }
+import ./scene { Action, Event, Scene }
+import ./senses { Senses }
+import ./verdict { Verdict }
+
+// One of the owner's chances to notice something, with what has happened since the last.
+pub data Look { senses: Senses, scene: Scene, events: List<Event> }
+
+// He looks once when the pets have moved, and again when he has.
+pub data Turn { first: Look, last: Look }
+
+pub fn Turn.events(self) -> List<Event> { @first.events + @last.events }
+
+// `turns` is indexed by the turn's number, and starts with noon.
+pub data Day { game: Game, turns: List<Turn> }
+
+fn Day.new() -> Day {
+  game = Game.new()
+  noon = Look { senses: game.owner.senses(), scene: game.scene, events: [] }
+  Day { game, turns: [Turn { first: noon, last: noon }] }
+}
+
+fn Day.play(edit self, action: Action) {
+  if @game.is_over() { return }
+
+  before = copy @game
+  @game.play(action) catch _ {
+    expect @game == before
+    return
+  }
+
+  // A Game doesn't show the middle of a turn, or the turns after six, so play them again.
+  var scene = before.scene, owner = before.owner
+  @turns.push(watch_turn(edit scene, edit owner, action))
+  while scene.turn < @game.scene.turn { @turns.push(watch_turn(edit scene, edit owner, :wait)) }
+  expect scene == @game.scene and owner == @game.owner
+}
+
+fn watch_turn(edit scene: Scene, edit owner: Owner, action: Action) -> Turn {
+  scene.play(action) catch _ { panic("the game has allowed it") }
+
+  var middle = copy scene
+  earlier = middle.take_events()
+  first = Look { senses: owner.senses(), scene: middle, events: earlier }
+  events = owner.take_turn(edit scene)
+  Turn { first, last: Look { senses: owner.senses(), scene, events: events[earlier.size..] } }
+}
+
+// Walks toward the goal, nudging whatever is in the way.
+fn Day.walk_to(edit self, goal: Spot) {
+  for _ in 0..60 {
+    at = @game.scene.cat.at
+    some([_, next, ..]) = Ways { walker: :cat }.shortest([at], [goal]) else return
+    @play(
+      :move(Direction.all.first_where(direction => at.next(direction) == next) else panic("a step"))
+    )
+    if @game.scene.thing_at(next) is some(thing)
+        and @game.scene.placement(thing).condition is :teetering(_) {
+      return
+    }
+  }
+}
+
+pub fn random_day(seed: u64) -> Day {
+  var rng = random.new(seed), day = Day.new()
+  squares = house.spots.filter(spot => spot.tile() != :wall)
+  while not day.game.is_over() {
+    match rng.below(9) {
+      0..=2 => day.walk_to(day.game.scene.placement(Thing.all[rng.below(5)]).at)
+      3 => day.walk_to(squares[rng.below(squares.size)])
+      4 => if day.game.scene.sausages.first() is some(sausage) { day.walk_to(sausage) }
+      5 => day.play(:drop)
+      6 => day.play(:meow)
+      7 => day.play(:move(Direction.all[rng.below(4)]))
+      else => for _ in 0..rng.below(20) { day.play(:wait) }
+    }
+  }
+
+  day
+}
+
+// What he remembered when he gave this verdict.
+pub fn Day.memory_at(self, given: Verdict) -> List<Observation> {
+  @game.owner.memory.filter(seen => seen.turn <= given.wreck.turn)
+}
