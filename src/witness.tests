@@ -1,0 +1,158 @@
+// He knows only what he saw or heard, and he knows all of that. These tests set his senses and his
+// memory against a plain model, which is written from NOTES.md and calls nothing in senses.stet.
+import ./days { Day, Look, random_day }
+import ./house { Pet, Spot, Thing, Walker }
+import ./memory { Fact, Observation }
+import ./scene { Scene }
+import ./senses { Senses }
+
+// A room's walls are the squares beside its floor, corners included.
+fn is_in_his_room(eye: Spot, spot: Spot) -> Bool {
+  room = eye.room() else return false
+  (spot.x - spot.x.clamp(room.left, room.right)).abs() <= 1
+    and (spot.y - spot.y.clamp(room.top, room.bottom)).abs() <= 1
+}
+
+// The nearest row or column, `step` steps of the way from one to another.
+fn part_way(from: Int, to: Int, step: Int, steps: Int) -> Int {
+  exact = F64(from) + F64((to - from) * step) / F64(steps)
+  (exact + 0.5).floor().to_int() else panic("it's on the plan")
+}
+
+fn is_in_sight(look: Look, spot: Spot) -> Bool {
+  eye = look.senses.at
+  if look.senses.is_asleep { return false }
+  if is_in_his_room(eye, spot) { return true }
+
+  steps = max((spot.x - eye.x).abs(), (spot.y - eye.y).abs())
+  for step in 1..steps {
+    between = Spot(part_way(eye.x, spot.x, step, steps), part_way(eye.y, spot.y, step, steps))
+    is_clear = match between.tile() {
+      :floor | :mud | :low | :high => true
+      :door => look.scene.open_doors.has(between)
+      :wall | :gap => false
+    }
+
+    if not is_clear { return false }
+  }
+
+  true
+}
+
+fn noticed(look: Look) -> Set<Fact> {
+  Look { senses, scene, events } = look
+
+  // Each thing that's so, with the squares that he has to see to know it.
+  var truths: List<(Fact, List<Spot>)> = [
+    (:saw(:cat, scene.cat.at), [scene.cat.at]),
+    (:saw(:dog, scene.dog.at), [scene.dog.at]),
+  ]
+  for door in house.doors {
+    truths.push((:saw_door(door, scene.open_doors.has(door)), [door]))
+  }
+
+  for gap in house.gaps {
+    if scene.prints.has((:cat, gap)) { truths.push((:saw_prints(:cat, gap), [gap])) }
+  }
+
+  for thing in Thing.all {
+    perch = scene.placement(thing).at
+    if events.has(:nudged(thing)) or events.has(:fell(thing, :paw)) {
+      truths.push((:saw_touch(:cat, thing), [scene.cat.at, perch]))
+    }
+
+    if events.has(:fell(thing, :tail)) {
+      truths.push((:saw_touch(:dog, thing), [scene.dog.at, perch]))
+    }
+
+    if events.any(event => event is :fell(fallen, _) and fallen == thing) {
+      truths.push((:heard_crash(thing), []))
+    }
+  }
+
+  (ear, cat) = (senses.at, scene.cat.at)
+  if events.has(:meowed) and (ear.x - cat.x).abs() + (ear.y - cat.y).abs() <= 10 {
+    truths.push((:heard(:cat, cat), []))
+  }
+
+  known = truths.filter(((_, squares)) => squares.all(spot => is_in_sight(look, spot)))
+  Set.of(known.map(((fact, _)) => fact))
+}
+
+fn found_at_wreck(look: Look, thing: Thing) -> List<Fact> {
+  perch = look.scene.placement(thing).at
+  expect look.scene.placement(thing).condition is :broken(_) and is_in_sight(look, perch)
+
+  var facts: List<Fact> = [:saw_wreck(thing, perch)]
+  for spot in house.spots {
+    if (spot.x - perch.x).abs() + (spot.y - perch.y).abs() <= 2 and spot.room() == perch.room() {
+      expect is_in_sight(look, spot)
+      for pet in Pet.all {
+        if look.scene.prints.has((pet, spot)) { facts.push(:saw_prints(pet, spot)) }
+      }
+    }
+  }
+
+  facts
+}
+
+// All that he should have learned on this turn.
+fn learned(day: Day, turn: Size) -> Set<Fact> {
+  looks = day.turns[turn]
+  var facts = noticed(looks.first).union(noticed(looks.last))
+  if turn == 0 {
+    facts.extend(house.doors.map(door => Fact.saw_door(door, false)))
+  }
+
+  for given in day.game.owner.verdicts {
+    if given.wreck.turn == turn { facts.extend(found_at_wreck(looks.last, given.thing)) }
+  }
+
+  facts
+}
+
+fn check_memory(day: Day) {
+  memory = day.game.owner.memory.filter(seen => seen.fact is not :saw_gap(_))
+  expect memory.map(seen => seen.turn).is_sorted() and Set.of(memory).size == memory.size
+
+  var remembered = List.filled(day.turns.size, Set<Fact>())
+  for seen in memory { remembered[seen.turn].add(seen.fact) }
+  for turn, facts in remembered { expect (turn, facts) == (turn, learned(day, turn)) }
+}
+
+const floor: List<Spot> = house.spots.filter(spot => Walker.owner.can_stand(spot))
+
+test "he sees just what's in sight, from every square and with any doors open" {
+  var scene = Scene.new()
+  for door in house.doors {
+    if each(true, false) { scene.open_door(door) }
+  }
+
+  for at in floor {
+    look = Look { senses: Senses { at }, scene, events: [] }
+    for spot in house.spots {
+      expect look.senses.sees(scene, spot) == is_in_sight(look, spot)
+    }
+  }
+}
+
+// His timetable seldom leaves him with half a view, so this tries him everywhere.
+test "wherever he stood when something happened, he'd notice all that he could and no more" {
+  set_time_limit(120s)
+  for seed in 0..12 {
+    for turn in random_day(u64(seed)).turns.filter(turn => not turn.first.events.is_empty()) {
+      var look = copy turn.first
+      for at in floor {
+        for is_asleep in [false, true] {
+          look.senses = Senses { at, is_asleep }
+          expect Set.of(look.senses.perceive(look.scene, look.events)) == noticed(look)
+        }
+      }
+    }
+  }
+}
+
+test "on every turn of a day, he remembers all that he could perceive and no more" {
+  set_time_limit(120s)
+  for seed in 0..150 { check_memory(random_day(u64(seed))) }
+}
