@@ -10,6 +10,9 @@ pub data Senses { at: Spot, is_asleep: Bool = false }
 
 // He sees all of the room that he's in, and in a straight line through open doorways.
 pub fn Senses.sees(self, scene: Scene, spot: Spot) -> Bool {
+  claim if @is_asleep { not result }
+  claim if not @is_asleep and spot.room() is some(room) and @at.room() == room { result }
+
   if @is_asleep { return false }
   (@at.room() is some(room) and room.touches(spot)) or is_clear_between(scene, @at, spot)
 }
@@ -29,44 +32,116 @@ fn rounded(dividend: Int, divisor: Int) -> Int { (2 * dividend + divisor).floor_
 
 pub fn Senses.hears_meow(self, spot: Spot) -> Bool { @at.distance(spot) <= earshot }
 
+// The fact is true, and he's placed to see or hear it.
+pub spec fn Senses.can_perceive(self, scene: Scene, events: [Event], fact: Fact) -> Bool {
+  @is_on_view(scene, fact) or any event in events { @can_tell(scene, event, fact) }
+}
+
+spec fn Senses.is_on_view(self, scene: Scene, fact: Fact) -> Bool {
+  match fact {
+    :saw(pet, spot) => spot == scene.spot_of(pet) and @sees(scene, spot)
+    :saw_door(door, is_open) =>
+      house.doors.has(door) and is_open != scene.is_shut(door) and @sees(scene, door)
+    :saw_prints(pet, spot) =>
+      scene.prints.has((pet, spot)) and spot.tile() == :gap and @sees(scene, spot)
+    else => false
+  }
+}
+
+spec fn Senses.can_tell(self, scene: Scene, event: Event, fact: Fact) -> Bool {
+  match fact {
+    :heard(:cat, spot) => event == :meowed and spot == scene.cat.at and @at.distance(spot) <= 10
+    :heard_crash(thing) => event is :fell(fallen, _) and fallen == thing
+    :saw_touch(pet, thing) => is_touch(event, pet, thing)
+      and @sees(scene, scene.spot_of(pet))
+      and @sees(scene, scene.placement(thing).at)
+    else => false
+  }
+}
+
+spec fn is_touch(event: Event, pet: Pet, thing: Thing) -> Bool {
+  match pet {
+    :cat => event == :nudged(thing) or event == :fell(thing, :paw)
+    :dog => event == :fell(thing, :tail)
+  }
+}
+
 // What he takes in of the scene, and of the events that have just happened in it.
 pub fn Senses.perceive(self, scene: Scene, events: [Event]) -> List<Fact> {
-  var facts = List<Fact>()
-  for pet in Pet.all {
-    spot = scene.spot_of(pet)
-    if @sees(scene, spot) { facts.push(:saw(pet, spot)) }
+  claim every fact: Fact { result.has(fact) == @can_perceive(scene, events, fact) }
+
+  // A cat who keeps quiet and out of his sight is neither placed nor caught in the act.
+  claim if not @sees(scene, scene.cat.at) and not events.has(:meowed) {
+    every fact in result {
+      fact is not (:saw(:cat, _) | :heard(:cat, _) | :saw_touch(:cat, _))
+    }
   }
 
-  for door in house.doors {
-    if @sees(scene, door) { facts.push(:saw_door(door, not scene.is_shut(door))) }
+  claim if @is_asleep {
+    every fact in result { fact is :heard(_, _) | :heard_crash(_) }
   }
+
+  @look_around(scene) + events.flat_map(event => @witness(scene, event))
+}
+
+fn Senses.look_around(self, scene: Scene) -> List<Fact> {
+  claim every fact: Fact { result.has(fact) == @is_on_view(scene, fact) }
+
+  pets = Pet.all.filter(pet => @sees(scene, scene.spot_of(pet)))
+  doors = house.doors.filter(door => @sees(scene, door))
 
   // He's used to prints on the floor, but not to ones that lead into a wall.
-  for (pet, spot), _ in scene.prints {
-    if spot.tile() == :gap and @sees(scene, spot) { facts.push(:saw_prints(pet, spot)) }
+  prints = scene.prints.keys().filter(((_, spot)) => spot.tile() == :gap and @sees(scene, spot))
+  pets.map(pet => Fact.saw(pet, scene.spot_of(pet)))
+    + doors.map(door => Fact.saw_door(door, not scene.is_shut(door)))
+    + as_facts(prints)
+}
+
+fn as_facts(prints: [(Pet, Spot)]) -> List<Fact> {
+  claim every fact: Fact {
+    result.has(fact) == (fact is :saw_prints(pet, spot) and prints.has((pet, spot)))
   }
 
-  for event in events {
-    if event is :meowed and @hears_meow(scene.cat.at) { facts.push(:heard(:cat, scene.cat.at)) }
-    if event is :fell(thing, _) { facts.push(:heard_crash(thing)) }
-    if event.toucher() is some((pet, thing))
-        and @sees(scene, scene.spot_of(pet))
-        and @sees(scene, scene.placement(thing).at) {
-      facts.push(:saw_touch(pet, thing))
-    }
+  prints.map(((pet, spot)) => Fact.saw_prints(pet, spot))
+}
+
+fn Senses.witness(self, scene: Scene, event: Event) -> List<Fact> {
+  claim every fact: Fact { result.has(fact) == @can_tell(scene, event, fact) }
+
+  var facts = List<Fact>()
+  if event is :meowed and @hears_meow(scene.cat.at) { facts.push(:heard(:cat, scene.cat.at)) }
+  if event is :fell(thing, _) { facts.push(:heard_crash(thing)) }
+  if event.toucher() is some((pet, thing))
+      and @sees(scene, scene.spot_of(pet))
+      and @sees(scene, scene.placement(thing).at) {
+    facts.push(:saw_touch(pet, thing))
   }
 
   facts
 }
 
+// The fact is there to be found at the wreck of this thing.
+pub spec fn can_find(scene: Scene, thing: Thing, searches_room: Bool, fact: Fact) -> Bool {
+  perch = scene.placement(thing).at
+  match fact {
+    :saw_wreck(broken, fell_from) => broken == thing and fell_from == perch
+    :saw_prints(pet, spot) =>
+      scene.prints.has((pet, spot)) and spot.distance(perch) <= 2 and spot.room() == perch.room()
+    :saw_gap(gap) =>
+      searches_room and house.gaps.has(gap) and perch.room() is some(room) and room.touches(gap)
+    else => false
+  }
+}
+
 // What he finds when he stands over a wreck. If he also searches the room, he finds its gaps.
 pub fn examine(scene: Scene, thing: Thing, searches_room: Bool) -> List<Fact> {
-  perch = scene.placement(thing).at
-  var facts: List<Fact> = [:saw_wreck(thing, perch)]
-  for (pet, spot), _ in scene.prints {
-    if spot.is_at_scene(perch) { facts.push(:saw_prints(pet, spot)) }
+  claim every fact: Fact {
+    result.has(fact) == can_find(scene, thing, searches_room, fact)
   }
 
+  perch = scene.placement(thing).at
+  var facts: List<Fact> = [:saw_wreck(thing, perch)]
+  facts.append(as_facts(scene.prints.keys().filter(((_, spot)) => spot.is_at_scene(perch))))
   if searches_room and perch.room() is some(room) {
     for gap in house.gaps.filter(spot => room.touches(spot)) { facts.push(:saw_gap(gap)) }
   }
