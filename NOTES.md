@@ -34,7 +34,8 @@
 - He counts a door as shut for a journey only if he saw it shut before and after, and never open in
   between. He slams each door behind him, unless a pet is in it.
 - He learns of a gap by seeing or hearing the cat in it, or seeing her prints in it. If he notices
-  her in a wreck's room before his verdict, he searches that room and finds its gaps.
+  her in a wreck's room on any turn from the crash's to the verdict's, he searches that room and
+  finds its gaps. A doorway isn't in the room.
 - If only one pet has no alibi, he blames it. If neither has, being seen to knock the thing off
   counts most, and then prints within two squares or having been seen to nudge it. A tie is a doubt.
 - Muddy paws leave 12 prints, which last 60 turns. Only the cat washes.

@@ -4,6 +4,7 @@ import ./game { Game }
 import ./house { Direction, Spot, Thing }
 import ./memory { Observation }
 import ./owner { Owner }
+import ./plays
 import ./routes { Ways }
 import ./scene { Action, Event, Scene }
 import ./senses { Senses }
@@ -50,6 +51,14 @@ fn watch_turn(edit scene: Scene, edit owner: Owner, action: Action) -> Turn {
   first = Look { senses: owner.senses(), scene: middle, events: earlier }
   events = owner.take_turn(edit scene)
   Turn { first, last: Look { senses: owner.senses(), scene, events: events[earlier.size..] } }
+}
+
+// Plays these keys, and then waits for any verdict that's due.
+pub fn scripted_day(script: Str) -> Day {
+  var day = Day.new()
+  for action in plays.actions(script) { day.play(action) }
+  while not day.game.owner.unexplained.is_empty() { day.play(:wait) }
+  day
 }
 
 // Walks toward the goal, nudging whatever is in the way.

@@ -110,8 +110,12 @@ fn Owner.examine(edit self, thing: Thing, scene: Scene) {
 // wreck in a shut room and be cleared.
 fn Owner.has_seen_cat_in(self, room: Room?, since: Thing) -> Bool {
   crash =
-    @memory.find_where(seen => seen.fact == :heard_crash(since)) else panic("he heard the crash")
-  @memory[crash..].any(seen => seen.whereabouts(:cat) is some(spot) and spot.room() == room)
+    @memory.first_where(seen => seen.fact == :heard_crash(since)) else panic("he heard the crash")
+
+  // This goes by turns, since a sighting on the crash's own turn may be listed before the crash.
+  @memory.any(seen => {
+    seen.turn >= crash.turn and seen.whereabouts(:cat) is some(spot) and spot.room() == room
+  })
 }
 
 // Takes one step, or returns true if he's already there. Opening a door takes him a turn, and he

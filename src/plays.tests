@@ -27,9 +27,11 @@ table action(key: Char) -> Action {
   else => :wait
 }
 
+pub fn actions(script: Str) -> List<Action> { keys(script).char_list().map(key => action(key)) }
+
 pub fn game_after(script: Str) -> Game {
   var game = Game.new()
-  for key in keys(script).chars { game.play(action(key)) }
+  for next in actions(script) { game.play(next) }
   game
 }
 

@@ -1,10 +1,12 @@
 // He knows only what he saw or heard, and he knows all of that. These tests set his senses and his
 // memory against a plain model, which is written from NOTES.md and calls nothing in senses.stet.
-import ./days { Day, Look, random_day }
+import ./days { Day, Look, random_day, scripted_day }
 import ./house { Pet, Spot, Thing, Walker }
 import ./memory { Fact, Observation }
+import ./plays
 import ./scene { Scene }
 import ./senses { Senses }
+import ./verdict { Verdict }
 
 // A room's walls are the squares beside its floor, corners included.
 fn is_in_his_room(eye: Spot, spot: Spot) -> Bool {
@@ -96,6 +98,29 @@ fn found_at_wreck(look: Look, thing: Thing) -> List<Fact> {
   facts
 }
 
+// Each time that he could see or hear her in the wreck's room, from the crash to the verdict.
+fn sightings_at_scene(day: Day, given: Verdict) -> List<Observation> {
+  room = day.game.scene.placement(given.thing).at.room()
+  var sightings = List<Observation>()
+  for turn in day.turns[given.crash.turn..=given.wreck.turn] {
+    scene = turn.last.scene
+    if scene.cat.at.room() != room { continue }
+    for fact in noticed(turn.first).union(noticed(turn.last)) {
+      if fact is :saw(:cat, _) | :heard(:cat, _) {
+        sightings.push(Observation { turn: scene.turn, fact })
+      }
+    }
+  }
+
+  sightings
+}
+
+table gaps_in_room_of(thing: Thing) -> List<Spot> {
+  :ship or :clock  => [Spot(7, 1)]
+  :teacup          => [Spot(17, 12), Spot(9, 13)]
+  :trophy or :vase => []
+}
+
 // All that he should have learned on this turn.
 fn learned(day: Day, turn: Size) -> Set<Fact> {
   looks = day.turns[turn]
@@ -105,14 +130,18 @@ fn learned(day: Day, turn: Size) -> Set<Fact> {
   }
 
   for given in day.game.owner.verdicts {
-    if given.wreck.turn == turn { facts.extend(found_at_wreck(looks.last, given.thing)) }
+    if given.wreck.turn != turn { continue }
+    facts.extend(found_at_wreck(looks.last, given.thing))
+    if not sightings_at_scene(day, given).is_empty() {
+      facts.extend(gaps_in_room_of(given.thing).map(gap => Fact.saw_gap(gap)))
+    }
   }
 
   facts
 }
 
 fn check_memory(day: Day) {
-  memory = day.game.owner.memory.filter(seen => seen.fact is not :saw_gap(_))
+  memory = day.game.owner.memory
   expect memory.map(seen => seen.turn).is_sorted() and Set.of(memory).size == memory.size
 
   var remembered = List.filled(day.turns.size, Set<Fact>())
@@ -154,5 +183,40 @@ test "wherever he stood when something happened, he'd notice all that he could a
 
 test "on every turn of a day, he remembers all that he could perceive and no more" {
   set_time_limit(120s)
-  for seed in 0..150 { check_memory(random_day(u64(seed))) }
+  check_memory(scripted_day(plays.best_day))
+
+  var searches = Set<(Thing, Bool)>()
+  for seed in 0..150 {
+    day = random_day(u64(seed))
+    check_memory(day)
+    for given in day.game.owner.verdicts {
+      searches.add((given.thing, sightings_at_scene(day, given).is_empty()))
+    }
+  }
+
+  // Each thing's room was searched on some days, and not on others.
+  expect searches.size == 10
+}
+
+fn is_searched(script: Str) -> Bool {
+  day = scripted_day(script)
+  check_memory(day)
+  expect day.game.owner.verdicts.size == 1
+  day.game.owner.memory.any(seen => seen.fact is :saw_gap(_))
+}
+
+// She leaves the clock teetering, and waits in the living room until 2:11. His slam of the bedroom
+// door fells it at 2:13.
+const clock_trap = "50. 6l 2j 2k 3h 68."
+
+test "a meow from the room brings a search if it's on the turn of the crash or later" {
+  expect not is_searched(clock_trap + "m 8h")
+  expect is_searched(clock_trap + ". m 8h")
+  expect is_searched(clock_trap + "2. m 8h")
+}
+
+test "noticing her next door, or in the doorway, doesn't bring a search" {
+  expect not is_searched(clock_trap + "8h 30m")
+  expect not is_searched(clock_trap + "4h 5j")
+  expect is_searched(clock_trap + "4h 4j")
 }
