@@ -38,6 +38,29 @@ pub fn Owner.senses(self) -> Senses { Senses { at: @at, is_asleep: @is_asleep } 
 // He looks both before and after he moves, so whatever is in his sight on the screen has been seen.
 // Returns all of this turn's events.
 pub fn Owner.take_turn(edit self, edit scene: Scene) -> List<Event> {
+  spec first_senses = old @senses()
+  spec first_scene = (old scene).without_events()
+  spec first_events = (old scene).events
+
+  // He forgets nothing, and remembers all that either look could tell him.
+  claim every seen in old @memory { @memory.has(seen) }
+  claim every fact: Fact {
+    if first_senses.can_perceive(first_scene, first_events, fact)
+        or @senses().can_perceive(scene, result[first_events.size..], fact) {
+      @memory.has(Observation { turn: scene.turn, fact })
+    }
+  }
+
+  // He learns nothing else, apart from what's at a wreck that he has just judged.
+  claim every seen in @memory {
+    if not (old @memory).has(seen) {
+      seen.turn == scene.turn
+        and (first_senses.can_perceive(first_scene, first_events, seen.fact)
+          or @senses().can_perceive(scene, result[first_events.size..], seen.fact)
+          or @could_have_found(old @verdicts.size, scene, seen.fact))
+    }
+  }
+
   earlier = scene.take_events()
   @notice(scene, earlier)
   @act(edit scene)
@@ -46,7 +69,18 @@ pub fn Owner.take_turn(edit self, edit scene: Scene) -> List<Event> {
   earlier + later
 }
 
+// He has given a verdict after the first `judged`, and the fact is there to be found at its wreck.
+spec fn Owner.could_have_found(self, judged: Size, scene: Scene, fact: Fact) -> Bool {
+  @verdicts.get(judged) is some(given) and senses.can_find(scene, given.thing, true, fact)
+}
+
 fn Owner.notice(edit self, scene: Scene, events: [Event]) {
+  claim every seen: Observation {
+    @memory.has(seen)
+      == ((old @memory).has(seen)
+        or (seen.turn == scene.turn and @senses().can_perceive(scene, events, seen.fact)))
+  }
+
   facts = @senses().perceive(scene, events)
   @remember(scene.turn, facts)
   for fact in facts {
@@ -64,6 +98,10 @@ fn Owner.notice(edit self, scene: Scene, events: [Event]) {
 }
 
 fn Owner.remember(edit self, turn: Size, facts: [Fact]) {
+  claim every seen: Observation {
+    @memory.has(seen) == ((old @memory).has(seen) or (seen.turn == turn and facts.has(seen.fact)))
+  }
+
   this_turn = @memory.partition_point(observation => observation.turn < turn)
   for fact in facts {
     observation = Observation { turn, fact }
@@ -78,6 +116,12 @@ pub fn Owner.task(self, turn: Size) -> Task {
 }
 
 fn Owner.act(edit self, edit scene: Scene) {
+  claim scene.turn == old scene.turn and every seen in old @memory { @memory.has(seen) }
+  claim every seen in @memory {
+    (old @memory).has(seen)
+      or (seen.turn == scene.turn and @could_have_found(old @verdicts.size, scene, seen.fact))
+  }
+
   @is_asleep = false
   match @task(scene.turn) {
     :investigate(thing) => if @walk_to(floor_beside(scene.placement(thing).at), edit scene) {
@@ -96,6 +140,23 @@ fn floor_beside(perch: Spot) -> List<Spot> {
 }
 
 fn Owner.examine(edit self, thing: Thing, scene: Scene) {
+  // On his third turn there he adds one verdict, which goes by his memory alone.
+  claim if old @turns_examining < 2 {
+    @verdicts == old @verdicts and @memory == old @memory
+  } else {
+    verdict.judge(@memory, thing) is some(given) and @verdicts == old @verdicts + [given]
+  }
+
+  // By then he has found all that's there, and the room's gaps exactly if a search was due.
+  claim if old @turns_examining >= 2 {
+    every seen: Observation {
+      @memory.has(seen)
+        == ((old @memory).has(seen)
+          or (seen.turn == scene.turn
+            and senses.can_find(scene, thing, is_search_due(old @memory, thing, scene), seen.fact)))
+    }
+  }
+
   @turns_examining += 1
   if @turns_examining < turns_to_examine { return }
 
@@ -104,6 +165,16 @@ fn Owner.examine(edit self, thing: Thing, scene: Scene) {
   @remember(scene.turn, senses.examine(scene, thing, searches_room))
   @verdicts.push(verdict.judge(@memory, thing) else panic("he has heard it and examined it"))
   _ = @unexplained.remove(0)
+}
+
+// He has seen or heard her in the wreck's room, on the turn of the crash or since.
+spec fn is_search_due(memory: [Observation], thing: Thing, scene: Scene) -> Bool {
+  memory.first_where(seen => seen.fact == :heard_crash(thing)) is some(crash)
+    and any seen in memory {
+      seen.turn >= crash.turn
+        and seen.fact is :saw(:cat, spot) | :heard(:cat, spot)
+        and spot.room() == scene.placement(thing).at.room()
+    }
 }
 
 // Finding her at the scene makes him wonder how she got in. Without this, she could sit beside a

@@ -56,7 +56,7 @@ pub type Scene {
   placements: List<Placement> = Thing.all.map(thing => Placement { at: thing.home }),
   // Each print, and the turn on which it will have faded.
   pub readonly prints: Map<(Pet, Spot), Int> = Map(),
-  events: List<Event> = [],
+  pub readonly events: List<Event> = [],
 }
 
 pub fn Scene.new() -> Scene { Scene {} }
@@ -87,6 +87,8 @@ pub fn Scene.has_wreck_at(self, spot: Spot) -> Bool {
 
 // Returns what has happened since the last call.
 pub fn Scene.take_events(edit self) -> List<Event> { replace(edit @events, []) }
+
+pub spec fn Scene.without_events(self) -> Scene { Scene { ..self, events: [] } }
 
 // Plays the pets' part of a turn: the cat's action, and then the dog's.
 pub fn Scene.play(edit self, action: Action) {
