@@ -1,90 +1,11 @@
 // Plays days of random mischief, and checks the rules in NOTES.md against what really happened.
 import ./days { Day, random_day }
-import ./house { Direction, Pet, Spot, Thing }
-import ./memory { Fact, Observation, knows_gap }
+import ./house { Direction, Pet, Thing }
+import ./memory { knows_gap }
+import ./model
 import ./plays
 import ./report
 import ./verdict { Conclusion, Verdict }
-
-// A plain model of the clearing rule. It shares no route-finding or reasoning with the game, and
-// spreads out the squares that the pet could be on, one turn at a time.
-
-fn level(spot: Spot) -> Int {
-  match spot.tile() {
-    :high => 2
-    :low => 1
-    else => 0
-  }
-}
-
-fn could_step(pet: Pet, from: Spot, to: Spot) -> Bool {
-  fits = [from, to].all(
-    spot => spot.tile() != :wall and (pet == :cat or spot.tile() is not (:gap | :high))
-  )
-  fits and (from.x - to.x).abs() + (from.y - to.y).abs() == 1 and level(to) - level(from) <= 1
-}
-
-fn believes_closed(memory: [Observation], spot: Spot, start: Int, end: Int) -> Bool {
-  if spot.tile() == :gap {
-    return not memory.any(
-      seen => [
-        Fact.saw(:cat, spot),
-        :heard(:cat, spot),
-        :saw_prints(:cat, spot),
-        :saw_gap(spot),
-      ].has(seen.fact)
-    )
-  }
-
-  var is_shut = false
-  for seen in memory {
-    :saw_door(door, is_open) = seen.fact else continue
-    if door != spot { continue }
-    is_shut = not is_open and (is_shut or seen.turn <= start)
-    if seen.turn >= end { return is_shut }
-  }
-
-  false
-}
-
-fn could_travel(
-  memory: [Observation],
-  pet: Pet,
-  from: [Spot],
-  start: Int,
-  to: [Spot],
-  end: Int,
-) -> Bool {
-  closed = house.spots.filter(
-    spot => spot.tile() is :gap | :door and believes_closed(memory, spot, start, end)
-  )
-  var possible = Set.of(from)
-  for _ in start..end {
-    if to.any(spot => possible.has(spot)) { break }
-    for here in possible.keys() {
-      for there in here.neighbors() {
-        if could_step(pet, here, there) and not closed.has(there) { possible.add(there) }
-      }
-    }
-  }
-
-  to.any(spot => possible.has(spot))
-}
-
-fn model_clears(memory: [Observation], pet: Pet, perch: Spot, crash: Int) -> Bool {
-  if pet == :dog and perch.tile() == :high { return true }
-
-  reach = house.spots.filter(spot => spot == perch or could_step(pet, spot, perch))
-  var before: (Int, Spot)? = none, after: (Int, Spot)? = none
-  for seen in memory {
-    (:saw(who, spot) | :heard(who, spot)) = seen.fact else continue
-    if who == pet and seen.turn <= crash { before = (seen.turn, spot) }
-    if who == pet and seen.turn >= crash and after is none { after = (seen.turn, spot) }
-  }
-
-  (before is some((turn, spot)) and not could_travel(memory, pet, [spot], turn, reach, crash))
-    or (after is some((turn, spot)) and not could_travel(memory, pet, reach, crash, [spot], turn))
-}
 
 fn check_memory(day: Day) {
   for seen in day.game.owner.memory {
@@ -110,7 +31,7 @@ fn check_verdict(day: Day, given: Verdict) {
   memory = day.memory_at(given)
   perch = day.game.scene.placement(given.thing).at
   for pet in Pet.all {
-    expect given.finding(pet).alibi.clears() == model_clears(memory, pet, perch, given.crash.turn)
+    expect given.finding(pet).alibi.clears() == model.clears(memory, pet, perch, given.crash.turn)
   }
 
   // What a verdict lists is enough to reach it again.
