@@ -1,3 +1,5 @@
+import ./days { random_day, scripted_day }
+import ./model { Heading, Journey }
 import ./plays { game_after }
 
 fn text_after(script: Str) -> Text {
@@ -44,4 +46,179 @@ test "every square that a pet can be on has a name" {
   for spot in house.spots.filter(spot => spot.tile() != :wall) {
     expect place(spot).starts_with("the ")
   }
+}
+
+test place {
+  Spot(2, 6)   => "the study doorway"
+  Spot(19, 6)  => "the bedroom doorway"
+  Spot(2, 9)   => "the kitchen doorway"
+  Spot(15, 9)  => "the dining room doorway"
+  Spot(22, 9)  => "the garden doorway"
+  Spot(17, 12) => "the gap between the dining room and the garden"
+}
+
+test describe {
+  :saw(:dog, Spot(7, 10))        => "I saw the dog in the kitchen."
+  :heard(:cat, Spot(1, 1))       => "I heard the cat in the study."
+  :saw_door(Spot(19, 6), true)   => "I saw that the bedroom door was open."
+  :saw_door(Spot(22, 9), false)  => "I saw that the garden door was shut."
+  :saw_touch(:dog, :vase)        => "I saw the dog knock the vase."
+  :saw_prints(:dog, Spot(9, 7))  => "I found the dog's prints in the hall."
+  :saw_prints(:cat, Spot(20, 4)) => "I found the cat's prints in the bedroom."
+  :saw_gap(Spot(9, 13))          => "I searched, and found the gap between the kitchen and the dining room."
+  :saw_wreck(:vase, Spot(8, 8))  => "I found the vase below a low table in the hall."
+  :heard_crash(:teacup)          => "I heard the teacup smash."
+}
+
+test "the summary counts each kind of verdict, and ranks a win by the dog's share" {
+  var verdicts = game_after(plays.best_day).owner.verdicts
+  (conclusions, headline, on_dog, on_cat) = each(
+    ([Conclusion.accident, :accident, :accident], "YOU WIN. Rank: Poltergeist.", 0, 0),
+    ([Conclusion.accident, :blames(:dog), :accident], "YOU WIN. Rank: Innocent Bystander.", 1, 0),
+    ([Conclusion.accident, :blames(:dog), :blames(:dog)], "YOU WIN. Rank: Perfect Angel.", 2, 0),
+    ([Conclusion.undecided, :blames(:dog), :blames(:cat)], "YOU LOSE. He's on to you", 1, 2),
+  )
+  for index, edit given in verdicts { given.conclusion = conclusions.get(index) else :accident }
+
+  told = lines(verdicts)
+  expect told[0].text.starts_with(headline)
+  expect told[1].text
+    == "Broken: 5 of 5.  Blamed on the dog: {on_dog}.  Held against you: {on_cat}."
+}
+
+// The rest of this file reads reports as a player would, and sets each sentence against what the
+// plain model makes of his memory.
+
+// The part of a line that's still to be read, and the numbered list that its citations point into.
+type Reader { rest: Text, listed: List<Observation> }
+
+fn Reader.skip(edit self, words: Str) -> Bool {
+  rest: Text = @rest.strip_prefix(words) else return false
+  @rest = rest
+  true
+}
+
+fn Reader.expect_words(edit self, words: Str) {
+  expect @rest.first_bytes(words.size) == words
+  _ = @skip(words)
+}
+
+fn Reader.citations(edit self) -> List<Observation> {
+  var cited = List<Observation>()
+  while @skip("[") {
+    number = @rest.cut(']').0.to_int() else panic("a citation is a number")
+    cited.push(@listed[number - 1])
+    @expect_words("{number}]")
+  }
+
+  cited
+}
+
+fn Reader.expect_sighting(edit self, spot: Spot, sighting: Observation) {
+  @expect_words("{place(spot)} ")
+  expect @citations() == [sighting]
+}
+
+fn Reader.expect_journey(edit self, journey: Journey, thing: Thing, memory: [Observation]) {
+  who = if journey.pet == :cat { "she" } else { "he" }
+  needed = journey.turns_needed(memory)
+  if needed == 0 {
+    @expect_words("I know that {who} was within reach of it ")
+    expect @citations() == [journey.sighting]
+    return @expect_words(". ")
+  }
+
+  @expect_words(if needed is none { "I know of no route from " } else { "My shortest route from " })
+  if journey.heading == :to_crash {
+    @expect_sighting(journey.from[0], journey.sighting)
+    @expect_words(" to the {thing.name}")
+  } else {
+    @expect_words("the {thing.name} to ")
+    @expect_sighting(journey.to[0], journey.sighting)
+  }
+
+  if needed is some(turns) {
+    @expect_words(" takes {turns} turn{if turns == 1 { "" } else { "s" }}")
+  }
+
+  // The gaps and doors that he cites are enough to get the same route.
+  given: List<Observation> = if @skip(", given ") { @citations() } else { [] }
+  expect journey.turns_needed(given.sorted_by(seen => seen.turn)) == needed
+
+  had = if journey.end == journey.start {
+    "no time at all"
+  } else {
+    "{journey.end - journey.start}"
+  }
+
+  @expect_words(if needed is none { ". " } else { ", and {who} had {had}. " })
+}
+
+// Returns the journeys that the line tells of.
+fn check_reasoning(line: Line, pet: Pet, given: Verdict, memory: [Observation]) -> List<Journey> {
+  :saw_wreck(_, perch) = given.wreck.fact else panic("a verdict has a wreck")
+  var reader = Reader { rest: line.text, listed: given.evidence() }
+  reader.expect_words("The {pet.name}: ")
+  if pet == :dog and perch.tile() == :high {
+    reader.expect_words("I know that he can't climb that high ")
+    expect reader.citations() == [given.wreck]
+    expect reader.rest == ". Cleared."
+    return []
+  }
+
+  // He gives the first journey that clears the pet, or else every one that he had to consider.
+  all = model.journeys(memory, pet, perch, given.crash.turn)
+    .filter(journey => journey.heading == :to_crash or journey.end > journey.start)
+  impossible = all.filter(journey => not journey.is_possible(memory))
+  told = if impossible.is_empty() { all[..] } else { impossible[..1] }
+  for journey in told { reader.expect_journey(journey, given.thing, memory) }
+
+  for mark in given.finding(pet).marks {
+    reader.expect_words(if pet == :cat { "And she " } else { "And he " })
+    is_touch = mark.fact == :saw_touch(pet, given.thing)
+    reader.expect_words(if is_touch { "was seen to knock it " } else { "left prints there " })
+    expect reader.citations() == [mark]
+    reader.expect_words(". ")
+  }
+
+  expect reader.rest == if impossible.is_empty() { "Not cleared." } else { "Cleared." }
+  told
+}
+
+table last_line(conclusion: Conclusion) -> (Tone, Str) {
+  :blames(:cat) => (:bad_news, "Verdict: It was the cat.")
+  :blames(:dog) => (:good_news, "Verdict: It was the dog.")
+  :accident     => (:good_news, "Verdict: Neither could have done it.")
+  :undecided    => (:bad_news, "Verdict: It could have been either,")
+}
+
+fn check_explanation(given: Verdict, memory: [Observation]) -> List<Journey> {
+  (told, listed) = (explain(given), given.evidence())
+  expect told.size == listed.size + 4 and told[0].text == "The {given.thing.name}"
+  for index, seen in listed {
+    expect told[index + 1].text.words().list().join(" ")
+      == "[{index + 1}] {timetable.clock(seen.turn)} {describe(seen.fact)}"
+  }
+
+  [of_cat, of_dog, last] = told.last_items(3) else panic("its size was checked")
+  (tone, words) = last_line(given.conclusion)
+  expect last.tone == tone and last.text.starts_with(words)
+  check_reasoning(of_cat, :cat, given, memory) + check_reasoning(of_dog, :dog, given, memory)
+}
+
+test "every sentence of his reasoning agrees with the plain model" {
+  set_time_limit(120s)
+  var kinds = Set<(Pet, Heading, Bool)>()
+  for seed in 0..80 {
+    day = if seed == 0 { scripted_day(plays.best_day) } else { random_day(u64(seed)) }
+    for given in day.game.owner.verdicts {
+      memory = day.memory_at(given)
+      for journey in check_explanation(given, memory) {
+        kinds.add((journey.pet, journey.heading, journey.is_possible(memory)))
+      }
+    }
+  }
+
+  // Each pet had journeys both ways that were possible, and others that weren't.
+  expect kinds.size == 8
 }
