@@ -6,6 +6,9 @@
   blames the dog or an accident, and the dog's share only sets her rank.
 - "Only from things he saw or heard" is taken to leave him the plan of his own house, and what each
   pet can climb. The gaps in the walls aren't on that plan.
+- Should he go and look at a door before he judges? He doesn't, so a cat who's shut in the study
+  isn't cleared by that if he never leaves the wreck's room. Her "alibi, no route" lapses as he
+  goes in.
 
 ## Rules that must always hold
 1. He knows only what he saw or heard. What I do out of his sight and hearing can't count against
@@ -42,5 +45,7 @@
 - There are two sausages, and she carries one at a time. The dog eats for 5 turns, and his tail
   topples what's teetering on low furniture beside him. A slam topples what's teetering within 4
   squares.
-- The sidebar's alibis go by what he knows now, so one can still be lost if he sees her again or
-  learns of a gap before his verdict.
+- The sidebar's alibis go by how things stand now, and count a shut door only if he's sure to see it
+  again before his verdict. One can still be lost, but only if, by the crash, he notices her again,
+  opens a door or comes to be in the thing's room, or the thing is moved; or if, by the verdict, she
+  opens a door or he learns of a gap.

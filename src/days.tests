@@ -18,8 +18,9 @@ pub data Turn { first: Look, last: Look }
 
 pub fn Turn.events(self) -> List<Event> { @first.events + @last.events }
 
-// `turns` is indexed by the turn's number, and starts with noon.
-pub data Day { game: Game, turns: List<Turn> }
+// Both lists are indexed by the turn's number, and start with noon. `shown` has each game that was
+// on the screen when she acted.
+pub data Day { game: Game, turns: List<Turn>, shown: List<Game> = [] }
 
 fn Day.new() -> Day {
   game = Game.new()
@@ -37,10 +38,11 @@ fn Day.play(edit self, action: Action) {
   }
 
   // A Game doesn't show the middle of a turn, or the turns after six, so play them again.
-  var scene = before.scene, owner = before.owner
+  var scene = copy before.scene, owner = copy before.owner
   @turns.push(watch_turn(edit scene, edit owner, action))
   while scene.turn < @game.scene.turn { @turns.push(watch_turn(edit scene, edit owner, :wait)) }
   expect scene == @game.scene and owner == @game.owner
+  @shown.push(before)
 }
 
 fn watch_turn(edit scene: Scene, edit owner: Owner, action: Action) -> Turn {

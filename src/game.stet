@@ -45,12 +45,12 @@ pub fn Game.is_over(self) -> Bool {
 pub type Forecast = no_alibi | alibi_for(turns: Int) | no_route
 
 // For how many of the coming turns this thing could fall with the cat cleared, if he learned
-// nothing more of her. It supposes that he'll find the doors as they are now.
+// nothing more of her. It supposes that each door he's sure to look at will be as it is now.
 pub fn Game.forecast(self, thing: Thing) -> Forecast {
-  turn = @scene.turn + 1
-  looks =
-    house.doors.map(door => Observation { turn, fact: :saw_door(door, not @scene.is_shut(door)) })
-  cat_alibi = alibi.of(@owner.memory + looks, :cat, @scene.placement(thing).at, turn)
+  (turn, perch) = (@scene.turn + 1, @scene.placement(thing).at)
+  doors = house.doors.filter(door => @owner.is_sure_to_see(door, perch, @scene))
+  looks = doors.map(door => Observation { turn, fact: :saw_door(door, not @scene.is_shut(door)) })
+  cat_alibi = alibi.of(@owner.memory + looks, :cat, perch, turn)
   :journey(some(leg), _) = cat_alibi else panic("she can climb anything, and he sees her at noon")
   needed = leg.turns_needed else return :no_route
   if leg.is_impossible() { :alibi_for(needed - leg.turns_had) } else { :no_alibi }

@@ -12,7 +12,7 @@ const reasoning = """
   After a crash your owner thinks of where he last saw each pet, and where he saw it next. He clears a pet if the shortest route he knows takes more turns than it had. If he can clear neither, he looks for prints. A doubt is a loss.
   """
 
-const sidebar_tip = "\"Alibi for 5\" means that a crash in the next 5 turns can't have been you."
+const sidebar_tip = "As things stand, \"alibi for 5\" clears you of a crash in the next 5 turns."
 
 const tricks: List<Text> = [
   "He doesn't know the gaps in the walls. Don't be seen in one, or at a wreck.",

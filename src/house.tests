@@ -28,3 +28,10 @@ test "only the cat fits through a gap" {
   walker = each(Walker.all)
   expect walker.can_step(Spot(8, 1), Spot(7, 1)) == (walker == :cat)
 }
+
+// The forecast relies on this.
+test "every way between rooms that the owner can take is on the hall" {
+  for spot in spots.filter(spot => spot.room() is none and Walker.owner.can_stand(spot)) {
+    expect Room.hall.touches(spot)
+  }
+}

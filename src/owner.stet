@@ -115,6 +115,14 @@ pub fn Owner.task(self, turn: Size) -> Task {
   :chore(timetable.chore_at(turn))
 }
 
+// Whether he'd see this door between a fall from `perch` on the next turn and his verdict on it.
+// Every door is on the hall, which he has to cross if any wreck is in another room.
+pub fn Owner.is_sure_to_see(self, door: Spot, perch: Spot, scene: Scene) -> Bool {
+  wrecks = @unexplained.map(thing => scene.placement(thing).at) + [perch]
+  rooms = wrecks.filter_map(wreck => wreck.room())
+  @senses().sees(scene, door) or rooms.any(room => room.touches(door) or not room.touches(@at))
+}
+
 fn Owner.act(edit self, edit scene: Scene) {
   claim scene.turn == old scene.turn and every seen in old @memory { @memory.has(seen) }
   claim every seen in @memory {
