@@ -51,6 +51,26 @@ pub spec fn had_the_chance(memory: [Observation], pet: Pet, perch: Spot, crash_t
     })
 }
 
+spec fn last_sighting(memory: [Observation], pet: Pet, turn: Size) -> Observation? {
+  memory.last_where(seen => seen.turn <= turn and seen.whereabouts(pet) is not none)
+}
+
+// With the `later` memory and a crash on `later_turn`, he starts from the same sighting as he would
+// with `memory` and a crash on `turn`, and counts on no gap or door that he wouldn't have.
+pub spec fn knows_no_better(
+  memory: [Observation],
+  turn: Size,
+  later: [Observation],
+  later_turn: Size,
+  pet: Pet,
+) -> Bool {
+  last_sighting(memory, pet, turn) is some(seen)
+    and last_sighting(later, pet, later_turn) == seen
+    and every spot in known_ways(memory, pet, seen.turn, turn).blocked {
+      known_ways(later, pet, seen.turn, later_turn).blocked.has(spot)
+    }
+}
+
 pub spec fn Alibi.rests_on(self, memory: [Observation]) -> Bool {
   every leg in @legs() {
     memory.has(leg.sighting) and every seen in leg.route_evidence { memory.has(seen) }
@@ -61,6 +81,16 @@ pub spec fn Alibi.rests_on(self, memory: [Observation]) -> Bool {
 pub fn of(memory: [Observation], pet: Pet, perch: Spot, crash_turn: Size) -> Alibi {
   claim result.clears() == not had_the_chance(memory, pet, perch, crash_turn)
   claim result.rests_on(memory)
+  claim if result is :journey(some(there), _) {
+    there.turns_had == crash_turn - there.sighting.turn
+      and last_sighting(memory, pet, crash_turn) == there.sighting
+      and is_fewest(
+        there.turns_needed,
+        known_ways(memory, pet, there.sighting.turn, crash_turn),
+        stop_at(there.sighting, pet).spots,
+        within_reach(pet, perch),
+      )
+  }
 
   if not pet.walker.can_stand(perch) { return :cannot_climb }
 
@@ -103,7 +133,26 @@ spec fn could_travel(memory: [Observation], pet: Pet, from: Stop, to: Stop) -> B
   }
 }
 
+// Some route takes this many turns, and none takes fewer. With no number, there's no route.
+spec fn is_fewest(turns: Int?, ways: Ways, starts: [Spot], goals: [Spot]) -> Bool {
+  (if turns is some(needed) {
+    any route: List<Spot> {
+      ways.is_route(starts, goals, route) and route.size - 1 == needed
+    }
+  })
+    and every route: List<Spot> {
+      if ways.is_route(starts, goals, route) { turns is some(needed) and needed <= route.size - 1 }
+    }
+}
+
 fn leg(memory: [Observation], pet: Pet, sighting: Observation, from: Stop, to: Stop) -> Leg {
+  claim result.turns_had == to.turn - from.turn
+  claim is_fewest(
+    result.turns_needed,
+    known_ways(memory, pet, from.turn, to.turn),
+    from.spots,
+    to.spots,
+  )
   claim result.is_impossible() == not could_travel(memory, pet, from, to)
   claim result.sighting == sighting and every seen in result.route_evidence { memory.has(seen) }
 

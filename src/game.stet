@@ -1,6 +1,6 @@
 // One afternoon, a turn at a time.
 import ./alibi
-import ./house { Thing }
+import ./house { Spot, Thing }
 import ./memory { Observation }
 import ./owner { Owner }
 import ./scene { Action, Event, Scene }
@@ -44,13 +44,41 @@ pub fn Game.is_over(self) -> Bool {
 
 pub type Forecast = no_alibi | alibi_for(turns: Int) | no_route
 
-// For how many of the coming turns this thing could fall with the cat cleared, if he learned
-// nothing more of her. It supposes that each door he's sure to look at will be as it is now.
-pub fn Game.forecast(self, thing: Thing) -> Forecast {
-  (turn, perch) = (@scene.turn + 1, @scene.placement(thing).at)
+// Whether it promises an alibi for a crash this many turns from now.
+spec fn Forecast.covers(self, delay: Int) -> Bool {
+  self == :no_route or (self is :alibi_for(turns) and delay <= turns)
+}
+
+// His memory, once he has found each door that he's sure to look at as it is now.
+fn Game.expected_memory(self, perch: Spot) -> List<Observation> {
   doors = house.doors.filter(door => @owner.is_sure_to_see(door, perch, @scene))
-  looks = doors.map(door => Observation { turn, fact: :saw_door(door, not @scene.is_shut(door)) })
-  cat_alibi = alibi.of(@owner.memory + looks, :cat, perch, turn)
+  turn = @scene.turn + 1
+  @owner.memory
+    + doors.map(door => Observation { turn, fact: :saw_door(door, not @scene.is_shut(door)) })
+}
+
+// For how many of the coming turns this thing could fall with the cat cleared, if he learned
+// nothing more of her.
+pub fn Game.forecast(self, thing: Thing) -> Forecast {
+  // The promise is kept, whatever else he has come to know by his verdict.
+  spec at = @scene.placement(thing).at
+  claim every later: List<Observation> {
+    every crash_turn: Size {
+      if result.covers(crash_turn - @scene.turn)
+          and alibi.knows_no_better(
+            @expected_memory(at),
+            @scene.turn + 1,
+            later,
+            crash_turn,
+            :cat,
+          ) {
+        not alibi.had_the_chance(later, :cat, at, crash_turn)
+      }
+    }
+  }
+
+  perch = @scene.placement(thing).at
+  cat_alibi = alibi.of(@expected_memory(perch), :cat, perch, @scene.turn + 1)
   :journey(some(leg), _) = cat_alibi else panic("she can climb anything, and he sees her at noon")
   needed = leg.turns_needed else return :no_route
   if leg.is_impossible() { :alibi_for(needed - leg.turns_had) } else { :no_alibi }
