@@ -1,7 +1,7 @@
 // Whether a pet could have been at a crash, going by the owner's memory and the plan of the house.
 // This module never sees the scene.
 import ./house { Pet, Spot }
-import ./memory { Observation, knows_gap }
+import ./memory { Observation, is_in_order, knows_gap }
 import ./routes { Ways }
 
 // A journey that the pet would have had to make: to the crash from where he last knew it to be, or
@@ -190,6 +190,22 @@ fn shut_throughout(
   from_turn: Size,
   to_turn: Size,
 ) -> (Observation, Observation)? {
+  claim if result is some((first, last)) {
+    first.fact == :saw_door(door, false)
+      and last.fact == :saw_door(door, false)
+      and memory.has(first)
+      and memory.has(last)
+      and first.turn <= from_turn
+      and to_turn <= last.turn
+  }
+
+  // No alibi rests on a door that he saw standing open during the journey.
+  claim if result is not none and is_in_order(memory) {
+    every seen in memory {
+      if from_turn < seen.turn < to_turn { seen.fact != :saw_door(door, true) }
+    }
+  }
+
   looks = memory.filter(seen => seen.fact is :saw_door(spot, _) and spot == door)
   before = try looks.find_last_where(look => look.turn <= from_turn)
   after = try looks.find_where(look => look.turn >= to_turn)

@@ -30,3 +30,9 @@ pub fn Observation.reveals(self, gap: Spot) -> Bool {
 }
 
 pub fn knows_gap(memory: [Observation], gap: Spot) -> Bool { memory.any(seen => seen.reveals(gap)) }
+
+pub spec fn is_in_order(memory: [Observation]) -> Bool {
+  every later in 0..memory.size {
+    every earlier in 0..later { memory[earlier].turn <= memory[later].turn }
+  }
+}

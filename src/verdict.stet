@@ -1,7 +1,7 @@
 // Whom the owner blames for a crash, going by his memory alone. This module never sees the scene.
 import ./alibi { Alibi }
 import ./house { Pet, Spot, Thing }
-import ./memory { Observation }
+import ./memory { Observation, is_in_order }
 
 pub type Conclusion = blames(Pet) | accident | undecided
 
@@ -47,6 +47,17 @@ pub fn judge(memory: [Observation], thing: Thing) -> Verdict? {
     (verdict.conclusion == :accident) == (verdict.cat.alibi.clears() and verdict.dog.alibi.clears())
   }
 
+  // If neither is cleared, he blames the one that more points to, and a tie is a doubt.
+  claim if result is some(verdict)
+      and is_in_order(memory)
+      and not verdict.cat.alibi.clears()
+      and not verdict.dog.alibi.clears() {
+    (verdict.conclusion == :blames(:cat))
+        == (weight(memory, :cat, verdict) > weight(memory, :dog, verdict))
+      and (verdict.conclusion == :blames(:dog))
+        == (weight(memory, :dog, verdict) > weight(memory, :cat, verdict))
+  }
+
   // He makes nothing up.
   claim if result is some(verdict) {
     every seen in verdict.evidence() { memory.has(seen) }
@@ -60,6 +71,26 @@ pub fn judge(memory: [Observation], thing: Thing) -> Verdict? {
   (cat, dog) = (finding(memory, :cat, incident), finding(memory, :dog, incident))
   conclusion = conclude(suspicion(cat, crash.turn), suspicion(dog, crash.turn))
   Verdict { thing, crash, wreck, cat, dog, conclusion }
+}
+
+// Being seen to knock it off counts most, and then prints at the scene or an earlier nudge.
+spec fn weight(memory: [Observation], pet: Pet, verdict: Verdict) -> Int {
+  :saw_wreck(thing, perch) = verdict.wreck.fact else return 0
+  if memory.has(Observation { turn: verdict.crash.turn, fact: :saw_touch(pet, thing) }) { return 2 }
+
+  has_nudged = any seen in memory {
+    seen.fact == :saw_touch(pet, thing) and seen.turn < verdict.crash.turn
+  }
+
+  left_prints = any seen in memory {
+    seen.turn == verdict.wreck.turn
+      and seen.fact is :saw_prints(who, spot)
+      and who == pet
+      and spot.distance(perch) <= 2
+      and spot.room() == perch.room()
+  }
+
+  if has_nudged or left_prints { 1 } else { 0 }
 }
 
 spec fn Finding.rests_on(self, memory: [Observation]) -> Bool {
