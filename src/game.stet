@@ -13,6 +13,12 @@ pub type Game {
   // What happened on the last turn.
   pub readonly events: List<Event> = [],
 }
+  // His reasoning relies on this order.
+  claim @owner.is_in_order_to(@scene.turn)
+
+  // Each broken thing has one verdict, given or to come, and nothing else has any.
+  claim @scene.events.is_empty()
+  claim every thing: Thing { @owner.cases(thing) == @scene.crashes_taken(thing) }
 
 pub type Outcome = won | suspected | unfinished
 
@@ -24,6 +30,7 @@ pub fn Game.new() -> Game {
 // Fails with a Refusal if the cat can't do that, and then no time passes.
 pub fn Game.play(edit self, action: Action) {
   require not @is_over()
+  claim if succeeds and @scene.turn >= timetable.last_turn { @owner.unexplained.is_empty() }
 
   @pass_turn(action)
 

@@ -36,3 +36,7 @@ pub spec fn is_in_order(memory: [Observation]) -> Bool {
     every earlier in 0..later { memory[earlier].turn <= memory[later].turn }
   }
 }
+
+pub spec fn times_heard(facts: [Fact], thing: Thing) -> Int {
+  facts.count(fact => fact == :heard_crash(thing))
+}

@@ -1,8 +1,8 @@
 // What the owner does with his turn, and what he remembers of it.
 import ./house { Room, Spot, Thing, Walker }
-import ./memory { Fact, Observation }
+import ./memory { Fact, Observation, is_in_order, times_heard }
 import ./routes { Ways }
-import ./scene { Event, Scene }
+import ./scene { Event, Scene, falls }
 import ./senses { Senses }
 import ./timetable { Chore }
 import ./verdict { Verdict }
@@ -35,6 +35,16 @@ pub fn Owner.new(scene: Scene) -> Owner {
 
 pub fn Owner.senses(self) -> Senses { Senses { at: @at, is_asleep: @is_asleep } }
 
+// How many verdicts he has given on this thing, or has still to give.
+pub spec fn Owner.cases(self, thing: Thing) -> Int {
+  @verdicts.count(given => given.thing == thing) + @unexplained.count(heard => heard == thing)
+}
+
+// His memory is oldest first, and has nothing from after this turn.
+pub spec fn Owner.is_in_order_to(self, turn: Size) -> Bool {
+  is_in_order(@memory) and every seen in @memory { seen.turn <= turn }
+}
+
 // He looks both before and after he moves, so whatever is in his sight on the screen has been seen.
 // Returns all of this turn's events.
 pub fn Owner.take_turn(edit self, edit scene: Scene) -> List<Event> {
@@ -61,6 +71,13 @@ pub fn Owner.take_turn(edit self, edit scene: Scene) -> List<Event> {
     }
   }
 
+  claim if (old self).is_in_order_to(scene.turn) { @is_in_order_to(scene.turn) }
+  claim scene.turn == old scene.turn and scene.events.is_empty()
+  claim every thing: Thing {
+    @cases(thing) - (old self).cases(thing)
+      == scene.crashes_taken(thing) - (old scene).crashes_taken(thing)
+  }
+
   earlier = scene.take_events()
   @notice(scene, earlier)
   @act(edit scene)
@@ -81,9 +98,18 @@ fn Owner.notice(edit self, scene: Scene, events: [Event]) {
         or (seen.turn == scene.turn and @senses().can_perceive(scene, events, seen.fact)))
   }
 
+  claim if (old self).is_in_order_to(scene.turn) { @is_in_order_to(scene.turn) }
+  claim every thing: Thing {
+    @cases(thing) == (old self).cases(thing) + falls(events, thing)
+  }
+
   facts = @senses().perceive(scene, events)
   @remember(scene.turn, facts)
-  for fact in facts {
+  for index, fact in facts {
+    invariant every thing: Thing {
+      @cases(thing) == (old self).cases(thing) + times_heard(facts[..index], thing)
+    }
+
     if fact is :heard_crash(thing) { @unexplained.push(thing) }
   }
 
@@ -101,6 +127,8 @@ fn Owner.remember(edit self, turn: Size, facts: [Fact]) {
   claim every seen: Observation {
     @memory.has(seen) == ((old @memory).has(seen) or (seen.turn == turn and facts.has(seen.fact)))
   }
+
+  claim if (old self).is_in_order_to(turn) { @is_in_order_to(turn) }
 
   this_turn = @memory.partition_point(observation => observation.turn < turn)
   for fact in facts {
@@ -129,6 +157,10 @@ fn Owner.act(edit self, edit scene: Scene) {
     (old @memory).has(seen)
       or (seen.turn == scene.turn and @could_have_found(old @verdicts.size, scene, seen.fact))
   }
+
+  claim if (old self).is_in_order_to(scene.turn) { @is_in_order_to(scene.turn) }
+  claim scene.reports_crashes_since(old scene)
+  claim every thing: Thing { @cases(thing) == (old self).cases(thing) }
 
   @is_asleep = false
   match @task(scene.turn) {

@@ -88,10 +88,27 @@ pub fn Scene.has_wreck_at(self, spot: Spot) -> Bool {
 // Returns what has happened since the last call.
 pub fn Scene.take_events(edit self) -> List<Event> { replace(edit @events, []) }
 
+pub spec fn falls(events: [Event], thing: Thing) -> Int {
+  events.count(event => event is :fell(fallen, _) and fallen == thing)
+}
+
+// This is 1 if the thing is broken and `take_events` has returned its fall, and otherwise 0.
+pub spec fn Scene.crashes_taken(self, thing: Thing) -> Int {
+  is_broken = @placements.get(Int(thing))?.condition is some(:broken(_))
+  (if is_broken { 1 } else { 0 }) - falls(@events, thing)
+}
+
+// Whatever has broken since `before` has one event for its fall, and nothing else has.
+pub spec fn Scene.reports_crashes_since(self, before: Scene) -> Bool {
+  every thing: Thing { @crashes_taken(thing) == before.crashes_taken(thing) }
+}
+
 pub spec fn Scene.without_events(self) -> Scene { Scene { ..self, events: [] } }
 
 // Plays the pets' part of a turn: the cat's action, and then the dog's.
 pub fn Scene.play(edit self, action: Action) {
+  claim @reports_crashes_since(old self)
+
   match action {
     :move(direction) => @move_cat(direction)
     :wait => @cat.muddy_steps = 0  // She spends it washing her paws.
@@ -107,6 +124,8 @@ pub fn Scene.play(edit self, action: Action) {
 
 // Moves the cat one square, or has her open the door or nudge the thing that's there.
 fn Scene.move_cat(edit self, direction: Direction) {
+  claim @reports_crashes_since(old self)
+
   target = @cat.at.next(direction)
   if not Walker.cat.can_stand(target) { fail Refusal.wall }
   if not Walker.cat.can_step(@cat.at, target) { fail Refusal.too_high }
@@ -199,6 +218,8 @@ fn Scene.obstacles(self) -> List<Spot> {
 
 // His tail sweeps off whatever is teetering on the low furniture beside him.
 fn Scene.wag(edit self) {
+  claim @reports_crashes_since(old self)
+
   for thing in Thing.all {
     Placement { at, condition } = @placement(thing)
     if condition is :teetering(over) and at.distance(@dog.at) == 1 and at.tile() == :low {
@@ -212,6 +233,8 @@ pub fn Scene.open_door(edit self, door: Spot) { @open_doors.add(door) }
 // The bang shakes off whatever is teetering nearby, even through a wall. A pet in the doorway
 // keeps the door open.
 pub fn Scene.slam_door(edit self, door: Spot) {
+  claim @reports_crashes_since(old self)
+
   if door == @cat.at or door == @dog.at { return }
 
   _ = @open_doors.swap_remove(door)
@@ -224,6 +247,8 @@ pub fn Scene.slam_door(edit self, door: Spot) {
 }
 
 pub fn Scene.steady(edit self, thing: Thing) {
+  claim @reports_crashes_since(old self)
+
   if @placement(thing).condition is :teetering(_) {
     @placements[Int(thing)].condition = :standing
     @events.push(:steadied(thing))

@@ -1,7 +1,7 @@
 // What the owner can see and hear. This is the only way from the scene into his memory.
 import ./house { Pet, Spot, Thing }
-import ./memory { Fact }
-import ./scene { Event, Scene }
+import ./memory { Fact, times_heard }
+import ./scene { Event, Scene, falls }
 
 // A meow carries this many squares, even through walls. A crash is heard everywhere.
 const earshot = 10
@@ -69,6 +69,7 @@ spec fn is_touch(event: Event, pet: Pet, thing: Thing) -> Bool {
 // What he takes in of the scene, and of the events that have just happened in it.
 pub fn Senses.perceive(self, scene: Scene, events: [Event]) -> List<Fact> {
   claim every fact: Fact { result.has(fact) == @can_perceive(scene, events, fact) }
+  claim every thing: Thing { times_heard(result, thing) == falls(events, thing) }
 
   // A cat who keeps quiet and out of his sight is neither placed nor caught in the act.
   claim if not @sees(scene, scene.cat.at) and not events.has(:meowed) {
@@ -81,7 +82,9 @@ pub fn Senses.perceive(self, scene: Scene, events: [Event]) -> List<Fact> {
     every fact in result { fact is :heard(_, _) | :heard_crash(_) }
   }
 
-  @look_around(scene) + events.flat_map(event => @witness(scene, event))
+  in_view = @look_around(scene)
+  prove every thing: Thing { times_heard(in_view, thing) == 0 }
+  in_view + @witness_all(scene, events)
 }
 
 fn Senses.look_around(self, scene: Scene) -> List<Fact> {
@@ -105,7 +108,28 @@ fn as_facts(prints: [(Pet, Spot)]) -> List<Fact> {
   prints.map(((pet, spot)) => Fact.saw_prints(pet, spot))
 }
 
+fn Senses.witness_all(self, scene: Scene, events: [Event]) -> List<Fact> {
+  claim every fact: Fact {
+    result.has(fact) == any event in events { @can_tell(scene, event, fact) }
+  }
+
+  claim every thing: Thing { times_heard(result, thing) == falls(events, thing) }
+
+  var facts = List<Fact>()
+  for index, event in events {
+    invariant every thing: Thing { times_heard(facts, thing) == falls(events[..index], thing) }
+    invariant every fact: Fact {
+      facts.has(fact) == any done in events[..index] { @can_tell(scene, done, fact) }
+    }
+
+    facts.append(@witness(scene, event))
+  }
+
+  facts
+}
+
 fn Senses.witness(self, scene: Scene, event: Event) -> List<Fact> {
+  claim every thing: Thing { times_heard(result, thing) == falls([event], thing) }
   claim every fact: Fact { result.has(fact) == @can_tell(scene, event, fact) }
 
   var facts = List<Fact>()
