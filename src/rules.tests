@@ -42,14 +42,13 @@ fn check_verdict(day: Day, given: Verdict) {
   expect again.conclusion == given.conclusion
   expect Pet.all.all(pet => again.finding(pet).alibi.clears() == given.finding(pet).alibi.clears())
 
-  // He's never fooled, unless it's by a gap.
+  // He's never fooled, unless it's by a gap on the very journey that clears her.
   truth = day.turns[given.crash.turn]
   if truth.events().has(:fell(given.thing, :tail)) { expect not given.dog.alibi.clears() }
   if truth.events().has(:fell(given.thing, :paw)) and given.cat.alibi.clears() {
-    expect day.turns.any(
-      past => past.last.scene.cat.at.tile() == :gap
-        and not knows_gap(memory, past.last.scene.cat.at)
-    )
+    ends = [given.cat.alibi.deciding_legs()[0].sighting.turn, given.crash.turn].sorted()
+    way = day.turns[ends[0]..=ends[1]].map(turn => turn.last.scene.cat.at)
+    expect way.any(spot => spot.tile() == :gap and not knows_gap(memory, spot))
   }
 }
 

@@ -145,3 +145,25 @@ test "a door isn't shut on a pet" {
   scene.slam_door(door)
   expect not scene.is_shut(door)
 }
+
+test "a slam reaches four squares and no further" {
+  (at, falls_off) = each((Spot(21, 4), true), (Spot(22, 4), false))
+  var scene = Scene.new()
+  scene.placements[Int(Thing.trophy)] = Placement { at, condition: :teetering(at.next(:south)) }
+  scene.slam_door(Spot(19, 6))
+  expect scene.events.has(:fell(:trophy, :slam)) == falls_off
+}
+
+test "the dog walks around a thing" {
+  var scene = Scene { dog: Animal { at: Spot(6, 8) }, sausages: [Spot(8, 8)] }
+  for spot in [Spot(6, 7), Spot(7, 7), Spot(8, 7), Spot(8, 8)] {
+    scene.wait(1)
+    expect scene.dog.at == spot
+  }
+}
+
+test "a meow doesn't wash her paws" {
+  var scene = Scene { cat: Animal { at: Spot(18, 7) } }
+  for action in [Action.move(:west), :meow, :move(:west)] { scene.play(action) }
+  expect scene.prints.keys() == [(:cat, Spot(16, 7))]
+}

@@ -100,3 +100,22 @@ test "a winning day ends in a report that scrolls to the last verdict" {
   expect screen_after(winning_keys).contains("YOU WIN. Rank: Criminal Mastermind.")
   expect screen_after(winning_keys + "\x1b[F").contains("I heard the ship smash.")
 }
+
+test "the sidebar words each forecast and each verdict that spares her" {
+  screen = screen_after(plays.keys("50."))
+  expect screen.contains("Cl clock   no alibi") and screen.contains("Sh ship    alibi, no route")
+  expect screen_after(plays.keys("50. k 10h 8l 60.")).contains("Sh ship    + an accident")
+  expect screen_after(plays.keys(plays.trophy_job + "60.")).contains("Tr trophy  + dog blamed")
+}
+
+test "the sidebar warns of muddy paws until the last print" {
+  expect screen_after(plays.keys("h 5j 7l 11h")).contains("Muddy paws!")
+  expect screen_after(plays.keys("h 5j 7l 12h")).contains("Clean paws.")
+}
+
+test "the news doesn't take what he noticed earlier for what he notices now" {
+  screen = screen_after(plays.keys("m 6l j 52. j m"))
+  expect screen.contains("1:01  The clock teeters on the edge.")
+  expect not screen.contains("edge. He saw that.")
+  expect screen.contains("1:02  You meow, but he's too far away to hear.")
+}
