@@ -29,22 +29,46 @@ Press Right eight times to get out again, and then e to read why it can't have b
 
 ## What's proved
 
-- A pet is cleared exactly when it can't climb to the spot, or no route that he knows would get it
-  there from its last sighting, or on to its next, in the turns that it had. This rests on a proof
-  that the route he finds is a real one, and that there's none shorter.
-- A cleared pet is never blamed or left in doubt, and he calls it an accident exactly when both are
-  cleared.
-- Every observation that a verdict lists is in the memory that he judged from.
-- A set of verdicts is a win exactly when it covers all five things, and none blames the cat or
-  leaves her in doubt.
+Each item says where its proof stops. None of them rules out a panic, or a turn that never ends.
+
+- **What he knows.** On each turn he remembers every pet, door, knock and print in a gap that's in
+  his sight, every meow within ten squares, and every crash. He learns nothing else, apart from
+  what's at a wreck as he judges it, and he forgets nothing. Asleep, he only hears. Awake, he sees
+  all of his own room. Which other squares he sees, and what he knows at noon, are only tested.
+- **Searches.** At a wreck he finds the prints within two squares in its room. He finds the room's
+  gaps exactly when he has seen or heard her in it on the turn of the crash or since. That he walks
+  there first is only tested.
+- **Alibis.** A pet is cleared exactly when it can't climb to the spot, or no route that he knows
+  would get it there from its last sighting, or on to its next, in the turns that it had. The route
+  that he finds is a real one, and there's none shorter. He counts a door as shut only if he saw it
+  shut before and after, and not open on any turn in between. That he counts all such doors is only
+  tested, as are which gaps he knows, who can step where, and where a thing can be reached from.
+- **Blame.** A cleared pet is never blamed or left in doubt, and he calls it an accident exactly
+  when both are cleared. If neither is, being seen to knock it off counts most, and then prints or
+  a nudge that he saw. A tie is a doubt.
+- **Evidence.** Every observation that a verdict lists is in his memory. That they're enough to
+  reach it again is only tested.
+- **One verdict for each crash.** Each broken thing has just one verdict, given or still to come,
+  and no other thing has any. When the day ends at six, none is still to come.
+- **The forecast.** If a thing falls from where it stands within the turns that were forecast, she's
+  cleared, provided that he goes by the same sighting of her, and still rules out every gap and door
+  that the forecast did. That he does, unless one of the things in NOTES.md overtakes it, is only
+  tested. So is that the forecast doesn't promise too little.
+- **Winning.** A set of verdicts is a win exactly when it covers all five things, and none blames
+  the cat or leaves her in doubt.
 
 ## What's only tested
 
-- What he sees and hears, and that nothing else gets into his memory.
-- What the clearing rule is fed: who can step where, the squares from which a thing can be reached,
-  and which gaps he knows and which doors he counts as shut. A plain model checks these on 150 days
-  of random play.
-- That a verdict's observations are enough to reach it again, and that every crash gets one verdict.
-- How prints and witnessing decide between two pets that have no alibi.
-- The dog, the doors, nudging, undo, the screen and the wording of the report.
+These are set against plain models:
+
+- His line of sight, from every square to every square, with any doors open.
+- His whole memory on every turn, his searches and whom he clears, on 150 days of random play.
+- Each sentence of his reasoning in the report, with its direction, turns and citations, on 80 days.
+
+The forecasts of the half hour before each crash are set against its verdict, on 80 days and on the
+turns around an alibi's end.
+
+These have examples:
+
+- The dog, the doors, nudging, steadying, the order of his tasks, undo, the news and the screen.
 - That the day can be won. src/plays.tests has a winning day, which is a spoiler.
