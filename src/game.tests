@@ -122,3 +122,10 @@ test "a gap is a short cut that he can't account for, even with the door open" {
   expect leg.turns_needed is some(needed) and needed > leg.turns_had
   expect game.owner.verdicts[0].conclusion == :accident
 }
+
+test "a nudge on the turn when the dog sweeps it off is still only a nudge" {
+  // He's at tea, and watches her push the teacup to the edge just as the dog starts to eat.
+  game = game_after("h 5j 8h 4j 4l 2j 2h 6l 3k 3l 42. d 25. j")
+  expect game.events == [:nudged(:teacup), :dog_eats, :fell(:teacup, :tail)]
+  expect conclusions("h 5j 8h 4j 4l 2j 2h 6l 3k 3l 42. d 25. j 4.") == [:blames(:dog)]
+}
