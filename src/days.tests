@@ -78,17 +78,37 @@ fn Day.walk_to(edit self, goal: Spot) {
   }
 }
 
+// Fetches a sausage, drops it beside the thing, and nudges that at about the time the dog comes.
+fn Day.lure_dog_to(edit self, thing: Thing, edit rng: random.Rng) {
+  if not @game.scene.has_sausage and @game.scene.sausages.first() is some(sausage) {
+    @walk_to(sausage)
+  }
+
+  perch = @game.scene.placement(thing).at
+  sides = perch.neighbors().filter(spot => spot.tile() != :wall)
+  @walk_to(sides[rng.below(sides.size)])
+  @play(:drop)
+
+  distance = rng.below(4)
+  for _ in 0..40 {
+    if @game.scene.dog.at.distance(@game.scene.cat.at) > distance { @play(:wait) }
+  }
+
+  @walk_to(perch)
+}
+
 pub fn random_day(seed: u64) -> Day {
   var rng = random.new(seed), day = Day.new()
   squares = house.spots.filter(spot => spot.tile() != :wall)
   while not day.game.is_over() {
-    match rng.below(9) {
+    match rng.below(10) {
       0..=2 => day.walk_to(day.game.scene.placement(Thing.all[rng.below(5)]).at)
       3 => day.walk_to(squares[rng.below(squares.size)])
       4 => if day.game.scene.sausages.first() is some(sausage) { day.walk_to(sausage) }
       5 => day.play(:drop)
       6 => day.play(:meow)
       7 => day.play(:move(Direction.all[rng.below(4)]))
+      8 => day.lure_dog_to([Thing.trophy, :vase, :teacup][rng.below(3)], edit rng)
       else => for _ in 0..rng.below(20) { day.play(:wait) }
     }
   }

@@ -1,10 +1,10 @@
 // He knows only what he saw or heard, and he knows all of that. These tests set his senses and his
 // memory against a plain model, which is written from NOTES.md and calls nothing in senses.stet.
-import ./days { Day, Look, random_day, scripted_day }
+import ./days { Day, Look, Turn, random_day, scripted_day }
 import ./house { Pet, Spot, Thing, Walker }
 import ./memory { Fact, Observation }
 import ./plays
-import ./scene { Scene }
+import ./scene { Event, Scene }
 import ./senses { Senses }
 import ./verdict { Verdict }
 
@@ -196,6 +196,48 @@ test "on every turn of a day, he remembers all that he could perceive and no mor
 
   // Each thing's room was searched on some days, and not on others.
   expect searches.size == 10
+}
+
+// The event really happened on this turn, with both the pet and the thing in his sight.
+fn is_watched(turn: Turn, event: Event, pet: Pet, thing: Thing) -> Bool {
+  Look { scene, events, .. } = turn.first
+  events.has(event)
+    and is_in_sight(turn.first, scene.spot_of(pet))
+    and is_in_sight(turn.first, scene.placement(thing).at)
+}
+
+// From the weakest to the strongest.
+type Sign = nothing | nudge_or_prints | knocked_off
+
+// What points to the pet. This goes by what really happened, and not by how his memory words it.
+fn strongest_sign(day: Day, given: Verdict, pet: Pet) -> Sign {
+  thing = given.thing
+  fall = Event.fell(thing, if pet == :cat { :paw } else { :tail })
+  if day.turns.any(turn => is_watched(turn, fall, pet, thing)) { return :knocked_off }
+
+  has_nudged = pet == :cat and day.turns.any(turn => is_watched(turn, :nudged(thing), pet, thing))
+  found = found_at_wreck(day.turns[given.wreck.turn].last, thing)
+  left_prints = found.any(fact => fact is :saw_prints(who, _) and who == pet)
+  if has_nudged or left_prints { :nudge_or_prints } else { :nothing }
+}
+
+test "when he can clear neither, he blames the one that more really points to" {
+  set_time_limit(120s)
+  var signs = Set<(Sign, Sign)>()
+  for seed in 0..150 {
+    day = random_day(u64(seed))
+    for given in day.game.owner.verdicts {
+      if given.cat.alibi.clears() or given.dog.alibi.clears() { continue }
+
+      (cat, dog) = (strongest_sign(day, given, :cat), strongest_sign(day, given, :dog))
+      signs.add((cat, dog))
+      expect (given.conclusion == :blames(:cat)) == (Int(cat) > Int(dog))
+      expect (given.conclusion == :blames(:dog)) == (Int(dog) > Int(cat))
+    }
+  }
+
+  // Every pair of signs came up, except that only one pet can knock a thing off.
+  expect signs.size == 8
 }
 
 fn is_searched(script: Str) -> Bool {
