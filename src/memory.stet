@@ -5,7 +5,8 @@ pub type Fact =
   | saw(Pet, Spot)
   | heard(Pet, Spot)
   | saw_door(Spot, is_open: Bool)
-  | saw_touch(Pet, Thing)
+  | saw_nudge(Pet, Thing)
+  | saw_knock_off(Pet, Thing)
   | saw_prints(Pet, Spot)
   | saw_gap(Spot)
   | saw_wreck(Thing, fell_from: Spot)

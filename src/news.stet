@@ -28,9 +28,7 @@ pub fn between(before: Game, after: Game) -> List<Line> {
 
 fn tell(event: Event, game: Game) -> Line {
   text = describe(event, game)
-  if event.toucher() is some((:cat, thing))
-      and game.owner.memory.last_where(seen => seen.fact == :saw_touch(:cat, thing))?.turn
-        == game.scene.turn {
+  if event.toucher() is some((:cat, _)) and is_caught(game) {
     return Line { tone: :bad_news, text: "{text} He saw that." }
   }
 
@@ -54,6 +52,12 @@ fn describe(event: Event, game: Game) -> Text {
 
 fn has_slid(thing: Thing, game: Game) -> Bool {
   game.scene.placement(thing).condition == :standing and not game.events.has(:steadied(thing))
+}
+
+fn is_caught(game: Game) -> Bool {
+  last =
+    game.owner.memory.last_where(seen => seen.fact is :saw_nudge(:cat, _) | :saw_knock_off(:cat, _))
+  last?.turn == game.scene.turn
 }
 
 fn is_heard(game: Game) -> Bool {

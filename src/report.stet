@@ -85,13 +85,19 @@ fn reasoning(verdict: Verdict, pet: Pet, evidence: [Observation]) -> Text {
   }
 
   arguments = finding.alibi.deciding_legs().map(leg => argue(leg, pet, verdict, evidence))
-  marks = finding.marks.map(mark => {
-    clue = if mark.fact is :saw_prints(_, _) { "left prints there" } else { "was seen to knock it" }
-    "And {pronoun(pet)} {clue} {cite([mark], evidence)}."
-  })
-
+  marks =
+    finding.marks.map(mark => "And {pronoun(pet)} {clue(mark.fact)} {cite([mark], evidence)}.")
   ending = if finding.alibi.clears() { "Cleared." } else { "Not cleared." }
   "The {pet.name}: {(arguments + marks).join(" ")} {ending}"
+}
+
+fn clue(mark: Fact) -> Str {
+  match mark {
+    :saw_knock_off(_, _) => "was seen to knock it off"
+    :saw_nudge(_, _) => "was seen to nudge it"
+    :saw_prints(_, _) => "left prints there"
+    else => panic("nothing else points to a pet")
+  }
 }
 
 fn argue(leg: Leg, pet: Pet, verdict: Verdict, evidence: [Observation]) -> Text {
@@ -128,7 +134,8 @@ fn describe(fact: Fact) -> Text {
     :heard(pet, spot) => "I heard the {pet.name} in {place(spot)}."
     :saw_door(spot, is_open) =>
       "I saw that the {room_off_hall(spot).title} door was {if is_open { "open" } else { "shut" }}."
-    :saw_touch(pet, thing) => "I saw the {pet.name} knock the {thing.name}."
+    :saw_nudge(pet, thing) => "I saw the {pet.name} nudge the {thing.name}."
+    :saw_knock_off(pet, thing) => "I saw the {pet.name} knock the {thing.name} off."
     :saw_prints(pet, spot) => "I found the {pet.name}'s prints in {place(spot)}."
     :saw_gap(spot) => "I searched, and found {place(spot)}."
     :saw_wreck(thing, perch) =>

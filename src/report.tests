@@ -26,9 +26,9 @@ test "a verdict lists its observations, and the reasoning cites them" {
 test "it says when she was caught in the act" {
   text = text_after("6l 3j 10.")
   expect text.starts_with("YOU LOSE. He's on to you")
-  expect text.contains("[2] 12:09  I saw the cat knock the clock.")
+  expect text.contains("[2] 12:09  I saw the cat knock the clock off.")
   expect text.contains(
-    "she was within reach of it [1]. And she was seen to knock it [2]. Not cleared."
+    "she was within reach of it [1]. And she was seen to knock it off [2]. Not cleared."
   )
 }
 
@@ -62,7 +62,8 @@ test describe {
   :heard(:cat, Spot(1, 1))       => "I heard the cat in the study."
   :saw_door(Spot(19, 6), true)   => "I saw that the bedroom door was open."
   :saw_door(Spot(22, 9), false)  => "I saw that the garden door was shut."
-  :saw_touch(:dog, :vase)        => "I saw the dog knock the vase."
+  :saw_nudge(:cat, :ship)        => "I saw the cat nudge the ship."
+  :saw_knock_off(:dog, :vase)    => "I saw the dog knock the vase off."
   :saw_prints(:dog, Spot(9, 7))  => "I found the dog's prints in the hall."
   :saw_prints(:cat, Spot(20, 4)) => "I found the cat's prints in the bedroom."
   :saw_gap(Spot(9, 13))          => "I searched, and found the gap between the kitchen and the dining room."
@@ -175,8 +176,15 @@ fn check_reasoning(line: Line, pet: Pet, given: Verdict, memory: [Observation]) 
 
   for mark in given.finding(pet).marks {
     reader.expect_words(if pet == :cat { "And she " } else { "And he " })
-    is_touch = mark.fact == :saw_touch(pet, given.thing)
-    reader.expect_words(if is_touch { "was seen to knock it " } else { "left prints there " })
+    reader.expect_words(
+      if mark.fact == :saw_knock_off(pet, given.thing) {
+        "was seen to knock it off "
+      } else if mark.fact == :saw_nudge(pet, given.thing) {
+        "was seen to nudge it "
+      } else {
+        "left prints there "
+      }
+    )
     expect reader.citations() == [mark]
     reader.expect_words(". ")
   }

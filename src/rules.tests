@@ -15,9 +15,9 @@ fn check_memory(day: Day) {
       :heard(_, spot) => expect spot == truth.last.scene.cat.at and truth.events().has(:meowed)
       :heard_crash(thing) =>
         expect truth.events().any(event => event is :fell(fallen, _) and fallen == thing)
-      :saw_touch(:cat, thing) =>
-        expect truth.events().has(:nudged(thing)) or truth.events().has(:fell(thing, :paw))
-      :saw_touch(:dog, thing) => expect truth.events().has(:fell(thing, :tail))
+      :saw_nudge(pet, thing) => expect pet == :cat and truth.events().has(:nudged(thing))
+      :saw_knock_off(:cat, thing) => expect truth.events().has(:fell(thing, :paw))
+      :saw_knock_off(:dog, thing) => expect truth.events().has(:fell(thing, :tail))
       :saw_prints(pet, spot) =>
         expect day.turns[..=seen.turn].any(past => spot == past.last.scene.spot_of(pet))
       :saw_wreck(thing, perch) => expect day.game.scene.placement(thing).at == perch

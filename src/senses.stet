@@ -52,18 +52,15 @@ spec fn Senses.can_tell(self, scene: Scene, event: Event, fact: Fact) -> Bool {
   match fact {
     :heard(:cat, spot) => event == :meowed and spot == scene.cat.at and @at.distance(spot) <= 10
     :heard_crash(thing) => event is :fell(fallen, _) and fallen == thing
-    :saw_touch(pet, thing) => is_touch(event, pet, thing)
-      and @sees(scene, scene.spot_of(pet))
-      and @sees(scene, scene.placement(thing).at)
+    :saw_nudge(:cat, thing) => event == :nudged(thing) and @sees_both(scene, :cat, thing)
+    :saw_knock_off(:cat, thing) => event == :fell(thing, :paw) and @sees_both(scene, :cat, thing)
+    :saw_knock_off(:dog, thing) => event == :fell(thing, :tail) and @sees_both(scene, :dog, thing)
     else => false
   }
 }
 
-spec fn is_touch(event: Event, pet: Pet, thing: Thing) -> Bool {
-  match pet {
-    :cat => event == :nudged(thing) or event == :fell(thing, :paw)
-    :dog => event == :fell(thing, :tail)
-  }
+spec fn Senses.sees_both(self, scene: Scene, pet: Pet, thing: Thing) -> Bool {
+  @sees(scene, scene.spot_of(pet)) and @sees(scene, scene.placement(thing).at)
 }
 
 // What he takes in of the scene, and of the events that have just happened in it.
@@ -74,7 +71,7 @@ pub fn Senses.perceive(self, scene: Scene, events: [Event]) -> List<Fact> {
   // A cat who keeps quiet and out of his sight is neither placed nor caught in the act.
   claim if not @sees(scene, scene.cat.at) and not events.has(:meowed) {
     every fact in result {
-      fact is not (:saw(:cat, _) | :heard(:cat, _) | :saw_touch(:cat, _))
+      fact is not (:saw(:cat, _) | :heard(:cat, _) | :saw_nudge(:cat, _) | :saw_knock_off(:cat, _))
     }
   }
 
@@ -138,7 +135,9 @@ fn Senses.witness(self, scene: Scene, event: Event) -> List<Fact> {
   if event.toucher() is some((pet, thing))
       and @sees(scene, scene.spot_of(pet))
       and @sees(scene, scene.placement(thing).at) {
-    facts.push(:saw_touch(pet, thing))
+    facts.push(
+      if event is :nudged(_) { :saw_nudge(pet, thing) } else { :saw_knock_off(pet, thing) }
+    )
   }
 
   facts

@@ -51,6 +51,6 @@ test "a meow carries ten squares, through walls" {
 test "he hears a crash from anywhere, but knows who did it only if he's looking" {
   actions = List.filled(6, Action.move(:east)) + List.filled(3, Action.move(:south))
   near = perceived(Senses { at: Spot(12, 4) }, actions)
-  expect near.has(:heard_crash(:clock)) and near.has(:saw_touch(:cat, :clock))
+  expect near.has(:heard_crash(:clock)) and near.has(:saw_knock_off(:cat, :clock))
   expect perceived(Senses { at: Spot(8, 13) }, actions) == [:heard_crash(:clock)]
 }

@@ -1,7 +1,7 @@
 // Whom the owner blames for a crash, going by his memory alone. This module never sees the scene.
 import ./alibi { Alibi }
 import ./house { Pet, Spot, Thing }
-import ./memory { Observation, is_in_order }
+import ./memory { Observation }
 
 pub type Conclusion = blames(Pet) | accident | undecided
 
@@ -49,7 +49,6 @@ pub fn judge(memory: [Observation], thing: Thing) -> Verdict? {
 
   // If neither is cleared, he blames the one that more points to, and a tie is a doubt.
   claim if result is some(verdict)
-      and is_in_order(memory)
       and not verdict.cat.alibi.clears()
       and not verdict.dog.alibi.clears() {
     (verdict.conclusion == :blames(:cat))
@@ -69,19 +68,16 @@ pub fn judge(memory: [Observation], thing: Thing) -> Verdict? {
 
   incident = Incident { thing, perch, crash_turn: crash.turn, examined_turn: wreck.turn }
   (cat, dog) = (finding(memory, :cat, incident), finding(memory, :dog, incident))
-  conclusion = conclude(suspicion(cat, crash.turn), suspicion(dog, crash.turn))
+  conclusion = conclude(suspicion(cat), suspicion(dog))
   Verdict { thing, crash, wreck, cat, dog, conclusion }
 }
 
-// Being seen to knock it off counts most, and then prints at the scene or an earlier nudge.
+// Being seen to knock it off counts most, and then prints at the scene or a nudge.
 spec fn weight(memory: [Observation], pet: Pet, verdict: Verdict) -> Int {
   :saw_wreck(thing, perch) = verdict.wreck.fact else return 0
-  if memory.has(Observation { turn: verdict.crash.turn, fact: :saw_touch(pet, thing) }) { return 2 }
+  if memory.any(seen => seen.fact == :saw_knock_off(pet, thing)) { return 2 }
 
-  has_nudged = any seen in memory {
-    seen.fact == :saw_touch(pet, thing) and seen.turn < verdict.crash.turn
-  }
-
+  has_nudged = memory.any(seen => seen.fact == :saw_nudge(pet, thing))
   left_prints = any seen in memory {
     seen.turn == verdict.wreck.turn
       and seen.fact is :saw_prints(who, spot)
@@ -106,7 +102,8 @@ fn finding(memory: [Observation], pet: Pet, incident: Incident) -> Finding {
   pet_alibi = alibi.of(memory, pet, perch, crash_turn)
   if pet_alibi.clears() { return Finding { alibi: pet_alibi, marks: [] } }
 
-  touch = memory.last_where(seen => seen.fact == :saw_touch(pet, thing) and seen.turn <= crash_turn)
+  touch = memory.last_where(seen => seen.fact == :saw_knock_off(pet, thing))
+    else memory.last_where(seen => seen.fact == :saw_nudge(pet, thing))
   prints = memory.first_where(seen => {
     seen.turn == examined_turn
       and seen.fact is :saw_prints(who, spot)
@@ -123,12 +120,9 @@ fn finding(memory: [Observation], pet: Pet, incident: Incident) -> Finding {
 // From the weakest to the strongest.
 type Suspicion = cleared | possible | marked | witnessed
 
-fn suspicion(found: Finding, crash_turn: Size) -> Suspicion {
+fn suspicion(found: Finding) -> Suspicion {
   if found.alibi.clears() { return :cleared }
-  if found.marks.any(mark => mark.fact is :saw_touch(_, _) and mark.turn == crash_turn) {
-    return :witnessed
-  }
-
+  if found.marks.any(mark => mark.fact is :saw_knock_off(_, _)) { return :witnessed }
   if found.marks.is_empty() { :possible } else { :marked }
 }
 

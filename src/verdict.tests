@@ -41,11 +41,11 @@ test "prints don't undo an alibi" {
     == :blames(:dog)
 }
 
-test "having been seen to touch it counts like prints, and being seen to knock it off counts more" {
+test "having been seen to nudge it counts like prints, and being seen to knock it off counts more" {
   dog_prints = at(60, :saw_prints(:dog, beside))
-  expect conclusion([at(10, :saw_touch(:cat, :vase)), dog_prints]) == :undecided
-  expect conclusion([at(10, :saw_touch(:cat, :ship)), dog_prints]) == :blames(:dog)
-  expect conclusion([at(50, :saw_touch(:cat, :vase)), dog_prints]) == :blames(:cat)
+  expect conclusion([at(each(10, 50), :saw_nudge(:cat, :vase)), dog_prints]) == :undecided
+  expect conclusion([at(10, :saw_nudge(:cat, :ship)), dog_prints]) == :blames(:dog)
+  expect conclusion([at(50, :saw_knock_off(:cat, :vase)), dog_prints]) == :blames(:cat)
 }
 
 test "the evidence has what he used, in order, and nothing else" {

@@ -59,12 +59,16 @@ fn noticed(look: Look) -> Set<Fact> {
 
   for thing in Thing.all {
     perch = scene.placement(thing).at
-    if events.has(:nudged(thing)) or events.has(:fell(thing, :paw)) {
-      truths.push((:saw_touch(:cat, thing), [scene.cat.at, perch]))
+    if events.has(:nudged(thing)) {
+      truths.push((:saw_nudge(:cat, thing), [scene.cat.at, perch]))
+    }
+
+    if events.has(:fell(thing, :paw)) {
+      truths.push((:saw_knock_off(:cat, thing), [scene.cat.at, perch]))
     }
 
     if events.has(:fell(thing, :tail)) {
-      truths.push((:saw_touch(:dog, thing), [scene.dog.at, perch]))
+      truths.push((:saw_knock_off(:dog, thing), [scene.dog.at, perch]))
     }
 
     if events.any(event => event is :fell(fallen, _) and fallen == thing) {
@@ -223,9 +227,12 @@ fn strongest_sign(day: Day, given: Verdict, pet: Pet) -> Sign {
 
 test "when he can clear neither, he blames the one that more really points to" {
   set_time_limit(120s)
+
+  // Chance seldom has him watch her break the vase among the dog's prints.
+  among_prints = plays.trophy_job + "4k 5h 5k 7l 2j 4h 2j 2m 3h 2j h j 32. 4h"
   var signs = Set<(Sign, Sign)>()
-  for seed in 0..150 {
-    day = random_day(u64(seed))
+  for seed in 0..=150 {
+    day = if seed == 150 { scripted_day(among_prints) } else { random_day(u64(seed)) }
     for given in day.game.owner.verdicts {
       if given.cat.alibi.clears() or given.dog.alibi.clears() { continue }
 
