@@ -109,6 +109,15 @@ test "four things aren't enough, and nor is a verdict that leaves her in doubt" 
   expect outcome(verdicts) == :suspected
 }
 
+test "a thing that falls after six is too late to win the day" {
+  game = game_after(plays.late_day)
+  verdicts = game.owner.verdicts
+  expect verdicts.map(verdict => timetable.clock(verdict.crash.turn)).last_items(2)
+    == ["5:57", "6:09"]
+  expect verdicts.size == 5 and verdicts.all(verdict => verdict.spares_cat())
+  expect outcome(verdicts) == :unfinished
+}
+
 test "muddy prints give a gap away, unless she washes before she goes through" {
   (onto_the_garden_mud, gap) = ("h 5j 5l 5j 3l", Spot(17, 12))
   expect knows_gap(game_after(onto_the_garden_mud + "2h 50.").owner.memory, gap)

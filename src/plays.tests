@@ -44,3 +44,12 @@ pub const best_day = trophy_job
   + "k 5h 4j 4l 2j 4h 6k 13l 3j 2h j d"  // The second sausage goes beside the teacup.
   + "2l 3k 5h 6k 2h 12m"  // She meows through the study wall as it falls.
   + "7h 5l 35."  // He has left the study and shut it, so she goes in by the gap for the ship.
+
+// She's cleared of all five, but the last is still on its shelf at six.
+pub const late_day = "50. k 10h 8l 33."  // The ship, by the gap.
+  + "5h 2j m 26. 2k 4l 7j 5h"  // The vase, after a meow from the shut study.
+  + "k 3l 6k 4h 4j 3. m 4k 4l 6j 5l 3j 2h 2j 24."  // The teacup, in the same way.
+  + "3j 9h 6l 3k 5l 3k 3l . l 5k 3l 3. d"  // A sausage beside the trophy, which he shuts in.
+  + "3h 4j 9h 5k 7l 2j h"  // The clock is left teetering.
+  + "2j 6h 2j 9l 3. k . k 3l 10. k"  // She holds the door for the dog, and nudges the trophy.
+  + "18."  // The trophy falls at 5:57. When he goes in to look, his slam fells the clock.
