@@ -92,9 +92,10 @@ pub fn Game.forecast(self, thing: Thing) -> Forecast {
 }
 
 pub fn outcome(verdicts: [Verdict]) -> Outcome {
+  // She wins exactly if each thing fell within six hours of noon, and nothing is held against her.
   claim (result == :won)
     == ((every thing: Thing {
-      any verdict in verdicts { verdict.thing == thing }
+      any verdict in verdicts { verdict.thing == thing and verdict.crash.turn <= 6 * 60 }
     })
       and every verdict in verdicts {
         verdict.conclusion != :blames(:cat) and verdict.conclusion != :undecided
