@@ -17,13 +17,14 @@
 3. A pet that he has cleared is never blamed.
 4. Every verdict lists the observations behind it. He really made each one, and they're enough to
    reach that verdict.
-5. Every crash gets one verdict, and I win only if all five things are broken and no verdict
-   points at me.
+5. Every crash gets one verdict, and I win only if all five things are broken by six and no
+   verdict points at me.
 6. The day can be won, and the same keys always play out the same way.
 
 ## Other rules that a player would notice
 - A turn is a minute, and the day has 360. It ends early at the fifth verdict. A crash just before
-  six is still investigated, while the cat sits still.
+  six is still investigated, while the cat sits still. Whatever falls meanwhile gets a verdict too,
+  but doesn't count as broken.
 - The house and his timetable are the same every day. A refused move takes no turn.
 - Pets climb one level at a time and jump down any number. The dog gets onto low furniture only, and
   can't open doors or use gaps. The cat can open a door, but not shut it. Nobody blocks anybody.

@@ -54,8 +54,8 @@ Each item says where its proof stops. None of them rules out a panic, or a turn 
   cleared, provided that he goes by the same sighting of her, and still rules out every gap and door
   that the forecast did. That he does, unless one of the things in NOTES.md overtakes it, is only
   tested. So is that the forecast doesn't promise too little.
-- **Winning.** A set of verdicts is a win exactly when it covers all five things, and none blames
-  the cat or leaves her in doubt.
+- **Winning.** A set of verdicts is a win exactly when it has all five things falling by six, and
+  none blames the cat or leaves her in doubt.
 
 ## What's only tested
 

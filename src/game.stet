@@ -91,6 +91,9 @@ pub fn Game.forecast(self, thing: Thing) -> Forecast {
   if leg.is_impossible() { :alibi_for(needed - leg.turns_had) } else { :no_alibi }
 }
 
+// A slam or the dog's tail can fell a thing after six, while he's looking into an earlier crash.
+pub fn fell_in_time(verdict: Verdict) -> Bool { verdict.crash.turn <= timetable.last_turn }
+
 pub fn outcome(verdicts: [Verdict]) -> Outcome {
   // She wins exactly if each thing fell within six hours of noon, and nothing is held against her.
   claim (result == :won)
@@ -102,7 +105,9 @@ pub fn outcome(verdicts: [Verdict]) -> Outcome {
       })
 
   if not verdicts.all(verdict => verdict.spares_cat()) { return :suspected }
-  if Thing.all.all(thing => verdicts.any(verdict => verdict.thing == thing)) {
+  if Thing.all.all(
+    thing => verdicts.any(verdict => verdict.thing == thing and fell_in_time(verdict))
+  ) {
     :won
   } else {
     :unfinished

@@ -66,9 +66,10 @@ test "a crash wakes him" {
   expect not game_after("140. 6l 3j").owner.is_asleep
 }
 
-test "a crash on the last turn still gets its verdict" {
+test "a crash on the last turn is in time, and still gets its verdict" {
   game = game_after("351. 6l 3j")
   expect game.is_over() and game.owner.verdicts.size == 1
+  expect fell_in_time(game.owner.verdicts[0])
 }
 
 test "a day with nothing broken is unfinished, and one with her blamed is lost" {

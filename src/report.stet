@@ -19,7 +19,7 @@ pub fn lines(verdicts: [Verdict]) -> List<Line> {
 }
 
 fn summary(verdicts: [Verdict]) -> List<Line> {
-  broken = verdicts.size
+  broken = verdicts.count(verdict => game.fell_in_time(verdict))
   on_dog = verdicts.count(verdict => verdict.conclusion == :blames(:dog))
   on_cat = verdicts.count(verdict => not verdict.spares_cat())
   headline = match game.outcome(verdicts) {
@@ -49,7 +49,8 @@ table reward(blamed_on_dog: Int) -> Str {
 // Lists a verdict's observations by number, and then the reasoning that cites them.
 fn explain(verdict: Verdict) -> List<Line> {
   evidence = verdict.evidence()
-  var all: List<Line> = [Line { tone: :heading, text: "The {verdict.thing.name}" }]
+  lateness = if game.fell_in_time(verdict) { "" } else { ", which fell too late to count" }
+  var all: List<Line> = [Line { tone: :heading, text: "The {verdict.thing.name}{lateness}" }]
   for index, seen in evidence {
     text = "{"[{index + 1}]".pad_start(4)} {timetable.clock(seen.turn).pad_start(5)}  {describe(seen.fact)}"
     all.push(Line { tone: :evidence, text })

@@ -40,6 +40,15 @@ test "it gives the turns that a route takes, and how he knows of its gap" {
   )
 }
 
+test "it says when a thing fell too late, and leaves that out of the tally" {
+  text = text_after(plays.late_day)
+  expect text.starts_with(
+    "YOU LOSE. Your name is clean, but your work isn't done.\nBroken: 4 of 5."
+  )
+  expect text.contains("\nThe trophy\n")
+    and text.contains("\nThe clock, which fell too late to count\n")
+}
+
 test "every square that a pet can be on has a name" {
   expect place(Spot(7, 1)) == "the gap between the study and the living room"
   expect place(Spot(10, 6)) == "the living room doorway"
@@ -202,7 +211,8 @@ table last_line(conclusion: Conclusion) -> (Tone, Str) {
 
 fn check_explanation(given: Verdict, memory: [Observation]) -> List<Journey> {
   (told, listed) = (explain(given), given.evidence())
-  expect told.size == listed.size + 4 and told[0].text == "The {given.thing.name}"
+  lateness = if given.crash.turn > 360 { ", which fell too late to count" } else { "" }
+  expect told.size == listed.size + 4 and told[0].text == "The {given.thing.name}{lateness}"
   for index, seen in listed {
     expect told[index + 1].text.words().list().join(" ")
       == "[{index + 1}] {timetable.clock(seen.turn)} {describe(seen.fact)}"
