@@ -49,6 +49,19 @@ test "he steadies what he sees teetering, and goes back to his chore" {
   expect game.scene.placement(:clock).condition == :standing and game.owner.at == Chore.reading.spot
 }
 
+test "he steadies a second thing that he sees on his way to the first" {
+  // After his nap he sees the vase from the hall, and then the teacup as he passes its doorway.
+  both_teetering = "120. h 5j 5l 3j 2h j 2l 3k 5h j 4h"
+  passing = game_after(both_teetering + "17.")
+  expect passing.owner.task(passing.scene.turn) == :steady(:vase)
+  expect passing.scene.placement(:teacup).condition is :teetering(_)
+  expect passing.owner.senses().sees(passing.scene, passing.scene.placement(:teacup).at)
+
+  scene = game_after(both_teetering + "45.").scene
+  expect scene.placement(:vase).condition == :standing
+  expect scene.placement(:teacup).condition == :standing
+}
+
 test "a shut room clears her, if she came and went by a gap that he doesn't know" {
   expect conclusions("50. k 6h 4h 3l 5l 60.") == [:accident]
 }
