@@ -247,6 +247,41 @@ test "when he can clear neither, he blames the one that more really points to" {
   expect signs.size == 8
 }
 
+// Checks his task on each turn, and returns the most things that he had to steady at one time.
+fn check_steadying(day: Day) -> Int {
+  var ever_seen = Set<Thing>(), still_teetering = Set<Thing>(), most = 0
+  for turn, game in day.shown {
+    for look in [day.turns[turn].first, day.turns[turn].last] {
+      for thing in Thing.all {
+        placement = look.scene.placement(thing)
+        if placement.condition is not :teetering(_) {
+          _ = still_teetering.swap_remove(thing)
+        } else if is_in_sight(look, placement.at) {
+          ever_seen.add(thing)
+          still_teetering.add(thing)
+        }
+      }
+    }
+
+    most = max(most, still_teetering.size)
+    match game.owner.task(turn) {
+      :chore(_) => expect still_teetering.keys() == []
+      :steady(thing) =>
+        expect ever_seen.has(thing) and game.scene.placement(thing).condition is not :broken(_)
+      :investigate(_) => {}
+    }
+  }
+
+  most
+}
+
+test "he does no chore while anything that he has seen teetering still is" {
+  set_time_limit(120s)
+  var most = 0
+  for seed in 0..150 { most = max(most, check_steadying(random_day(u64(seed)))) }
+  expect most >= 2
+}
+
 fn is_searched(script: Str) -> Bool {
   day = scripted_day(script)
   check_memory(day)
