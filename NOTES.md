@@ -32,7 +32,8 @@
   but still hears. A meow carries 10 squares, and a crash is heard everywhere. Ranges are counted
   along rows and columns.
 - He judges a crash after three turns at the wreck, and never reopens a verdict. Crashes come before
-  steadying what he has seen teetering, and that before his chores.
+  steadying what he has seen teetering, and that before his chores. He takes each kind in the order
+  that he noticed them.
 - A pet is cleared by either journey: from its last sighting to the crash, or from the crash to its
   next sighting. Hearing a meow counts as a sighting.
 - He counts a door as shut for a journey only if he saw it shut before and after, and never open in

@@ -20,7 +20,8 @@ pub type Owner {
   // The crashes that he has heard and not yet judged, oldest first.
   pub readonly unexplained: List<Thing> = [],
   turns_examining: Size = 0,
-  to_steady: Thing? = none,
+  // What he has seen teetering and not yet put right, oldest first.
+  to_steady: List<Thing> = [],
 }
 
 // He has just been around the house, and shut all the doors himself.
@@ -116,11 +117,11 @@ fn Owner.notice(edit self, scene: Scene, events: [Event]) {
   for thing in Thing.all {
     placement = scene.placement(thing)
     if placement.condition is :teetering(_) and @senses().sees(scene, placement.at) {
-      @to_steady = some(@to_steady else thing)
+      @to_steady.push_unique(thing)
     }
   }
 
-  if @to_steady is some(thing) and facts.has(:heard_crash(thing)) { @to_steady = none }
+  @to_steady.retain(thing => not facts.has(:heard_crash(thing)))
 }
 
 fn Owner.remember(edit self, turn: Size, facts: [Fact]) {
@@ -139,7 +140,7 @@ fn Owner.remember(edit self, turn: Size, facts: [Fact]) {
 
 pub fn Owner.task(self, turn: Size) -> Task {
   if @unexplained.first() is some(thing) { return :investigate(thing) }
-  if @to_steady is some(thing) { return :steady(thing) }
+  if @to_steady.first() is some(thing) { return :steady(thing) }
   :chore(timetable.chore_at(turn))
 }
 
@@ -169,7 +170,7 @@ fn Owner.act(edit self, edit scene: Scene) {
     }
     :steady(thing) => if @walk_to(floor_beside(scene.placement(thing).at), edit scene) {
       scene.steady(thing)
-      @to_steady = none
+      _ = @to_steady.remove(0)
     }
     :chore(chore) => if @walk_to([chore.spot], edit scene) { @is_asleep = chore == :nap }
   }

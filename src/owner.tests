@@ -13,9 +13,9 @@ test "he means to steady a thing only if he's awake and has it in sight" {
 test "crashes come before steadying, oldest first, and he doesn't go back to steady a wreck" {
   var owner = Owner {}
   owner.notice(clock_teetering(), [:fell(:vase, :tail)])
-  expect owner.task(0) == :investigate(:vase) and owner.to_steady == :clock
+  expect owner.task(0) == :investigate(:vase) and owner.to_steady == [:clock]
   owner.notice(game_after("50. 6l 3j").scene, [:fell(:clock, :paw)])
-  expect owner.task(0) == :investigate(:vase) and owner.to_steady is none
+  expect owner.task(0) == :investigate(:vase) and owner.to_steady.is_empty()
 }
 
 test "from inside the wreck's room, he's sure to see only its own door and those in sight" {
