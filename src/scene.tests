@@ -116,6 +116,15 @@ test "muddy paws leave twelve prints, which fade in an hour" {
   expect scene.prints.is_empty()
 }
 
+test "a print is there on the turn that it's made and the 59 after it" {
+  var scene = Scene { cat: Animal { at: Spot(18, 7) } }
+  for _ in 0..2 { scene.play(:move(:west)) }
+  scene.wait(59)
+  expect scene.prints.keys() == [(:cat, Spot(16, 7))]
+  scene.wait(1)
+  expect scene.prints.is_empty()
+}
+
 test "waiting washes the cat's paws" {
   var scene = Scene { cat: Animal { at: Spot(18, 7) } }
   for action in [Action.move(:west), :wait, :move(:west)] { scene.play(action) }
