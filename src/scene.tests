@@ -125,6 +125,28 @@ test "a print is there on the turn that it's made and the 59 after it" {
   expect scene.prints.is_empty()
 }
 
+test "the prints are just those of the last 60 turns' muddy steps" (actions: List<Action>) {
+  // Both pets start in the hall's mud, and there's time at the end for every print to fade.
+  muddy = Animal { at: Spot(17, 7), muddy_steps: 12 }
+  var scene = Scene { cat: muddy, dog: muddy }
+  var steps_left = [12, 12], made = List<(Pet, Spot, Int)>()
+  for action in actions.first_items(40) + List.filled(80, Action.meow) {
+    before = Pet.all.map(pet => scene.spot_of(pet))
+    scene.play(action) catch _ { continue }
+    if action == :wait { steps_left[Int(Pet.cat)] = 0 }
+    for index, pet in Pet.all {
+      at = scene.spot_of(pet)
+      if at == before[index] { continue }
+
+      steps_left[index] = if at.tile() == :mud { 12 } else { steps_left[index] - 1 }
+      if at.tile() != :mud and steps_left[index] >= 0 { made.push((pet, at, scene.turn)) }
+    }
+
+    fresh = made.filter(((_, _, turn)) => scene.turn - turn < 60)
+    expect Set.of(scene.prints.keys()) == Set.of(fresh.map(((pet, spot, _)) => (pet, spot)))
+  }
+}
+
 test "waiting washes the cat's paws" {
   var scene = Scene { cat: Animal { at: Spot(18, 7) } }
   for action in [Action.move(:west), :wait, :move(:west)] { scene.play(action) }
