@@ -146,7 +146,8 @@ fn Scene.step(edit self, pet: Pet, to: Spot) {
     animal.muddy_steps = steps_to_dry
   } else if animal.muddy_steps > 0 {
     animal.muddy_steps -= 1
-    @prints[(pet, to)] = @turn + turns_to_fade
+    made = @turn + 1  // The turn is counted once both pets have moved.
+    @prints[(pet, to)] = made + turns_to_fade
   }
 }
 

@@ -110,7 +110,7 @@ test "muddy paws leave twelve prints, which fade in an hour" {
   var scene = Scene { cat: Animal { at: Spot(18, 7) }, dog: Animal { at: house.dog_basket } }
   for _ in 0..15 { scene.play(:move(:west)) }
   expect scene.prints.keys() == List.filled_by(12, i => (Pet.cat, Spot(16 - i, 7)))
-  scene.wait(45)
+  scene.wait(46)
   expect scene.prints.size == 12
   scene.wait(12)
   expect scene.prints.is_empty()
