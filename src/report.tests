@@ -40,6 +40,13 @@ test "it gives the turns that a route takes, and how he knows of its gap" {
   )
 }
 
+test "one look at a door is cited once, even if it serves for both ends of a journey" {
+  // She's shut in the study with him when the dog fells the teacup.
+  text = text_after("h 5j 8h 4j 4l 2j 2h 6l 3k 3l 170. j d 2l 3k 5h 6k 4h 3j 3h 30.")
+  expect text.contains("[4]  3:56  I saw that the study door was shut.")
+  expect text.contains("takes 26 turns, given [2][4], and she had no time at all.")
+}
+
 test "it says when a thing fell too late, and leaves that out of the tally" {
   text = text_after(plays.late_day)
   expect text.starts_with(
