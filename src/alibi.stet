@@ -171,7 +171,8 @@ fn leg(memory: [Observation], pet: Pet, sighting: Observation, from: Stop, to: S
   for door in doors_that_matter(ways, from.spots, to.spots) {
     (first, last) =
       shut_throughout(memory, door, from.turn, to.turn) else panic("only a shut door is blocked")
-    route_evidence.extend([first, last])
+    route_evidence.push(first)
+    route_evidence.push_unique(last)  // One look serves for a journey within a single turn.
   }
 
   Leg {
