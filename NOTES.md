@@ -9,6 +9,11 @@
 - Should he go and look at a door before he judges? He doesn't, so a cat who's shut in the study
   isn't cleared by that if he never leaves the wreck's room. Her "alibi, no route" lapses as he
   goes in.
+- Should he go by where a pet wasn't? He doesn't. If the trophy falls to his own slam, in front of
+  him and with no pet in the room, he can still suspect both, and the day is lost. The alternative
+  is to clear any pet that he could see wasn't within reach.
+- Should a route count the turns that it takes to open a door, or to knock the thing off? It counts
+  only steps, so a cat five steps away with five turns isn't cleared, though she'd have needed six.
 
 ## Rules that must always hold
 1. He knows only what he saw or heard. What I do out of his sight and hearing can't count against
@@ -27,7 +32,8 @@
   but doesn't count as broken.
 - The house and his timetable are the same every day. A refused move takes no turn.
 - Pets climb one level at a time and jump down any number. The dog gets onto low furniture only, and
-  can't open doors or use gaps. The cat can open a door, but not shut it. Nobody blocks anybody.
+  can't open doors or use gaps. The cat can open a door, but not shut it. Nobody blocks anybody,
+  but she can't push a thing toward the square that the dog is on.
 - He sees all of his own room, and in a straight line through open doorways. Asleep he sees nothing,
   but still hears. A meow carries 10 squares, and a crash is heard everywhere. Ranges are counted
   along rows and columns.
@@ -49,5 +55,5 @@
   squares.
 - The sidebar's alibis go by how things stand now, and count a shut door only if he's sure to see it
   again before his verdict. One can still be lost, but only if, by the crash, he notices her again,
-  opens a door or comes to be in the thing's room, or the thing is moved; or if, by the verdict, she
-  opens a door or he learns of a gap.
+  opens a door, comes to be in the thing's room or loses sight of a door from there, or the thing is
+  moved; or if, by the verdict, she opens a door or he learns of a gap.

@@ -31,10 +31,11 @@ Press Right eight times to get out again, and then e to read why it can't have b
 
 Each item says where its proof stops. None of them rules out a panic, or a turn that never ends.
 
-- **What he knows.** On each turn he remembers every pet, door, knock and print in a gap that's in
-  his sight, every meow within ten squares, and every crash. He learns nothing else, apart from
-  what's at a wreck as he judges it, and he forgets nothing. Asleep, he only hears. Awake, he sees
-  all of his own room. Which other squares he sees, and what he knows at noon, are only tested.
+- **What he knows.** On each turn he remembers every pet, door, nudge, knock and print in a gap
+  that's in his sight, every meow within ten squares, and every crash. Nothing else goes into his
+  memory, apart from what's at a wreck as he judges it, and nothing leaves it. Asleep, he only
+  hears. Awake, he sees all of his own room. Which other squares he sees, what he knows at noon and
+  which things he means to steady are only tested.
 - **Searches.** At a wreck he finds the prints within two squares in its room. He finds the room's
   gaps exactly when he has seen or heard her in it on the turn of the crash or since. That he walks
   there first is only tested.
@@ -63,6 +64,9 @@ These are set against plain models:
 
 - His line of sight, from every square to every square, with any doors open.
 - His whole memory on every turn, his searches and whom he clears, on 150 days of random play.
+- Whom he blames when he can clear neither, going by what he really watched, and that he does no
+  chore while a thing that he has seen teetering still is, on 150 days.
+- Where both pets leave prints, and for how long, on random moves.
 - Each sentence of his reasoning in the report, with its direction, turns and citations, on 80 days.
 
 The forecasts of the half hour before each crash are set against its verdict, on 80 days and on the
@@ -70,5 +74,5 @@ turns around an alibi's end.
 
 These have examples:
 
-- The dog, the doors, nudging, steadying, the order of his tasks, undo, the news and the screen.
+- The dog, the doors, nudging, the order of his tasks, undo, the news and the screen.
 - That the day can be won. src/plays.tests has a winning day, which is a spoiler.
