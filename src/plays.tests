@@ -35,6 +35,9 @@ pub fn game_after(script: Str) -> Game {
   game
 }
 
+// She leaves the trophy teetering, and stays beside it. His slam fells it at 2:12, in front of him.
+pub const trophy_trap = "85. h 5j 9l 3k 4l k 2h"
+
 // The dog wags the trophy off, and leaves muddy prints in the bedroom.
 pub const trophy_job = "h 5j 8h 4j 4l 2j 2h k 2h 5k 17l . 3k l k 3l d 3h 3j 4h . 4j 22."
 

@@ -56,6 +56,109 @@ test "it says when a thing fell too late, and leaves that out of the tally" {
     and text.contains("\nThe clock, which fell too late to count\n")
 }
 
+// The day's one verdict, if she sits still after these keys.
+fn verdict_after(script: Str) -> Text {
+  var played = game_after(script)
+  while not played.is_over() { played.play(:wait) }
+  expect played.owner.verdicts.size == 1
+  explain(played.owner.verdicts[0]).map(line => line.text).join("\n")
+}
+
+test "it's an accident if he watches it fall in an empty room, whatever prints she left" {
+  expect verdict_after(plays.trophy_trap + "j 3h 2j 3l 4j") == """
+    The trophy
+     [1]  2:12  I heard the trophy smash.
+     [2]  2:12  I saw the trophy fall, and the cat wasn't within reach.
+     [3]  2:12  I saw the trophy fall, and the dog wasn't within reach.
+     [4]  2:17  I found the trophy below a low table in the bedroom.
+    The cat: I could see that she wasn't within reach of it [2]. Cleared.
+    The dog: I could see that he wasn't within reach of it [3]. Cleared.
+    Verdict: Neither could have done it. It must have been an accident.
+    """
+}
+
+test "watching it fall clears her, when a door that he doesn't go and look at can't" {
+  expect verdict_after("185. h 5j 9l 3k 4l k 2h j 3h 2j 17h 4k 70.") == """
+    The trophy
+     [1]  4:55  I heard the trophy smash.
+     [2]  4:55  I saw the trophy fall, and the cat wasn't within reach.
+     [3]  4:55  I saw the trophy fall, and the dog wasn't within reach.
+     [4]  5:00  I found the trophy below a low table in the bedroom.
+    The cat: I could see that she wasn't within reach of it [2]. Cleared.
+    The dog: I could see that he wasn't within reach of it [3]. Cleared.
+    Verdict: Neither could have done it. It must have been an accident.
+    """
+}
+
+test "if a route clears a pet anyway, he gives only the route" {
+  expect verdict_after(plays.trophy_trap + "j 3h 2j 9h 3k") == """
+    The trophy
+     [1]  2:06  I saw the cat in the living room doorway.
+     [2]  2:12  I heard the trophy smash.
+     [3]  2:12  I saw the trophy fall, and the dog wasn't within reach.
+     [4]  2:17  I found the trophy below a low table in the bedroom.
+    The cat: My shortest route from the living room doorway [1] to the trophy takes 14 turns, and she had 6. Cleared.
+    The dog: I could see that he wasn't within reach of it [3]. Cleared.
+    Verdict: Neither could have done it. It must have been an accident.
+    """
+}
+
+test "she's blamed for his slam if she's right beside the thing" {
+  expect verdict_after(plays.trophy_trap) == """
+    The trophy
+     [1]  2:12  I saw the cat in the bedroom.
+     [2]  2:12  I heard the trophy smash.
+     [3]  2:12  I saw the trophy fall, and the dog wasn't within reach.
+     [4]  2:17  I found the cat's prints in the bedroom.
+     [5]  2:17  I found the trophy below a low table in the bedroom.
+    The cat: I know that she was within reach of it [1]. And she left prints there [4]. Not cleared.
+    The dog: I could see that he wasn't within reach of it [3]. Cleared.
+    Verdict: It was the cat.
+    """
+}
+
+test "the dog is blamed for his slam if he's passing right beside the thing" {
+  passing = "h 5j 8h 4j 4l 2j 2h k 2h 5k 190. 17l . 3k 4l k 2h j 2l d 5h 2j 3l 4j"
+  expect verdict_after(passing) == """
+    The trophy
+     [1]  4:55  I saw the dog in the bedroom.
+     [2]  4:55  I heard the trophy smash.
+     [3]  4:55  I saw the trophy fall, and the cat wasn't within reach.
+     [4]  5:00  I found the dog's prints in the bedroom.
+     [5]  5:00  I found the trophy below a low table in the bedroom.
+    The cat: I could see that she wasn't within reach of it [3]. Cleared.
+    The dog: I know that he was within reach of it [1]. And he left prints there [4]. Not cleared.
+    Verdict: It was the dog. Bad dog!
+    """
+}
+
+test "seeing the thing fall clears nobody if a square beside it is hidden" {
+  expect verdict_after("33. h 5j 5l 3j 2h 2j") == """
+    The teacup
+     [1] 12:05  I saw the dog in the hall.
+     [2] 12:46  I saw the cat in the dining room doorway.
+     [3] 12:51  I heard the teacup smash.
+     [4] 12:53  I saw the cat in the dining room.
+     [5] 12:59  I found the teacup below a low table in the dining room.
+    The cat: My shortest route from the dining room doorway [2] to the teacup takes 3 turns, and she had 5. I know that she was within reach of it [4]. Not cleared.
+    The dog: My shortest route from the hall [1] to the teacup takes 11 turns, and he had 46. Not cleared.
+    Verdict: It could have been either, so the cat isn't in the clear.
+    """
+}
+
+test "nor does walking in later on the turn when it fell" {
+  expect verdict_after("73. h 5j 2h j 3h") == """
+    The vase
+     [1] 12:05  I saw the dog in the hall.
+     [2]  1:25  I saw the cat in the hall.
+     [3]  1:25  I heard the vase smash.
+     [4]  1:45  I found the vase below a low table in the hall.
+    The cat: I know that she was within reach of it [2]. Not cleared.
+    The dog: My shortest route from the hall [1] to the vase takes 3 turns, and he had 80. Not cleared.
+    Verdict: It could have been either, so the cat isn't in the clear.
+    """
+}
+
 test "every square that a pet can be on has a name" {
   expect place(Spot(7, 1)) == "the gap between the study and the living room"
   expect place(Spot(10, 6)) == "the living room doorway"
