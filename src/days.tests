@@ -97,8 +97,11 @@ fn Day.lure_dog_to(edit self, thing: Thing, edit rng: random.Rng) {
   @walk_to(perch)
 }
 
-pub fn random_day(seed: u64) -> Day {
+// Plays the keys of `opening`, and then random mischief until the day is over.
+pub fn random_day(seed: u64, opening: Str = "") -> Day {
   var rng = random.new(seed), day = Day.new()
+  for action in plays.actions(opening) { day.play(action) }
+
   squares = house.spots.filter(spot => spot.tile() != :wall)
   while not day.game.is_over() {
     match rng.below(10) {

@@ -83,8 +83,13 @@ pub fn Journey.is_possible(self, memory: [Observation]) -> Bool {
   @turns_needed(memory) is some(needed) and needed <= @end - @start
 }
 
+// The square that a thing fell from, and each from which the pet could step onto it.
+pub fn reach_of(pet: Pet, perch: Spot) -> List<Spot> {
+  house.spots.filter(spot => spot == perch or could_step(pet, spot, perch))
+}
+
 pub fn journeys(memory: [Observation], pet: Pet, perch: Spot, crash: Int) -> List<Journey> {
-  reach = house.spots.filter(spot => spot == perch or could_step(pet, spot, perch))
+  reach = reach_of(pet, perch)
   var before: (Observation, Spot)? = none, after: (Observation, Spot)? = none
   for seen in memory {
     (:saw(who, spot) | :heard(who, spot)) = seen.fact else continue

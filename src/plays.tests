@@ -38,6 +38,9 @@ pub fn game_after(script: Str) -> Game {
 // She leaves the trophy teetering, and stays beside it. His slam fells it at 2:12, in front of him.
 pub const trophy_trap = "85. h 5j 9l 3k 4l k 2h"
 
+// The same trap, with a sausage. The dog is passing the trophy when the slam fells it at 4:55.
+pub const baited_trap = "h 5j 8h 4j 4l 2j 2h k 2h 5k 190. 17l . 3k 4l k 2h j 2l d 5h 2j 3l 4j"
+
 // The dog wags the trophy off, and leaves muddy prints in the bedroom.
 pub const trophy_job = "h 5j 8h 4j 4l 2j 2h k 2h 5k 17l . 3k l k 3l d 3h 3j 4h . 4j 22."
 

@@ -118,8 +118,7 @@ test "she's blamed for his slam if she's right beside the thing" {
 }
 
 test "the dog is blamed for his slam if he's passing right beside the thing" {
-  passing = "h 5j 8h 4j 4l 2j 2h k 2h 5k 190. 17l . 3k 4l k 2h j 2l d 5h 2j 3l 4j"
-  expect verdict_after(passing) == """
+  expect verdict_after(plays.baited_trap) == """
     The trophy
      [1]  4:55  I saw the dog in the bedroom.
      [2]  4:55  I heard the trophy smash.

@@ -3,8 +3,9 @@
 import ./days { Day, Look, Turn, random_day, scripted_day }
 import ./house { Pet, Spot, Thing, Walker }
 import ./memory { Fact, Observation }
+import ./model
 import ./plays
-import ./scene { Event, Scene }
+import ./scene { Cause, Event, Scene }
 import ./senses { Senses }
 import ./verdict { Verdict }
 
@@ -39,6 +40,17 @@ fn is_in_sight(look: Look, spot: Spot) -> Bool {
   }
 
   true
+}
+
+// What he can see of a pet's reach.
+type Reach = hidden | partly_hidden | occupied | empty
+
+fn view_of_reach(look: Look, pet: Pet, thing: Thing) -> Reach {
+  squares = model.reach_of(pet, look.scene.placement(thing).at)
+  in_sight = squares.count(spot => is_in_sight(look, spot))
+  if in_sight == 0 { return :hidden }
+  if in_sight < squares.size { return :partly_hidden }
+  if squares.has(look.scene.spot_of(pet)) { :occupied } else { :empty }
 }
 
 fn noticed(look: Look) -> Set<Fact> {
@@ -245,6 +257,53 @@ test "when he can clear neither, he blames the one that more really points to" {
 
   // Every pair of signs came up, except that only one pet can knock a thing off.
   expect signs.size == 8
+}
+
+// What felled the thing, and how matters stood just then. Only a slam comes after his own move.
+fn moment_of_fall(day: Day, given: Verdict) -> (Cause, Look) {
+  turn = day.turns[given.crash.turn]
+  cause = Cause.all.first_where(cause => turn.events().has(:fell(given.thing, cause)))
+    else panic("it fell on the turn of its crash")
+  (cause, if cause == :slam { turn.last } else { turn.first })
+}
+
+// Sets a verdict on one pet against what was really in front of him, and returns what that was.
+fn check_against_his_eyes(day: Day, given: Verdict, pet: Pet) -> (Cause, Pet, Reach) {
+  (cause, look) = moment_of_fall(day, given)
+  reach = view_of_reach(look, pet, given.thing)
+  if reach == :empty {
+    expect given.conclusion != :blames(pet) and given.conclusion != :undecided
+    expect given.finding(pet).marks.is_empty()
+  }
+
+  // Where climbing and routes leave the pet a chance, just that view clears it, and it's never the
+  // one that did it.
+  perch = look.scene.placement(given.thing).at
+  if not model.clears(day.memory_at(given), pet, perch, given.crash.turn) {
+    is_cleared = given.finding(pet).alibi.clears()
+    expect is_cleared == (reach == :empty)
+    if (cause, pet) is (:paw, :cat) | (:tail, :dog) { expect not is_cleared }
+  }
+
+  (cause, pet, reach)
+}
+
+test "he never blames or doubts a pet that he could see wasn't within reach" {
+  set_time_limit(120s)
+
+  // Chance seldom leaves a thing teetering until he slams a door, so the last days start that way.
+  traps: List<Text> = [plays.trophy_trap, plays.trophy_trap + "25.", plays.baited_trap + "25."]
+  var kinds = Set<(Cause, Pet, Reach)>()
+  for seed in 0..150 {
+    day = random_day(u64(seed), opening: if seed < 120 { "" } else { traps[seed % traps.size] })
+    for given in day.game.owner.verdicts {
+      for pet in Pet.all { kinds.add(check_against_his_eyes(day, given, pet)) }
+    }
+  }
+
+  // Every kind came up but four: a pet can't knock a thing off from out of reach, and a slam leaves
+  // him no half view of either pet's.
+  expect kinds.size == 20
 }
 
 // Checks his task on each turn, and returns the most things that he had to steady at one time.
