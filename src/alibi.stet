@@ -1,6 +1,6 @@
 // Whether a pet could have been at a crash, going by the owner's memory and the plan of the house.
 // This module never sees the scene.
-import ./house { Pet, Spot }
+import ./house { Pet, Spot, within_reach }
 import ./memory { Observation, is_in_order, knows_gap }
 import ./routes { Ways }
 
@@ -20,7 +20,7 @@ pub fn Leg.is_impossible(self) -> Bool {
 }
 
 // A leg is none if he has no sighting on that side of the crash, or needs none.
-pub type Alibi = cannot_climb | journey(before: Leg?, after: Leg?)
+pub type Alibi = cannot_climb | journey(before: Leg?, after: Leg?) | out_of_reach(Observation)
 
 pub fn Alibi.clears(self) -> Bool {
   :journey(before, after) = self else return true
@@ -72,12 +72,13 @@ pub spec fn knows_no_better(
 }
 
 pub spec fn Alibi.rests_on(self, memory: [Observation]) -> Bool {
+  if self is :out_of_reach(view) { return memory.has(view) }
   every leg in @legs() {
     memory.has(leg.sighting) and every seen in leg.route_evidence { memory.has(seen) }
   }
 }
 
-// The pet's alibi for something that fell from `perch` on `crash_turn`.
+// The pet's alibi for something that fell from `perch` on `crash_turn`, by climbing and routes.
 pub fn of(memory: [Observation], pet: Pet, perch: Spot, crash_turn: Size) -> Alibi {
   claim result.clears() == not had_the_chance(memory, pet, perch, crash_turn)
   claim result.rests_on(memory)
@@ -102,11 +103,6 @@ pub fn of(memory: [Observation], pet: Pet, perch: Spot, crash_turn: Size) -> Ali
   // If he had the pet in view as the thing fell, that one sighting settles it.
   if last?.turn == crash_turn { return :journey(before, none) }
   :journey(before, next.map(seen => leg(memory, pet, seen, crash, stop_at(seen, pet))))
-}
-
-// The squares from which the pet could knock something off `perch`.
-fn within_reach(pet: Pet, perch: Spot) -> List<Spot> {
-  perch.neighbors().filter(spot => pet.walker.can_step(spot, perch)) + [perch]
 }
 
 // One end of a leg: the pet had to be on one of these squares on this turn.

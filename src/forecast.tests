@@ -1,4 +1,5 @@
 // Sets the sidebar's forecasts against the verdicts that follow them.
+import ./alibi { Alibi }
 import ./days { Day, random_day, scripted_day }
 import ./game { Forecast }
 import ./house { Room }
@@ -66,11 +67,17 @@ fn timing(forecast: Forecast, delay: Int) -> Timing {
   }
 }
 
+// A forecast goes by routes alone, which a verdict leaves out if he saw that she was out of reach.
+fn alibi_by_routes(day: Day, given: Verdict) -> Alibi {
+  if given.cat.alibi is not :out_of_reach(_) { return given.cat.alibi }
+  alibi.of(day.memory_at(given), :cat, day.game.scene.placement(given.thing).at, given.crash.turn)
+}
+
 // Checks the forecasts of the half hour before each crash, and returns their timings.
 fn check_forecasts(day: Day) -> List<Timing> {
   var timings = List<Timing>()
   for given in day.game.owner.verdicts.filter(given => given.crash.turn <= day.shown.size) {
-    :journey(some(way_there), _) = given.cat.alibi else panic("he sees her at noon")
+    :journey(some(way_there), _) = alibi_by_routes(day, given) else panic("he sees her at noon")
     for turn in max(given.crash.turn - 30, 0)..given.crash.turn {
       if is_overtaken(day, given, turn) { continue }
 
@@ -112,7 +119,7 @@ test "a forecast doesn't count on a shut door that he won't look at again" {
   // slams the bedroom door behind him, and judges the crash without going back to the hall.
   day = scripted_day("185. h 5j 9l 3k 4l k 2h j 3h 2j 17h 4k 70.")
   given = day.game.owner.verdicts[0]
-  expect not given.cat.alibi.clears()
+  expect not alibi_by_routes(day, given).clears() and given.cat.alibi is :out_of_reach(_)
   expect check_forecasts(day) == [:no_alibi]
   expect day.shown[given.crash.turn - 2].forecast(:trophy) == :no_route
 }

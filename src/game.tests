@@ -152,3 +152,16 @@ test "a nudge on the turn when the dog sweeps it off is still only a nudge" {
   expect game.events == [:nudged(:teacup), :dog_eats, :fell(:teacup, :tail)]
   expect conclusions("h 5j 8h 4j 4l 2j 2h 6l 3k 3l 42. d 25. j 4.") == [:blames(:dog)]
 }
+
+test "on the turn that she knocks a thing off, the dog is where his own step takes him" {
+  // He's coming down the hall, and the dog is making for a sausage beside the teetering vase.
+  (delay, dog_at, is_cleared) = each((9, Spot(6, 8), true), (10, Spot(7, 8), false))
+  script = "h 5j 8h 4j 4l 2j 2h k 2h 5k 30. j 6l 5. d {delay}. l"
+  expect game_after(script).events == [:fell(:vase, :paw)]
+  expect game_after(script).scene.dog.at == dog_at
+
+  owner = game_after(script + "20.").owner
+  expect owner.memory.any(seen => seen.fact == :saw_out_of_reach(:dog, :vase)) == is_cleared
+  expect owner.verdicts[0].dog.alibi.clears() == is_cleared
+  expect owner.verdicts[0].conclusion == :blames(:cat)
+}

@@ -123,6 +123,16 @@ pub fn Walker.can_step(self, from: Spot, to: Spot) -> Bool {
   @can_stand(from) and @can_stand(to) and to.tile().level <= from.tile().level + 1
 }
 
+// The squares from which the pet could knock something off `perch`.
+pub fn within_reach(pet: Pet, perch: Spot) -> List<Spot> {
+  claim every spot: Spot {
+    result.has(spot)
+      == (spot == perch or (spot.distance(perch) == 1 and pet.walker.can_step(spot, perch)))
+  }
+
+  perch.neighbors().filter(spot => pet.walker.can_step(spot, perch)) + [perch]
+}
+
 // The precious things. Each starts on a straight run of furniture that's open at both ends, so
 // that it can't be pushed into a corner.
 pub table Thing | home: Spot {

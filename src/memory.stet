@@ -7,6 +7,7 @@ pub type Fact =
   | saw_door(Spot, is_open: Bool)
   | saw_nudge(Pet, Thing)
   | saw_knock_off(Pet, Thing)
+  | saw_out_of_reach(Pet, Thing)  // As it fell, he could see that the pet wasn't within reach.
   | saw_prints(Pet, Spot)
   | saw_gap(Spot)
   | saw_wreck(Thing, fell_from: Spot)

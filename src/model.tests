@@ -125,6 +125,7 @@ pub fn journeys(memory: [Observation], pet: Pet, perch: Spot, crash: Int) -> Lis
   found
 }
 
+// Whether climbing or a route clears the pet.
 pub fn clears(memory: [Observation], pet: Pet, perch: Spot, crash: Int) -> Bool {
   if pet == :dog and perch.tile() == :high { return true }
   journeys(memory, pet, perch, crash).any(journey => not journey.is_possible(memory))

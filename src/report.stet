@@ -85,6 +85,10 @@ fn reasoning(verdict: Verdict, pet: Pet, evidence: [Observation]) -> Text {
     return "The {pet.name}: I know that {pronoun(pet)} can't climb that high {cite([verdict.wreck], evidence)}. Cleared."
   }
 
+  if finding.alibi is :out_of_reach(view) {
+    return "The {pet.name}: I could see that {pronoun(pet)} wasn't within reach of it {cite([view], evidence)}. Cleared."
+  }
+
   arguments = finding.alibi.deciding_legs().map(leg => argue(leg, pet, verdict, evidence))
   marks =
     finding.marks.map(mark => "And {pronoun(pet)} {clue(mark.fact)} {cite([mark], evidence)}.")
@@ -137,6 +141,8 @@ fn describe(fact: Fact) -> Text {
       "I saw that the {room_off_hall(spot).title} door was {if is_open { "open" } else { "shut" }}."
     :saw_nudge(pet, thing) => "I saw the {pet.name} nudge the {thing.name}."
     :saw_knock_off(pet, thing) => "I saw the {pet.name} knock the {thing.name} off."
+    :saw_out_of_reach(pet, thing) =>
+      "I saw the {thing.name} fall, and the {pet.name} wasn't within reach."
     :saw_prints(pet, spot) => "I found the {pet.name}'s prints in {place(spot)}."
     :saw_gap(spot) => "I searched, and found {place(spot)}."
     :saw_wreck(thing, perch) =>

@@ -285,10 +285,20 @@ fn check_reasoning(line: Line, pet: Pet, given: Verdict, memory: [Observation]) 
     return []
   }
 
-  // He gives the first journey that clears the pet, or else every one that he had to consider.
+  // He gives the first journey that clears the pet, or else that he saw it was out of reach, or
+  // else every journey that he had to consider.
   all = model.journeys(memory, pet, perch, given.crash.turn)
     .filter(journey => journey.heading == :to_crash or journey.end > journey.start)
   impossible = all.filter(journey => not journey.is_possible(memory))
+  view = Observation { turn: given.crash.turn, fact: :saw_out_of_reach(pet, given.thing) }
+  if impossible.is_empty() and memory.has(view) {
+    who = if pet == :cat { "she" } else { "he" }
+    reader.expect_words("I could see that {who} wasn't within reach of it ")
+    expect reader.citations() == [view]
+    expect reader.rest == ". Cleared."
+    return []
+  }
+
   told = if impossible.is_empty() { all[..] } else { impossible[..1] }
   for journey in told { reader.expect_journey(journey, given.thing, memory) }
 

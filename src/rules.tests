@@ -18,6 +18,12 @@ fn check_memory(day: Day) {
       :saw_nudge(pet, thing) => expect pet == :cat and truth.events().has(:nudged(thing))
       :saw_knock_off(:cat, thing) => expect truth.events().has(:fell(thing, :paw))
       :saw_knock_off(:dog, thing) => expect truth.events().has(:fell(thing, :tail))
+      :saw_out_of_reach(pet, thing) => {
+        scene = truth.last.scene
+        expect truth.events().any(event => event is :fell(fallen, _) and fallen == thing)
+        expect not truth.events().has(:fell(thing, if pet == :cat { :paw } else { :tail }))
+        expect not model.reach_of(pet, scene.placement(thing).at).has(scene.spot_of(pet))
+      }
       :saw_prints(pet, spot) =>
         expect day.turns[..=seen.turn].any(past => spot == past.last.scene.spot_of(pet))
       :saw_wreck(thing, perch) => expect day.game.scene.placement(thing).at == perch
@@ -31,7 +37,9 @@ fn check_verdict(day: Day, given: Verdict) {
   memory = day.memory_at(given)
   perch = day.game.scene.placement(given.thing).at
   for pet in Pet.all {
-    expect given.finding(pet).alibi.clears() == model.clears(memory, pet, perch, given.crash.turn)
+    expect given.finding(pet).alibi.clears()
+      == (model.clears(memory, pet, perch, given.crash.turn)
+        or memory.any(seen => seen.fact == :saw_out_of_reach(pet, given.thing)))
   }
 
   // What a verdict lists is enough to reach it again.

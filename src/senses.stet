@@ -1,5 +1,5 @@
 // What the owner can see and hear. This is the only way from the scene into his memory.
-import ./house { Pet, Spot, Thing }
+import ./house { Pet, Spot, Thing, within_reach }
 import ./memory { Fact, times_heard }
 import ./scene { Event, Scene, falls }
 
@@ -55,12 +55,26 @@ spec fn Senses.can_tell(self, scene: Scene, event: Event, fact: Fact) -> Bool {
     :saw_nudge(:cat, thing) => event == :nudged(thing) and @sees_both(scene, :cat, thing)
     :saw_knock_off(:cat, thing) => event == :fell(thing, :paw) and @sees_both(scene, :cat, thing)
     :saw_knock_off(:dog, thing) => event == :fell(thing, :tail) and @sees_both(scene, :dog, thing)
+    :saw_out_of_reach(pet, thing) =>
+      event is :fell(fallen, _) and fallen == thing and @can_rule_out(scene, pet, thing)
     else => false
   }
 }
 
 spec fn Senses.sees_both(self, scene: Scene, pet: Pet, thing: Thing) -> Bool {
   @sees(scene, scene.spot_of(pet)) and @sees(scene, scene.placement(thing).at)
+}
+
+// He can see every square of the pet's reach, and the pet is on none of them.
+spec fn Senses.can_rule_out(self, scene: Scene, pet: Pet, thing: Thing) -> Bool {
+  claim if result { @sees(scene, scene.placement(thing).at) }
+
+  perch = scene.placement(thing).at
+  every spot: Spot {
+    if spot == perch or (spot.distance(perch) == 1 and pet.walker.can_step(spot, perch)) {
+      @sees(scene, spot) and spot != scene.spot_of(pet)
+    }
+  }
 }
 
 // What he takes in of the scene, and of the events that have just happened in it.
@@ -131,7 +145,11 @@ fn Senses.witness(self, scene: Scene, event: Event) -> List<Fact> {
 
   var facts = List<Fact>()
   if event is :meowed and @hears_meow(scene.cat.at) { facts.push(:heard(:cat, scene.cat.at)) }
-  if event is :fell(thing, _) { facts.push(:heard_crash(thing)) }
+  if event is :fell(thing, _) {
+    facts.push(:heard_crash(thing))
+    facts.append(@watch_fall(scene, thing))
+  }
+
   if event.toucher() is some((pet, thing))
       and @sees(scene, scene.spot_of(pet))
       and @sees(scene, scene.placement(thing).at) {
@@ -141,6 +159,25 @@ fn Senses.witness(self, scene: Scene, event: Event) -> List<Fact> {
   }
 
   facts
+}
+
+fn Senses.watch_fall(self, scene: Scene, thing: Thing) -> List<Fact> {
+  claim every fact: Fact {
+    result.has(fact)
+      == (fact is :saw_out_of_reach(pet, fallen)
+        and fallen == thing
+        and @can_rule_out(scene, pet, thing))
+  }
+
+  absent = Pet.all.filter(pet => @sees_out_of_reach(scene, pet, thing))
+  absent.map(pet => Fact.saw_out_of_reach(pet, thing))
+}
+
+fn Senses.sees_out_of_reach(self, scene: Scene, pet: Pet, thing: Thing) -> Bool {
+  claim result == @can_rule_out(scene, pet, thing)
+
+  reach = within_reach(pet, scene.placement(thing).at)
+  reach.all(spot => @sees(scene, spot)) and not reach.has(scene.spot_of(pet))
 }
 
 // The fact is there to be found at the wreck of this thing.

@@ -32,8 +32,16 @@ pub fn judge(memory: [Observation], thing: Thing) -> Verdict? {
       and verdict.wreck.fact is :saw_wreck(_, perch)
       and every pet: Pet {
         verdict.finding(pet).alibi.clears()
-          == not alibi.had_the_chance(memory, pet, perch, verdict.crash.turn)
+          == (not alibi.had_the_chance(memory, pet, perch, verdict.crash.turn)
+            or memory.any(seen => seen.fact == :saw_out_of_reach(pet, thing)))
       }
+  }
+
+  // He never blames or doubts a pet against his own eyes.
+  claim every pet: Pet {
+    if result is some(verdict) and memory.any(seen => seen.fact == :saw_out_of_reach(pet, thing)) {
+      verdict.conclusion != :blames(pet) and verdict.conclusion != :undecided
+    }
   }
 
   // A pet that's cleared is never blamed, and never left under suspicion.
@@ -101,6 +109,9 @@ fn finding(memory: [Observation], pet: Pet, incident: Incident) -> Finding {
   Incident { thing, perch, crash_turn, examined_turn } = incident
   pet_alibi = alibi.of(memory, pet, perch, crash_turn)
   if pet_alibi.clears() { return Finding { alibi: pet_alibi, marks: [] } }
+  if memory.first_where(seen => seen.fact == :saw_out_of_reach(pet, thing)) is some(view) {
+    return Finding { alibi: :out_of_reach(view), marks: [] }
+  }
 
   touch = memory.last_where(seen => seen.fact == :saw_knock_off(pet, thing))
     else memory.last_where(seen => seen.fact == :saw_nudge(pet, thing))
@@ -147,11 +158,13 @@ pub fn Finding.evidence(self) -> List<Observation> {
   }
 
   var evidence = List<Observation>()
+  if @alibi is :out_of_reach(view) { evidence.push(view) }
   for leg in @alibi.deciding_legs() { evidence.extend([leg.sighting] + leg.route_evidence) }
   evidence + @marks
 }
 
-// Every observation that supports the verdict, once each and oldest first.
+// Every observation that supports the verdict, once each and oldest first. Who was out of reach
+// comes just after the crash.
 pub fn Verdict.evidence(self) -> List<Observation> {
   claim every seen: Observation {
     result.has(seen)
@@ -162,5 +175,5 @@ pub fn Verdict.evidence(self) -> List<Observation> {
   }
 
   cited = @cat.evidence() + @dog.evidence() + [@crash, @wreck]
-  Set.of(cited).keys().sorted_by(seen => seen.turn)
+  Set.of(cited).keys().sorted_by(seen => (seen.turn, seen.fact is :saw_out_of_reach(_, _)))
 }

@@ -48,6 +48,12 @@ test "having been seen to nudge it counts like prints, and being seen to knock i
   expect conclusion([at(50, :saw_knock_off(:cat, :vase)), dog_prints]) == :blames(:cat)
 }
 
+test "seeing that a pet was out of reach outweighs its prints and nudges, for that thing alone" {
+  marks = [at(10, :saw_nudge(:cat, :vase)), at(60, :saw_prints(:cat, beside))]
+  expect conclusion(marks + [at(50, :saw_out_of_reach(:cat, :vase))]) == :blames(:dog)
+  expect conclusion(marks + [at(50, :saw_out_of_reach(:cat, :clock))]) == :blames(:cat)
+}
+
 test "the evidence has what he used, in order, and nothing else" {
   (stale, last, prints) =
     (at(3, :saw(:cat, beside)), at(49, :saw(:cat, far_away)), at(60, :saw_prints(:dog, beside)))

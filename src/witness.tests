@@ -85,6 +85,10 @@ fn noticed(look: Look) -> Set<Fact> {
 
     if events.any(event => event is :fell(fallen, _) and fallen == thing) {
       truths.push((:heard_crash(thing), []))
+      for pet in Pet.all {
+        reach = model.reach_of(pet, perch)
+        if not reach.has(scene.spot_of(pet)) { truths.push((:saw_out_of_reach(pet, thing), reach)) }
+      }
     }
   }
 
@@ -240,11 +244,15 @@ fn strongest_sign(day: Day, given: Verdict, pet: Pet) -> Sign {
 test "when he can clear neither, he blames the one that more really points to" {
   set_time_limit(120s)
 
-  // Chance seldom has him watch her break the vase among the dog's prints.
-  among_prints = plays.trophy_job + "4k 5h 5k 7l 2j 4h 2j 2m 3h 2j h j 32. 4h"
+  // Chance seldom has him watch one pet break the vase without clearing the other: her among the
+  // dog's prints, or the dog with her beside it.
+  scripts: List<Text> = [
+    plays.trophy_job + "4k 5h 5k 7l 2j 4h 2j 2m 3h 2j h j 37. 4h",
+    "h 5j 8h 4j 4l 2j 2h k 2h 5k 30. j 6l 5. d 14.",
+  ]
   var signs = Set<(Sign, Sign)>()
-  for seed in 0..=150 {
-    day = if seed == 150 { scripted_day(among_prints) } else { random_day(u64(seed)) }
+  for seed in 0..150 + scripts.size {
+    day = if seed < 150 { random_day(u64(seed)) } else { scripted_day(scripts[seed - 150]) }
     for given in day.game.owner.verdicts {
       if given.cat.alibi.clears() or given.dog.alibi.clears() { continue }
 
