@@ -9,7 +9,7 @@ const story = """
   """
 
 const reasoning = """
-  After a crash your owner thinks of where he last saw each pet, and where he saw it next. He clears a pet if the shortest route he knows takes more turns than it had. If he can clear neither, he looks for prints. A doubt is a loss.
+  After a crash your owner thinks of where he last saw each pet, and where he saw it next. He clears a pet if the shortest route he knows takes more turns than it had, or if, as the thing fell, he could see every square that the pet could reach it from, and the pet was on none. If he can clear neither, he looks for prints. A doubt is a loss.
   """
 
 const sidebar_tip = "As things stand, \"alibi for 5\" clears you of a crash in the next 5 turns."

@@ -82,6 +82,12 @@ test "the help fits on one screen, and takes no turns" {
   expect screen_after("l?lu" + each(" ", "\r", "?")) == screen_after("l")
 }
 
+test "the help says that he goes by what he saw of a fall" {
+  expect screen_after("?").words().list().join(" ").contains(
+    "as the thing fell, he could see every square that the pet could reach it from"
+  )
+}
+
 test "any keys can be pressed on a screen of any size" (columns: u8, rows: u8, choices: List<u8>) {
   var app = App {}, session = ui.Session.new((Int(columns), Int(rows)))
   for choice in choices.first_items(30) {
