@@ -1,25 +1,18 @@
 # Notes
 
 ## Open questions
-- The spec doesn't say what counts as a win when the owner can clear neither pet and nothing points
-  to one of them. Here that leaves the cat under suspicion, so the day is lost. She wins whether he
-  blames the dog or an accident, and the dog's share only sets her rank.
-- "Only from things he saw or heard" is taken to leave him the plan of his own house, and what each
-  pet can climb. The gaps in the walls aren't on that plan.
-- Should he go and look at a door before he judges? He doesn't, so a cat who's shut in the study
-  isn't cleared by that if he never leaves the wreck's room. Her "alibi, no route" lapses as he
-  goes in.
-- Should he go by where a pet wasn't? He doesn't. If the trophy falls to his own slam, in front of
-  him and with no pet in the room, he can still suspect both, and the day is lost. The alternative
-  is to clear any pet that he could see wasn't within reach.
-- Should a route count the turns that it takes to open a door, or to knock the thing off? It counts
-  only steps, so a cat five steps away with five turns isn't cleared, though she'd have needed six.
+- On the turn that she knocks a thing off, is the dog where he was before his step, or after? Here
+  the pets move together, as they do for every sighting, so it's after. That can change the
+  reasoning on the dog, but not the verdict: if he sees all of the dog's reach, he sees her do it.
 
 ## Rules that must always hold
 1. He knows only what he saw or heard. What I do out of his sight and hearing can't count against
    me, unless it leaves a trace that he finds.
-2. He clears a pet exactly when the shortest route that he knows would take more turns than it had.
-3. A pet that he has cleared is never blamed.
+2. He clears a pet exactly when it can't climb to the spot, or the shortest route that he knows
+   would take more turns than it had, or he could see that it wasn't within reach as the thing fell.
+   That last never clears the pet that knocked it off, and never rests on a square that he couldn't
+   see.
+3. A pet that he has cleared is never blamed or doubted.
 4. Every verdict lists the observations behind it. He really made each one, and they're enough to
    reach that verdict.
 5. Every crash gets one verdict, and I win only if all five things are broken by six and no
@@ -40,20 +33,32 @@
 - He judges a crash after three turns at the wreck, and never reopens a verdict. Crashes come before
   steadying what he has seen teetering, and that before his chores. He takes each kind in the order
   that he noticed them.
+- He knows his house's plan and what each pet can climb, but not the gaps.
+- A pet's reach is the square that the thing fell from, and each square beside it from which that
+  pet could step onto it. His routes go to and from those squares.
 - A pet is cleared by either journey: from its last sighting to the crash, or from the crash to its
-  next sighting. Hearing a meow counts as a sighting.
+  next sighting. Hearing a meow counts as a sighting. A route counts steps alone, with nothing for
+  opening a door or for the knock.
+- Whatever fells a thing, he judges each pet's reach separately. For a paw or a tail, he goes by
+  what he could see before his own move on that turn. For his slam, it's after his step, with the
+  door shut. He gives that as his reason only where climbing and routes don't clear the pet.
+- Apart from that, he doesn't go by where a pet wasn't. A route may cross a room that he was
+  watching.
 - He counts a door as shut for a journey only if he saw it shut before and after, and never open in
-  between. He slams each door behind him, unless a pet is in it.
+  between. He doesn't go and look at a door before he judges. He slams each door behind him, unless
+  a pet is in it.
 - He learns of a gap by seeing or hearing the cat in it, or seeing her prints in it. If he notices
   her in a wreck's room on any turn from the crash's to the verdict's, he searches that room and
   finds its gaps. A doorway isn't in the room.
 - If only one pet has no alibi, he blames it. If neither has, being seen to knock the thing off
-  counts most, and then prints within two squares or having been seen to nudge it. A tie is a doubt.
+  counts most, and then prints within two squares or having been seen to nudge it. A tie is a doubt,
+  and a doubt loses the day. She wins whether he blames the dog or an accident, and the dog's share
+  only sets her rank.
 - Muddy paws leave 12 prints, which last 60 turns. Only the cat washes.
 - There are two sausages, and she carries one at a time. The dog eats for 5 turns, and his tail
   topples what's teetering on low furniture beside him. A slam topples what's teetering within 4
   squares.
-- The sidebar's alibis go by how things stand now, and count a shut door only if he's sure to see it
-  again before his verdict. One can still be lost, but only if, by the crash, he notices her again,
-  opens a door, comes to be in the thing's room or loses sight of a door from there, or the thing is
-  moved; or if, by the verdict, she opens a door or he learns of a gap.
+- The sidebar's alibis go by routes alone, as things stand now, and count a shut door only if he's
+  sure to see it again before his verdict. One can still be lost, but only if, by the crash, he
+  notices her again, opens a door, comes to be in the thing's room or loses sight of a door from
+  there, or the thing is moved; or if, by the verdict, she opens a door or he learns of a gap.

@@ -23,6 +23,12 @@ and whose prints are there. Build an alibi for all five, and read his reasoning 
 
 Time passes only when you act. The lit, dotted squares are the ones that he can see.
 
+He also believes his own eyes. A pet's reach is the square that a thing falls from, and each square
+beside it from which that pet could step onto it. If he can see all of those as it falls, and the
+pet is on none, he clears that pet, whatever prints it left or nudges he saw. So if his own slam
+fells a thing in front of him with nobody near, it's an accident. The sidebar's alibis leave this
+out, and go by routes alone.
+
 For a first job, wait until 12:50, when he has left the living room. Press Up once and Left ten
 times, which takes you through a gap that he doesn't know about and sends the ship off its shelf.
 Press Right eight times to get out again, and then e to read why it can't have been you.
@@ -32,18 +38,20 @@ Press Right eight times to get out again, and then e to read why it can't have b
 Each item says where its proof stops. None of them rules out a panic, or a turn that never ends.
 
 - **What he knows.** On each turn he remembers every pet, door, nudge, knock and print in a gap
-  that's in his sight, every meow within ten squares, and every crash. Nothing else goes into his
-  memory, apart from what's at a wreck as he judges it, and nothing leaves it. Asleep, he only
-  hears. Awake, he sees all of his own room. Which other squares he sees, what he knows at noon and
-  which things he means to steady are only tested.
+  that's in his sight, every meow within ten squares, and every crash. As a thing falls, he notes
+  that a pet is out of reach exactly when he sees all of its reach and it's on none of it. Nothing
+  else goes into his memory, apart from what's at a wreck as he judges it, and nothing leaves it.
+  Asleep, he only hears. Awake, he sees all of his own room. Which other squares he sees, what he
+  knows at noon and which things he means to steady are only tested.
 - **Searches.** At a wreck he finds the prints within two squares in its room. He finds the room's
   gaps exactly when he has seen or heard her in it on the turn of the crash or since. That he walks
   there first is only tested.
 - **Alibis.** A pet is cleared exactly when it can't climb to the spot, or no route that he knows
-  would get it there from its last sighting, or on to its next, in the turns that it had. The route
-  that he finds is a real one, and there's none shorter. He counts a door as shut only if he saw it
-  shut before and after, and not open on any turn in between. That he counts all such doors is only
-  tested, as are which gaps he knows, who can step where, and where a thing can be reached from.
+  would get it there from its last sighting, or on to its next, in the turns that it had, or he
+  noted that it was out of reach. The route that he finds is a real one, and there's none shorter.
+  He counts a door as shut only if he saw it shut before and after, and not open on any turn in
+  between. That he counts all such doors is only tested, as are which gaps he knows and who can step
+  where.
 - **Blame.** A cleared pet is never blamed or left in doubt, and he calls it an accident exactly
   when both are cleared. If neither is, being seen to knock it off counts most, and then prints or
   a nudge that he saw. A tie is a doubt.
@@ -64,6 +72,8 @@ These are set against plain models:
 
 - His line of sight, from every square to every square, with any doors open.
 - His whole memory on every turn, his searches and whom he clears, on 150 days of random play.
+- Each verdict against what was really in his sight as the thing fell, and that this never clears
+  the pet that knocked it off, on 150 days.
 - Whom he blames when he can clear neither, going by what he really watched, and that he does no
   chore while a thing that he has seen teetering still is, on 150 days.
 - Where both pets leave prints, and for how long, on random moves.
