@@ -83,9 +83,11 @@ test "the help fits on one screen, and takes no turns" {
 }
 
 test "the help says that he goes by what he saw of a fall" {
-  expect screen_after("?").words().list().join(" ").contains(
-    "as the thing fell, he could see every square that the pet could reach it from"
-  )
+  expect screen_after("?")
+    .words()
+    .list()
+    .join(" ")
+    .contains("as the thing fell, he could see every square that the pet could reach it from")
 }
 
 test "any keys can be pressed on a screen of any size" (columns: u8, rows: u8, choices: List<u8>) {
