@@ -1,9 +1,7 @@
 # Notes
 
 ## Open questions
-- On the turn that she knocks a thing off, is the dog where he was before his step, or after? Here
-  the pets move together, as they do for every sighting, so it's after. That can change the
-  reasoning on the dog, but not the verdict: if he sees all of the dog's reach, he sees her do it.
+None.
 
 ## Rules that must always hold
 1. He knows only what he saw or heard. What I do out of his sight and hearing can't count against
@@ -17,13 +15,30 @@
    reach that verdict.
 5. Every crash gets one verdict, and I win only if all five things are broken by six and no
    verdict points at me.
-6. The day can be won, and the same keys always play out the same way.
+6. Each day can be won, whichever gaps he knows at its noon, and the same keys always play out the
+   same way.
+7. He brings only gaps from earlier days, and nothing from play that I undid or replayed. No earlier
+   day's sighting, door, nudge, print or crash counts today.
 
 ## Other rules that a player would notice
 - A turn is a minute, and the day has 360. It ends early at the fifth verdict. A crash just before
   six is still investigated, while the cat sits still. Whatever falls meanwhile gets a verdict too,
   but doesn't count as broken.
-- The house and his timetable are the same every day. A refused move takes no turn.
+- A refused move takes no turn.
+- Friday, Saturday and Sunday have the same house and rules, and each noon starts with the doors
+  shut, two sausages and no prints. The title line names the day. The things start on these squares,
+  as (column, row) from the map's top left corner:
+
+  | | ship | clock | trophy | vase | teacup |
+  |-|-|-|-|-|-|
+  | Friday | (3, 1) | (17, 3) | (22, 4) | (7, 8) | (13, 11) |
+  | Saturday | (3, 4) | (22, 4) | (17, 3) | (13, 11) | (14, 4) |
+  | Sunday | (23, 4) | (7, 8) | (12, 2) | (17, 4) | (2, 4) |
+
+- Each chore has the same square every day, and 40 minutes.
+  - Friday: read, weed, tea, nap, dishes, letters, radio, dress, supper.
+  - Saturday: read, dishes, letters, weed, nap, tea, dress, radio, supper.
+  - Sunday: read, dress, weed, letters, tea, nap, dishes, radio, supper.
 - Pets climb one level at a time and jump down any number. The dog gets onto low furniture only, and
   can't open doors or use gaps. The cat can open a door, but not shut it. Nobody blocks anybody,
   but she can't push a thing toward the square that the dog is on.
@@ -33,7 +48,7 @@
 - He judges a crash after three turns at the wreck, and never reopens a verdict. Crashes come before
   steadying what he has seen teetering, and that before his chores. He takes each kind in the order
   that he noticed them.
-- He knows his house's plan and what each pet can climb, but not the gaps.
+- He knows his house's plan and what each pet can climb, but at Friday's noon he knows no gap.
 - A pet's reach is the square that the thing fell from, and each square beside it from which that
   pet could step onto it. His routes go to and from those squares.
 - A pet is cleared by either journey: from its last sighting to the crash, or from the crash to its
@@ -42,6 +57,7 @@
 - Whatever fells a thing, he judges each pet's reach separately. For a paw or a tail, he goes by
   what he could see before his own move on that turn. For his slam, it's after his step, with the
   door shut. He gives that as his reason only where climbing and routes don't clear the pet.
+- When she knocks a thing off, the dog is where that turn's step leaves him.
 - Apart from that, he doesn't go by where a pet wasn't. A route may cross a room that he was
   watching.
 - He counts a door as shut for a journey only if he saw it shut before and after, and never open in
@@ -50,6 +66,21 @@
 - He learns of a gap by seeing or hearing the cat in it, or seeing her prints in it. If he notices
   her in a wreck's room on any turn from the crash's to the verdict's, he searches that room and
   finds its gaps. A doorway isn't in the room.
+- After a won Friday or Saturday, he searches each room where he judged an accident, and finds its
+  gaps. The report names each room once, in the verdicts' order, even if it has no gap to find.
+- He keeps every gap that he knows all weekend, however he learned it. From noon the map marks it,
+  and verdicts and the sidebar's alibis count it.
+- A verdict that cites such a gap lists the observation by which he first learned of it, in its usual
+  words, at a time such as "Fri 1:19" or "Fri night". Those come ahead of today's, oldest first, and
+  a night's are in the order that he searched the rooms.
+- At a won day's report, n starts the next day, or after Sunday a fresh Friday with nothing
+  remembered and nothing to undo. Otherwise it does nothing. At any report, r replays that day from
+  its noon, with just what he knew then. At noon, u goes back to the previous day's report if I
+  played that day, which takes back the night's search.
+- A won Sunday's report counts the dog's share of the won days that led there. A rank goes by its
+  own day alone.
+- Nothing is saved. `--day saturday` or `--day sunday` starts there, with him having searched every
+  room the night before. Any other value but `friday` is refused with exit code 2.
 - If only one pet has no alibi, he blames it. If neither has, being seen to knock the thing off
   counts most, and then prints within two squares or having been seen to nudge it. A tie is a doubt,
   and a doubt loses the day. She wins whether he blames the dog or an accident, and the dog's share
