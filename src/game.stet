@@ -6,6 +6,7 @@ import ./owner { Owner }
 import ./scene { Action, Event, Scene }
 import ./timetable
 import ./verdict { Verdict }
+import ./weekday { Weekday }
 
 pub type Game {
   pub readonly scene: Scene,
@@ -22,8 +23,8 @@ pub type Game {
 
 pub type Outcome = won | suspected | unfinished
 
-pub fn Game.new() -> Game {
-  scene = Scene.new()
+pub fn Game.new(day: Weekday = :friday) -> Game {
+  scene = Scene.new(day)
   Game { owner: Owner.new(scene), scene }
 }
 

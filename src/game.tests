@@ -9,9 +9,18 @@ fn Game.wait_until(edit self, turn: Int) {
 }
 
 test "he gets to each chore with time to spare, and leaves every door shut" {
-  var game = Game.new()
-  for chore in Chore.all {
-    game.wait_until(chore.start + 33)
+  (day, order): (Weekday, Str) = each(
+    (:friday, "read weed tea nap dishes letters radio dress supper"),
+    (:saturday, "read dishes letters weed nap tea dress radio supper"),
+    (:sunday, "read dress weed letters tea nap dishes radio supper"),
+  )
+  var game = Game.new(day)
+  for index, word in order.words().list() {
+    chore = Chore.all.first_where(chore => chore.title.starts_with(word)) else panic("a chore")
+    game.wait_until(40 * index)
+    expect game.owner.task(day, game.scene.turn) == :chore(chore)
+    game.wait_until(40 * index + 33)
+    expect game.owner.is_asleep == (chore == :nap)
     expect game.owner.at == chore.spot
     expect house.doors.all(door => game.scene.is_shut(door))
   }
@@ -53,7 +62,7 @@ test "he steadies a second thing that he sees on his way to the first" {
   // After his nap he sees the vase from the hall, and then the teacup as he passes its doorway.
   both_teetering = "120. h 5j 5l 3j 2h j 2l 3k 5h j 4h"
   passing = game_after(both_teetering + "17.")
-  expect passing.owner.task(passing.scene.turn) == :steady(:vase)
+  expect passing.owner.task(:friday, passing.scene.turn) == :steady(:vase)
   expect passing.scene.placement(:teacup).condition is :teetering(_)
   expect passing.owner.senses().sees(passing.scene, passing.scene.placement(:teacup).at)
 
@@ -164,4 +173,17 @@ test "on the turn that she knocks a thing off, the dog is where his own step tak
   expect owner.memory.any(seen => seen.fact == :saw_out_of_reach(:dog, :vase)) == is_cleared
   expect owner.verdicts[0].dog.alibi.clears() == is_cleared
   expect owner.verdicts[0].conclusion == :blames(:cat)
+}
+
+test "Saturday and Sunday can be won" {
+  (day, script, ends, on_dog): (Weekday, Str, Str, List<Thing>) = each(
+    (:saturday, plays.best_saturday, "5:04", [:vase, :teacup]),
+    (:sunday, plays.best_sunday, "5:44", [:trophy, :clock]),
+  )
+  game = game_after(script, Game.new(day))
+  expect outcome(game.owner.verdicts) == :won and timetable.clock(game.scene.turn) == ends
+  expect game.owner.verdicts
+      .filter(given => given.conclusion == :blames(:dog))
+      .map(given => given.thing)
+    == on_dog
 }

@@ -1,4 +1,5 @@
 // The parts of the house that never change: its plan, its rooms, and who can walk where.
+import ./weekday { Weekday }
 
 pub const width = 26
 pub const height = 15
@@ -133,12 +134,20 @@ pub fn within_reach(pet: Pet, perch: Spot) -> List<Spot> {
   perch.neighbors().filter(spot => pet.walker.can_step(spot, perch)) + [perch]
 }
 
-// The precious things. Each starts on a straight run of furniture that's open at both ends, so
-// that it can't be pushed into a corner.
-pub table Thing | home: Spot {
-  ship          | Spot(3, 1)
-  clock         | Spot(17, 3)
-  trophy        | Spot(22, 4)
-  vase          | Spot(7, 8)
-  teacup        | Spot(13, 11)
+// The precious things. Each day, each starts on its own straight run of furniture that's open at
+// both ends, so that it can't be pushed into a corner or into another.
+pub table Thing | friday: Spot | saturday: Spot | sunday: Spot {
+  ship          | Spot(3, 1)   | Spot(3, 4)     | Spot(23, 4)
+  clock         | Spot(17, 3)  | Spot(22, 4)    | Spot(7, 8)
+  trophy        | Spot(22, 4)  | Spot(17, 3)    | Spot(12, 2)
+  vase          | Spot(7, 8)   | Spot(13, 11)   | Spot(17, 4)
+  teacup        | Spot(13, 11) | Spot(14, 4)    | Spot(2, 4)
+}
+
+pub fn Thing.home(self, day: Weekday) -> Spot {
+  match day {
+    :friday => @friday
+    :saturday => @saturday
+    :sunday => @sunday
+  }
 }

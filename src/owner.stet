@@ -6,6 +6,7 @@ import ./scene { Event, Scene, falls }
 import ./senses { Senses }
 import ./timetable { Chore }
 import ./verdict { Verdict }
+import ./weekday { Weekday }
 
 const turns_to_examine = 3
 
@@ -138,10 +139,10 @@ fn Owner.remember(edit self, turn: Size, facts: [Fact]) {
   }
 }
 
-pub fn Owner.task(self, turn: Size) -> Task {
+pub fn Owner.task(self, day: Weekday, turn: Size) -> Task {
   if @unexplained.first() is some(thing) { return :investigate(thing) }
   if @to_steady.first() is some(thing) { return :steady(thing) }
-  :chore(timetable.chore_at(turn))
+  :chore(timetable.chore_at(day, turn))
 }
 
 // Whether he'd see this door between a fall from `perch` on the next turn and his verdict on it.
@@ -164,7 +165,7 @@ fn Owner.act(edit self, edit scene: Scene) {
   claim every thing: Thing { @cases(thing) == (old self).cases(thing) }
 
   @is_asleep = false
-  match @task(scene.turn) {
+  match @task(scene.day, scene.turn) {
     :investigate(thing) => if @walk_to(floor_beside(scene.placement(thing).at), edit scene) {
       @examine(thing, scene)
     }

@@ -7,15 +7,15 @@ test "he means to steady a thing only if he's awake and has it in sight" {
     each((Spot(12, 4), false, true), (Spot(12, 4), true, false), (Spot(19, 4), false, false))
   var owner = Owner { at, is_asleep }
   owner.notice(clock_teetering(), [])
-  expect owner.task(0) == if sees_it { :steady(:clock) } else { :chore(:reading) }
+  expect owner.task(:friday, 0) == if sees_it { :steady(:clock) } else { :chore(:reading) }
 }
 
 test "crashes come before steadying, oldest first, and he doesn't go back to steady a wreck" {
   var owner = Owner {}
   owner.notice(clock_teetering(), [:fell(:vase, :tail)])
-  expect owner.task(0) == :investigate(:vase) and owner.to_steady == [:clock]
+  expect owner.task(:friday, 0) == :investigate(:vase) and owner.to_steady == [:clock]
   owner.notice(game_after("50. 6l 3j").scene, [:fell(:clock, :paw)])
-  expect owner.task(0) == :investigate(:vase) and owner.to_steady.is_empty()
+  expect owner.task(:friday, 0) == :investigate(:vase) and owner.to_steady.is_empty()
 }
 
 test "from inside the wreck's room, he's sure to see only its own door and those in sight" {
@@ -27,6 +27,7 @@ test "from inside the wreck's room, he's sure to see only its own door and those
     (Owner { at: Spot(22, 3), unexplained: [:teacup] }, [study, bedroom, garden]),
     (Owner { at: Spot(12, 4) }, [study, bedroom, garden]),
   )
-  expect house.doors.filter(door => owner.is_sure_to_see(door, Thing.trophy.home, Scene.new()))
-    == doors
+  expect house.doors.filter(
+    door => owner.is_sure_to_see(door, Thing.trophy.home(:friday), Scene.new())
+  ) == doors
 }

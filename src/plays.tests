@@ -29,8 +29,8 @@ table action(key: Char) -> Action {
 
 pub fn actions(script: Str) -> List<Action> { keys(script).char_list().map(key => action(key)) }
 
-pub fn game_after(script: Str) -> Game {
-  var game = Game.new()
+pub fn game_after(script: Str, take noon: Game = Game.new()) -> Game {
+  var game = noon
   for next in actions(script) { game.play(next) }
   game
 }
@@ -59,3 +59,10 @@ pub const late_day = "50. k 10h 8l 33."  // The ship, by the gap.
   + "3h 4j 9h 5k 7l 2j h"  // The clock is left teetering.
   + "2j 6h 2j 9l 3. k . k 3l 10. k"  // She holds the door for the dog, and nudges the trophy.
   + "18."  // The trophy falls at 5:57. When he goes in to look, his slam fells the clock.
+
+// These two win their days, whichever gaps he knows.
+pub const best_saturday = "12. h 5j 5l 6j 13h 9k l k h 7j 5l j 4l 2k 15. 3l d k 2l 2k 13h 2k 17l 3k"
+  + "4l k 2h j 4. 3h 2j 9h 6. 6k 7l 3j 7h 4j 5l 28. 13h 3j 4l 3j 4h 6k 8l 3k 3. 4l d 28."
+
+pub const best_sunday = "27. h 5j 8h 3j 4l 3j 4h 6k 8l 4k 2l k 2. d 2h 4j 8h 3k h 2k l j 19. l 2j h"
+  + "6j 5l 2j 4. 5h 12k 4l k 11l 3j 7h 4j 73. j 4h k h d 13l 3k 5l k 3h j 49."

@@ -38,7 +38,7 @@ fn summary(verdicts: [Verdict]) -> List<Line> {
   [headline, Line { tone: :plain, text: tally }]
 }
 
-// Only three of the things are low enough for the dog.
+// Friday has only three things that are low enough for the dog.
 table reward(blamed_on_dog: Int) -> Str {
   0    => "Rank: Poltergeist. He's telephoning a priest."
   1    => "Rank: Innocent Bystander. You get the warm chair."

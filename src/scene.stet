@@ -1,6 +1,7 @@
 // What's really going on in the house, whatever the owner believes.
 import ./house { Direction, Pet, Spot, Thing, Walker }
 import ./routes { Ways }
+import ./weekday { Weekday }
 
 const turns_to_eat = 5
 const steps_to_dry = 12
@@ -45,6 +46,7 @@ pub fn Event.toucher(self) -> (Pet, Thing)? {
 }
 
 pub type Scene {
+  pub readonly day: Weekday = :friday,
   pub readonly turn: Size = 0,
   pub readonly cat: Animal = Animal { at: Spot(11, 2) },
   pub readonly has_sausage: Bool = false,
@@ -53,13 +55,19 @@ pub type Scene {
   meal_left: Size = 0,
   pub readonly sausages: List<Spot> = [Spot(2, 13), Spot(4, 13)],
   pub readonly open_doors: Set<Spot> = Set(),
-  placements: List<Placement> = Thing.all.map(thing => Placement { at: thing.home }),
+  placements: List<Placement> = placements_at_noon(:friday),
   // Each print, and the turn on which it will have faded.
   pub readonly prints: Map<(Pet, Spot), Int> = Map(),
   pub readonly events: List<Event> = [],
 }
 
-pub fn Scene.new() -> Scene { Scene {} }
+pub fn Scene.new(day: Weekday = :friday) -> Scene {
+  Scene { day, placements: placements_at_noon(day) }
+}
+
+fn placements_at_noon(day: Weekday) -> List<Placement> {
+  Thing.all.map(thing => Placement { at: thing.home(day) })
+}
 
 pub fn Scene.is_shut(self, spot: Spot) -> Bool {
   spot.tile() == :door and not @open_doors.has(spot)

@@ -42,7 +42,7 @@ test "a teetering thing that's pushed back along its table stands again" {
 }
 
 test "wherever a thing is pushed, there's an edge beyond it" {
-  var at = each(Thing.all).home
+  var at = each(Thing.all).home(each(Weekday.all))
   direction = each(Direction.all)
   if at.next(direction).tile() == :wall { return }
 
@@ -197,4 +197,23 @@ test "a meow doesn't wash her paws" {
   var scene = Scene { cat: Animal { at: Spot(18, 7) } }
   for action in [Action.move(:west), :meow, :move(:west)] { scene.play(action) }
   expect scene.prints.keys() == [(:cat, Spot(16, 7))]
+}
+
+test "each noon is like Friday's, but for where the things are" {
+  (day, homes): (Weekday, List<Spot>) = each(
+    (:friday, [Spot(3, 1), Spot(17, 3), Spot(22, 4), Spot(7, 8), Spot(13, 11)]),
+    (:saturday, [Spot(3, 4), Spot(22, 4), Spot(17, 3), Spot(13, 11), Spot(14, 4)]),
+    (:sunday, [Spot(23, 4), Spot(7, 8), Spot(12, 2), Spot(17, 4), Spot(2, 4)]),
+  )
+  expect Scene.new(day) == Scene { day, placements: homes.map(at => Placement { at }) }
+}
+
+test "no thing can be pushed into another" {
+  scene = Scene.new(each(Weekday.all))
+  direction = each(Direction.all)
+  var at = scene.placement(each(Thing.all)).at
+  while at.tile() is :low | :high {
+    at = at.next(direction)
+    expect scene.thing_at(at) is none
+  }
 }

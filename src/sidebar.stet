@@ -4,7 +4,7 @@ import extra/tui { Color, Style }
 import ./board
 import ./game { Game }
 import ./house { Thing }
-import ./timetable { Chore, clock }
+import ./timetable { clock }
 import ./verdict { Conclusion }
 
 const heading = Style { bold: true }
@@ -62,7 +62,8 @@ fn thing_status(game: Game, thing: Thing) -> (Text, Color) {
 }
 
 fn owner_plans(game: Game) {
-  task = game.owner.task(game.scene.turn)
+  (day, turn) = (game.scene.day, game.scene.turn)
+  task = game.owner.task(day, turn)
   match task {
     :investigate(thing) =>
       ui.label("He heard the {thing.name} fall!", style: Style { color: :magenta, bold: true })
@@ -71,8 +72,10 @@ fn owner_plans(game: Game) {
     :chore(_) => ui.label("His afternoon", style: heading)
   }
 
-  for chore in Chore.all[Int(timetable.chore_at(game.scene.turn))..].first_items(3) {
-    ui.label("{clock(chore.start).pad_start(5)} {chore.title}", style: Style {
+  current = timetable.chore_at(day, turn)
+  remaining = timetable.chores(day).filter(chore => chore.start(day) >= current.start(day))
+  for chore in remaining.first_items(3) {
+    ui.label("{clock(chore.start(day)).pad_start(5)} {chore.title}", style: Style {
       dim: task != :chore(chore),
     })
   }

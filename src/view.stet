@@ -19,7 +19,7 @@ table keys(direction: Direction) -> [Key; 2] {
 
 // This runs again after every key, so change the state only inside a handler.
 pub fn show(edit app: App) {
-  ui.label("BLAME THE DOG", style: Style { bold: true })
+  ui.label("BLAME THE DOG   {app.game.scene.day.title}", style: Style { bold: true })
   if app.shows_help {
     help_page(edit app)
   } else {

@@ -127,3 +127,7 @@ test "the news doesn't take what he noticed earlier for what he notices now" {
   expect not screen.contains("edge. He saw that.")
   expect screen.contains("1:02  You meow, but he's too far away to hear.")
 }
+
+test "the title line names the day" {
+  expect screen_after("").lines()[0].trim() == "BLAME THE DOG   Friday"
+}

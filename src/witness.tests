@@ -331,7 +331,7 @@ fn check_steadying(day: Day) -> Int {
     }
 
     most = max(most, still_teetering.size)
-    match game.owner.task(turn) {
+    match game.owner.task(game.scene.day, turn) {
       :chore(_) => expect still_teetering.keys() == []
       :steady(thing) =>
         expect ever_seen.has(thing) and game.scene.placement(thing).condition is not :broken(_)
