@@ -1,4 +1,4 @@
-import ./memory { Fact }
+import ./memory { Clue, Fact, Lesson }
 
 // The ship's shelf is in the study. It's reached from the shelf itself, at (2, 1) or (4, 1). From
 // the sofa, (4, 1) is 7 steps away by the gap, and 25 by the door.
@@ -73,4 +73,14 @@ test "a door doesn't count as shut if he saw it open, or hasn't looked since" {
 
 test "a pet that he saw at the crash isn't cleared by where it turns up next" {
   expect not is_cleared([at(10, :saw(:cat, Spot(4, 1))), at(17, :saw(:cat, sofa))], 10)
+}
+
+test "an earlier day's sighting in a gap tells him of the gap, and not of where she is today" {
+  lesson = Lesson { gap, day: :friday, time: :turn(15), clue: each(Clue.saw(:cat), :heard(:cat)) }
+  recalled = at(0, :recalled(lesson))
+  expect of([recalled], :cat, shelf, 1) == :journey(none, none)
+
+  memory = [recalled, at(10, :saw(:cat, sofa))]
+  expect is_cleared(memory, 16) and not is_cleared(memory, 17)
+  expect of(memory, :cat, shelf, 17).legs()[0].route_evidence == [recalled]
 }

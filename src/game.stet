@@ -1,7 +1,7 @@
 // One afternoon, a turn at a time.
 import ./alibi
 import ./house { Spot, Thing }
-import ./memory { Observation }
+import ./memory { Lesson, Observation }
 import ./owner { Owner }
 import ./scene { Action, Event, Scene }
 import ./timetable
@@ -23,9 +23,9 @@ pub type Game {
 
 pub type Outcome = won | suspected | unfinished
 
-pub fn Game.new(day: Weekday = :friday) -> Game {
+pub fn Game.new(day: Weekday = :friday, lessons: [Lesson] = []) -> Game {
   scene = Scene.new(day)
-  Game { owner: Owner.new(scene), scene }
+  Game { owner: Owner.new(scene, lessons), scene }
 }
 
 // Fails with a Refusal if the cat can't do that, and then no time passes.

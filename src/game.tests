@@ -175,15 +175,25 @@ test "on the turn that she knocks a thing off, the dog is where his own step tak
   expect owner.verdicts[0].conclusion == :blames(:cat)
 }
 
-test "Saturday and Sunday can be won" {
+test "Saturday and Sunday can be won, whichever gaps he knows at noon" {
   (day, script, ends, on_dog): (Weekday, Str, Str, List<Thing>) = each(
     (:saturday, plays.best_saturday, "5:04", [:vase, :teacup]),
     (:sunday, plays.best_sunday, "5:44", [:trophy, :clock]),
   )
-  game = game_after(script, Game.new(day))
+  var known = List<Spot>()
+  for gap in house.gaps {
+    if each(true, false) { known.push(gap) }
+  }
+
+  game = game_after(script, plays.noon_knowing(day, known))
   expect outcome(game.owner.verdicts) == :won and timetable.clock(game.scene.turn) == ends
   expect game.owner.verdicts
       .filter(given => given.conclusion == :blames(:dog))
       .map(given => given.thing)
     == on_dog
+}
+
+test "from noon, the forecast counts a gap that he has brought with him" {
+  expect Game.new(:saturday).forecast(:ship) == :no_route
+  expect plays.noon_knowing(:saturday, [Spot(7, 1)]).forecast(:ship) == :alibi_for(10)
 }

@@ -26,7 +26,7 @@ fn believes_closed(memory: [Observation], spot: Spot, start: Int, end: Int) -> B
         :heard(:cat, spot),
         :saw_prints(:cat, spot),
         :saw_gap(spot),
-      ].has(seen.fact)
+      ].has(seen.fact) or (seen.fact is :recalled(lesson) and lesson.gap == spot)
     )
   }
 

@@ -1,6 +1,6 @@
 // What the owner does with his turn, and what he remembers of it.
 import ./house { Room, Spot, Thing, Walker }
-import ./memory { Fact, Observation, is_in_order, times_heard }
+import ./memory { Fact, Lesson, Observation, is_in_order, times_heard }
 import ./routes { Ways }
 import ./scene { Event, Scene, falls }
 import ./senses { Senses }
@@ -26,11 +26,10 @@ pub type Owner {
 }
 
 // He has just been around the house, and shut all the doors himself.
-pub fn Owner.new(scene: Scene) -> Owner {
-  var owner = Owner {
-    memory: house.doors.map(door => Observation { turn: 0, fact: :saw_door(door, false) }),
-  }
-
+pub fn Owner.new(scene: Scene, lessons: [Lesson]) -> Owner {
+  facts = lessons.map(lesson => Fact.recalled(lesson))
+    + house.doors.map(door => Fact.saw_door(door, false))
+  var owner = Owner { memory: facts.map(fact => Observation { turn: 0, fact }) }
   owner.notice(scene, [])
   owner
 }

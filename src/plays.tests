@@ -1,6 +1,9 @@
 // Games written as the keys that the player presses, for the tests of several modules.
 import ./game { Game }
+import ./house { Spot }
+import ./memory { Lesson }
 import ./scene { Action }
+import ./weekday { Weekday }
 
 // A number repeats the key after it, and `.` stands for Space. So "2h3." is "hh   ".
 pub fn keys(script: Str) -> Text {
@@ -33,6 +36,11 @@ pub fn game_after(script: Str, take noon: Game = Game.new()) -> Game {
   var game = noon
   for next in actions(script) { game.play(next) }
   game
+}
+
+// This day's noon, when he has seen her in these gaps on Friday.
+pub fn noon_knowing(day: Weekday, gaps: [Spot]) -> Game {
+  Game.new(day, gaps.map(gap => Lesson { gap, day: :friday, time: :turn(79), clue: :saw(:cat) }))
 }
 
 // She leaves the trophy teetering, and stays beside it. His slam fells it at 2:12, in front of him.

@@ -52,7 +52,7 @@ fn explain(verdict: Verdict) -> List<Line> {
   lateness = if game.fell_in_time(verdict) { "" } else { ", which fell too late to count" }
   var all: List<Line> = [Line { tone: :heading, text: "The {verdict.thing.name}{lateness}" }]
   for index, seen in evidence {
-    text = "{"[{index + 1}]".pad_start(4)} {timetable.clock(seen.turn).pad_start(5)}  {describe(seen.fact)}"
+    text = "{"[{index + 1}]".pad_start(4)} {time_of(seen).pad_start(5)}  {describe(seen.fact)}"
     all.push(Line { tone: :evidence, text })
   }
 
@@ -61,6 +61,14 @@ fn explain(verdict: Verdict) -> List<Line> {
   }
 
   all + [Line { tone: tone_of(verdict), text: "Verdict: {pronounce(verdict.conclusion)}" }]
+}
+
+fn time_of(seen: Observation) -> Text {
+  :recalled(lesson) = seen.fact else return timetable.clock(seen.turn)
+  match lesson.time {
+    :turn(turn) => "{lesson.day.short_title} {timetable.clock(turn)}"
+    :night(_) => "{lesson.day.short_title} night"
+  }
 }
 
 pub fn tone_of(verdict: Verdict) -> Tone {
@@ -148,6 +156,7 @@ fn describe(fact: Fact) -> Text {
     :saw_wreck(thing, perch) =>
       "I found the {thing.name} below {furniture(perch)} in {place(perch)}."
     :heard_crash(thing) => "I heard the {thing.name} smash."
+    :recalled(lesson) => describe(lesson.fact())
   }
 }
 

@@ -1,6 +1,9 @@
 import ./days { random_day, scripted_day }
+import ./game { Game }
+import ./memory { Lesson, Time }
 import ./model { Heading, Journey }
 import ./plays { game_after }
+import ./weekday { Weekday }
 
 fn text_after(script: Str) -> Text {
   lines(game_after(script).owner.verdicts).map(line => line.text).join("\n")
@@ -57,8 +60,8 @@ test "it says when a thing fell too late, and leaves that out of the tally" {
 }
 
 // The day's one verdict, if she sits still after these keys.
-fn verdict_after(script: Str) -> Text {
-  var played = game_after(script)
+fn verdict_after(script: Str, noon: Game = Game.new()) -> Text {
+  var played = game_after(script, noon)
   while not played.is_over() { played.play(:wait) }
   expect played.owner.verdicts.size == 1
   explain(played.owner.verdicts[0]).map(line => line.text).join("\n")
@@ -156,6 +159,52 @@ test "nor does walking in later on the turn when it fell" {
     The dog: My shortest route from the hall [1] to the vase takes 3 turns, and he had 80. Not cleared.
     Verdict: It could have been either, so the cat isn't in the clear.
     """
+}
+
+test "a gap from an earlier day is listed by how he first learned of it, ahead of today's" {
+  noon = plays.noon_knowing(:saturday, [Spot(17, 12)])
+  expect verdict_after("150. h 5j 5l 5j 5l 2k m 2j 5h 4k 5h 4k 5l", noon) == """
+    The teacup
+     [1] Fri 1:19  I saw the cat in the gap between the dining room and the garden.
+     [2]  1:23  I saw the dog in the kitchen.
+     [3]  2:54  I heard the cat in the garden.
+     [4]  3:19  I heard the teacup smash.
+     [5]  3:36  I saw the cat in the living room.
+     [6]  3:44  I found the teacup below a low table in the living room.
+    The cat: My shortest route from the garden [3] to the teacup takes 23 turns, given [1], and she had 25. I know that she was within reach of it [5]. Not cleared.
+    The dog: My shortest route from the kitchen [2] to the teacup takes 22 turns, and he had 116. Not cleared.
+    Verdict: It could have been either, so the cat isn't in the clear.
+    """
+}
+
+test "gaps from earlier days are listed oldest first" {
+  // With the study shut, the way from the garden to Sunday's teacup is through two gaps.
+  (older, newer, times): ((Weekday, Time), (Weekday, Time), [Str; 2]) = each(
+    ((:friday, :turn(59)), (:friday, :turn(60)), ["Fri 12:59", "Fri 1:00"]),
+    ((:friday, :turn(370)), (:friday, :night(0)), ["Fri 6:10", "Fri night"]),
+    ((:friday, :night(0)), (:friday, :night(1)), ["Fri night", "Fri night"]),
+    ((:friday, :night(2)), (:saturday, :turn(1)), ["Fri night", "Sat 12:01"]),
+    ((:friday, :turn(300)), (:saturday, :night(0)), ["Fri 5:00", "Sat night"]),
+  )
+  gaps = each([Spot(7, 1), Spot(17, 12)], [Spot(17, 12), Spot(7, 1)])
+  lessons = [
+    Lesson { gap: gaps[1], day: newer.0, time: newer.1, clue: :saw_gap },
+    Lesson { gap: gaps[0], day: older.0, time: older.1, clue: :saw_gap },
+  ]
+  memory = lessons.map(lesson => Observation { turn: 0, fact: :recalled(lesson) }) + [
+    Observation { turn: 0, fact: :saw_door(Spot(2, 6), false) },
+    Observation { turn: 0, fact: :heard(:cat, Spot(18, 12)) },
+    Observation { turn: 50, fact: :heard_crash(:teacup) },
+    Observation { turn: 60, fact: :saw_door(Spot(2, 6), false) },
+    Observation { turn: 70, fact: :saw_wreck(:teacup, Spot(2, 4)) },
+  ]
+  told = explain(verdict.judge(memory, :teacup) else panic("he has examined it"))
+  for index, gap in gaps {
+    expect told[index + 1].text
+      == " [{index + 1}] {times[index]}  I searched, and found {place(gap)}."
+  }
+
+  expect told[3].text.starts_with(" [3] 12:00")
 }
 
 test "every square that a pet can be on has a name" {

@@ -29,6 +29,9 @@ fn check_memory(day: Day) {
       :saw_wreck(thing, perch) => expect day.game.scene.placement(thing).at == perch
       :saw_gap(spot) => expect spot.tile() == :gap
       :saw_door(spot, _) => expect spot.tile() == :door
+      :recalled(lesson) => expect seen.turn == 0
+        and lesson.gap.tile() == :gap
+        and Int(lesson.day) < Int(day.game.scene.day)
     }
   }
 }

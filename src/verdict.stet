@@ -175,5 +175,5 @@ pub fn Verdict.evidence(self) -> List<Observation> {
   }
 
   cited = @cat.evidence() + @dog.evidence() + [@crash, @wreck]
-  Set.of(cited).keys().sorted_by(seen => (seen.turn, seen.fact is :saw_out_of_reach(_, _)))
+  Set.of(cited).keys().sorted_by(seen => (seen.age_order(), seen.fact is :saw_out_of_reach(_, _)))
 }

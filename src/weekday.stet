@@ -1,7 +1,7 @@
 // The days of the long weekend.
 
-pub table Weekday | title: Str {
-  friday          | "Friday"
-  saturday        | "Saturday"
-  sunday          | "Sunday"
+pub table Weekday | title: Str | short_title: Str {
+  friday          | "Friday"   | "Fri"
+  saturday        | "Saturday" | "Sat"
+  sunday          | "Sunday"   | "Sun"
 }
