@@ -2,6 +2,7 @@
 import ./alibi
 import ./house { Spot, Thing }
 import ./memory { Lesson, Observation }
+import ./night
 import ./owner { Owner }
 import ./scene { Action, Event, Scene }
 import ./timetable
@@ -48,6 +49,17 @@ fn Game.pass_turn(edit self, action: Action) {
 
 pub fn Game.is_over(self) -> Bool {
   @scene.turn >= timetable.last_turn or @owner.verdicts.size == Thing.all.size
+}
+
+pub fn Game.is_won(self) -> Bool { outcome(@owner.verdicts) == :won }
+
+// The next noon, after the night's search. There's none after a Sunday.
+pub fn Game.next_day(self) -> Game? {
+  require @is_won()
+
+  tomorrow = try @scene.day.next()
+  searched = night.rooms_to_search(@owner.verdicts)
+  Game.new(tomorrow, night.lessons(@scene.day, @owner.memory, searched))
 }
 
 pub type Forecast = no_alibi | alibi_for(turns: Int) | no_route

@@ -197,3 +197,20 @@ test "from noon, the forecast counts a gap that he has brought with him" {
   expect Game.new(:saturday).forecast(:ship) == :no_route
   expect plays.noon_knowing(:saturday, [Spot(7, 1)]).forecast(:ship) == :alibi_for(10)
 }
+
+fn Game.tomorrow(self) -> Game { @next_day() else panic("the weekend goes on") }
+
+fn Game.known_gaps(self) -> List<Spot> { house.gaps.filter(gap => knows_gap(@owner.memory, gap)) }
+
+test "each noon he knows the gaps that he has found, and nothing else carries over" {
+  saturday = game_after(plays.best_day).tomorrow()
+  sunday = game_after(plays.best_saturday, saturday).tomorrow()
+  expect saturday.known_gaps() == [Spot(7, 1)] and sunday.known_gaps() == [Spot(7, 1), Spot(9, 13)]
+  for (noon, day) in [(saturday, Weekday.saturday), (sunday, Weekday.sunday)] {
+    expect noon.scene == Scene.new(day) and noon.owner.verdicts.is_empty()
+    expect noon.owner.memory.filter(seen => seen.fact is not :recalled(_))
+      == Game.new(day).owner.memory
+  }
+
+  expect game_after(plays.best_sunday, sunday).next_day() is none
+}

@@ -2,7 +2,23 @@
 // This module never sees the scene.
 import ./house { Room, Spot }
 import ./memory { Clue, Lesson, Observation }
+import ./verdict { Verdict }
 import ./weekday { Weekday }
+
+// Accidents puzzle him. Returns each room where he judged one, once and in the verdicts' order.
+pub fn rooms_to_search(verdicts: [Verdict]) -> List<Room> {
+  var rooms = List<Room>()
+  for given in verdicts {
+    if given.conclusion == :accident { rooms.push_unique(room_of(given)) }
+  }
+
+  rooms
+}
+
+fn room_of(given: Verdict) -> Room {
+  :saw_wreck(_, perch) = given.wreck.fact else panic("a verdict has a wreck")
+  perch.room() else panic("furniture is in a room")
+}
 
 // A lesson for each gap that he knows once `day` is over and he has searched these rooms, in order.
 pub fn lessons(day: Weekday, memory: [Observation], searched: [Room]) -> List<Lesson> {

@@ -3,14 +3,21 @@ import ./alibi { Leg }
 import ./game
 import ./house { Pet, Room, Spot, Thing }
 import ./memory { Fact, Observation }
+import ./night
 import ./timetable
 import ./verdict { Conclusion, Verdict }
+import ./weekday { Weekday }
 
 pub type Tone = heading | evidence | reasoning | good_news | bad_news | plain
 pub data Line { tone: Tone, text: Text }
 
-pub fn lines(verdicts: [Verdict]) -> List<Line> {
+// `earlier` has the verdicts of the won days that led to this one.
+pub fn lines(day: Weekday, verdicts: [Verdict], earlier: [Verdict] = []) -> List<Line> {
   var all = summary(verdicts)
+  if game.outcome(verdicts) == :won {
+    all.extend(if day == :sunday { weekend_tally(earlier + verdicts) } else { tonight(verdicts) })
+  }
+
   for verdict in verdicts {
     all.extend([Line { tone: :plain, text: "" }] + explain(verdict))
   }
@@ -36,6 +43,19 @@ fn summary(verdicts: [Verdict]) -> List<Line> {
 
   tally = "Broken: {broken} of {Thing.all.size}.  Blamed on the dog: {on_dog}.  Held against you: {on_cat}."
   [headline, Line { tone: :plain, text: tally }]
+}
+
+fn weekend_tally(verdicts: [Verdict]) -> List<Line> {
+  on_dog = verdicts.count(verdict => verdict.conclusion == :blames(:dog))
+  text = "The weekend is yours. The dog took the blame for {on_dog} of {verdicts.size}."
+  [Line { tone: :good_news, text }]
+}
+
+fn tonight(verdicts: [Verdict]) -> List<Line> {
+  var rooms = night.rooms_to_search(verdicts).map(room => "the {room.title}")
+  last = rooms.pop() else return []
+  others = if rooms.is_empty() { "" } else { "{rooms.join(", ")} and " }
+  [Line { tone: :plain, text: "Tonight he'll search {others}{last}." }]
 }
 
 // Friday has only three things that are low enough for the dog.

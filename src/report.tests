@@ -3,10 +3,9 @@ import ./game { Game }
 import ./memory { Lesson, Time }
 import ./model { Heading, Journey }
 import ./plays { game_after }
-import ./weekday { Weekday }
 
 fn text_after(script: Str) -> Text {
-  lines(game_after(script).owner.verdicts).map(line => line.text).join("\n")
+  lines(:friday, game_after(script).owner.verdicts).map(line => line.text).join("\n")
 }
 
 test "a verdict lists its observations, and the reasoning cites them" {
@@ -248,10 +247,53 @@ test "the summary counts each kind of verdict, and ranks a win by the dog's shar
   )
   for index, edit given in verdicts { given.conclusion = conclusions.get(index) else :accident }
 
-  told = lines(verdicts)
+  told = lines(:friday, verdicts)
   expect told[0].text.starts_with(headline)
   expect told[1].text
     == "Broken: 5 of 5.  Blamed on the dog: {on_dog}.  Held against you: {on_cat}."
+}
+
+// What a report says between its tally and its first verdict.
+fn under_tally(day: Weekday, verdicts: [Verdict], earlier: [Verdict] = []) -> List<Text> {
+  told = lines(day, verdicts, earlier).map(line => line.text)
+  told[2..(told.find("") else panic("a blank line comes before each verdict"))]
+}
+
+test "a won Friday or Saturday names each room that he'll search once, in the verdicts' order" {
+  var verdicts = game_after(plays.best_saturday, Game.new(:saturday)).owner.verdicts
+  (accidents, told): (List<Thing>, List<Text>) = each(
+    ([], []),
+    ([:clock], ["Tonight he'll search the bedroom."]),
+    ([:trophy, :teacup], ["Tonight he'll search the living room."]),
+    ([:ship, :vase], ["Tonight he'll search the study and the dining room."]),
+    (
+      [:ship, :clock, :trophy, :teacup],
+      ["Tonight he'll search the study, the bedroom and the living room."],
+    ),
+  )
+  for edit given in verdicts {
+    given.conclusion = if accidents.has(given.thing) { :accident } else { :blames(:dog) }
+  }
+
+  expect under_tally(each(:friday, :saturday), verdicts) == told
+}
+
+test "a won Sunday counts the dog's share of the days that led there, and names no search" {
+  friday = game_after(plays.best_day).owner.verdicts
+  sunday = game_after(plays.best_sunday, Game.new(:sunday)).owner.verdicts
+  expect under_tally(:sunday, sunday)
+    == ["The weekend is yours. The dog took the blame for 2 of 5."]
+  expect under_tally(:sunday, sunday, friday)
+    == ["The weekend is yours. The dog took the blame for 5 of 10."]
+}
+
+test "a lost day names no search and wins no weekend, whatever accidents it had" {
+  var verdicts = game_after(plays.best_day).owner.verdicts
+  day = each(Weekday.all)
+  expect under_tally(day, verdicts[..4]) == []
+  expect under_tally(day, game_after(plays.late_day).owner.verdicts) == []
+  verdicts[0].conclusion = each(:undecided, :blames(:cat))
+  expect under_tally(day, verdicts) == []
 }
 
 // The rest of this file reads reports as a player would, and sets each sentence against what the

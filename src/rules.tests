@@ -72,7 +72,8 @@ fn check(day: Day) {
     expect verdicts.count(given => given.thing == thing) == if is_broken { 1 } else { 0 }
   }
 
-  expect report.lines(verdicts).count(line => line.text.starts_with("Verdict:")) == verdicts.size
+  expect report.lines(day.game.scene.day, verdicts).count(line => line.text.starts_with("Verdict:"))
+    == verdicts.size
 }
 
 test "the rules hold on days that reach every kind of verdict" {

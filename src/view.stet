@@ -52,7 +52,7 @@ table style_of(tone: Tone) -> Style {
 
 fn end_of_day(edit app: App) {
   ui.panel("His reasoning", height: :fill, padding: (1, 0), () => ui.scroll("report", () => {
-    for line in report.lines(app.game.owner.verdicts) {
+    for line in report.lines(app.game.scene.day, app.game.owner.verdicts) {
       ui.text(line.text, style: style_of(line.tone))
     }
   }))

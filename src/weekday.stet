@@ -5,3 +5,5 @@ pub table Weekday | title: Str | short_title: Str {
   saturday        | "Saturday" | "Sat"
   sunday          | "Sunday"   | "Sun"
 }
+
+pub fn Weekday.next(self) -> Weekday? { Weekday.all.get(Int(self) + 1) }
