@@ -11,11 +11,16 @@ pub data App {
   news: List<Line> = [],
   // Why the last key did nothing.
   notice: Text = "",
-  // Where Undo leads, most recent last.
+  // Where Undo leads today, most recent last.
   past: List<Frozen<Checkpoint>> = [],
+  // The days that led to this one, oldest first.
+  won_days: List<Frozen<WonDay>> = [],
 }
 
 pub data Checkpoint { game: Game, news_count: Size }
+
+// A day as it stood at its report, before the night's search.
+pub data WonDay { game: Game, news: List<Line>, past: List<Frozen<Checkpoint>> }
 
 pub fn App.play(edit self, action: Action) {
   if @game.is_over() { return }
@@ -44,10 +49,38 @@ fn App.checkpoint(self) -> Frozen<Checkpoint> {
 }
 
 pub fn App.undo(edit self) {
-  checkpoint = @past.pop() else return
-  @game = checkpoint.game
-  @news.truncate(checkpoint.news_count)
+  if @past.pop() is some(checkpoint) {
+    @game = checkpoint.game
+    @news.truncate(checkpoint.news_count)
+    @notice.clear()
+  } else if @won_days.pop() is some(yesterday) {
+    (@game, @news, @past) = (yesterday.game, yesterday.news, yesterday.past)
+    @notice.clear()
+  }
+}
+
+// Goes back to this day's noon, which is its first checkpoint.
+pub fn App.replay_day(edit self) {
+  noon = @past.first() else return
+  @game = noon.game
+  @past.clear()
+  @news.clear()
   @notice.clear()
 }
 
-pub fn App.restart(edit self) { self = App { is_ascii: @is_ascii } }
+// Goes on from a won day to the next, or from Sunday to a fresh Friday.
+pub fn App.start_next_day(edit self) {
+  if not @game.is_won() { return }
+
+  self = if @game.next_day() is some(noon) {
+    today = Frozen.of(WonDay { game: @game, news: @news, past: @past })
+    App { is_ascii: @is_ascii, game: noon, won_days: @won_days + [today] }
+  } else {
+    App { is_ascii: @is_ascii }
+  }
+}
+
+pub fn App.report(self) -> List<Line> {
+  earlier = @won_days.flat_map(day => day.game.owner.verdicts)
+  report.lines(@game.scene.day, @game.owner.verdicts, earlier)
+}

@@ -3,6 +3,7 @@ import extra/term_ui as ui
 import extra/tui { Key, Style }
 import ./app { App }
 import ./board
+import ./game { Game }
 import ./help
 import ./house { Direction }
 import ./report { Tone }
@@ -52,13 +53,17 @@ table style_of(tone: Tone) -> Style {
 
 fn end_of_day(edit app: App) {
   ui.panel("His reasoning", height: :fill, padding: (1, 0), () => ui.scroll("report", () => {
-    for line in report.lines(app.game.scene.day, app.game.owner.verdicts) {
-      ui.text(line.text, style: style_of(line.tone))
-    }
+    for line in app.report() { ui.text(line.text, style: style_of(line.tone)) }
   }))
 
-  key_line("arrows scroll  u undo  r play again  q quit")
-  if ui.is_pressed(:char('r')) { app.restart() }
+  key_line("arrows scroll  u undo  r play again  {offer_of_next_day(app.game)}q quit")
+  if ui.is_pressed(:char('r')) { app.replay_day() }
+  if ui.is_pressed(:char('n')) { app.start_next_day() }
+}
+
+fn offer_of_next_day(game: Game) -> Str {
+  if not game.is_won() { return "" }
+  if game.scene.day == :sunday { "n new weekend  " } else { "n next day  " }
 }
 
 fn afternoon(edit app: App) {

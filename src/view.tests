@@ -1,10 +1,10 @@
 // A Session runs the view with no terminal.
 
-import ./plays
+import ./plays { best_day, best_saturday, best_sunday }
 
 // Returns the text on an 80 by 24 screen after these keys are typed.
-fn screen_after(keys: Str, is_ascii: Bool = true) -> Text {
-  var app = App { is_ascii }, session = ui.Session.new((80, 24))
+fn screen_after(keys: Str, is_ascii: Bool = true, noon: Game = Game.new()) -> Text {
+  var app = App { is_ascii, game: noon }, session = ui.Session.new((80, 24))
   session.send_keys(keys)
   frame = session.render((edit provider) => with ui.View = edit provider { show(edit app) })
   frame.text()
@@ -104,7 +104,7 @@ test "a door that's shut over prints still looks shut" {
 }
 
 test "a winning day ends in a report that scrolls to the last verdict" {
-  winning_keys = plays.keys(plays.best_day)
+  winning_keys = plays.keys(best_day)
   expect screen_after(winning_keys).contains("YOU WIN. Rank: Criminal Mastermind.")
   expect screen_after(winning_keys + "\x1b[F").contains("I heard the ship smash.")
 }
@@ -130,4 +130,102 @@ test "the news doesn't take what he noticed earlier for what he notices now" {
 
 test "the title line names the day" {
   expect screen_after("").lines()[0].trim() == "BLAME THE DOG   Friday"
+}
+
+fn screen_of(script: Str, noon: Game = Game.new()) -> Text {
+  screen_after(plays.keys(script), noon: noon)
+}
+
+// The screen's words, however they're wrapped and framed.
+fn prose(screen: Str) -> Text { screen.replace("│", " ").words().list().join(" ") }
+
+// The gaps that the map marks as known. Its rows start under the title.
+fn marked_gaps(screen: Str) -> List<Text> {
+  gaps: List<(Text, Size, Size)> = [("study", 7, 1), ("garden", 17, 12), ("kitchen", 9, 13)]
+  marked = gaps.filter(((_, x, y)) => screen.lines()[y + 1][2 * x..].starts_with("><"))
+  marked.map(((name, _, _)) => name)
+}
+
+const to_saturday = best_day + "n"
+const to_sunday = to_saturday + best_saturday + "n"
+
+test "n goes on from a won Friday, and u goes back and takes back the night's search" {
+  friday = screen_of(best_day)
+  expect friday.lines()[4].contains("Tonight he'll search the living room and the study.")
+  expect friday.contains("r play again  n next day  q quit")
+
+  noon = screen_of(to_saturday)
+  expect noon.starts_with("BLAME THE DOG   Saturday") and noon.contains("12:00   360 turns left")
+  expect marked_gaps(noon) == ["study"] and noon.contains("Sh ship    alibi for 10")
+  expect ["12:00 read", "12:40 dishes", " 1:20 letters"].all(chore => noon.contains(chore))
+  expect not noon.contains("CRASH!")
+
+  expect screen_of(to_saturday + "u") == friday
+  undone = screen_of(to_saturday + "2u")
+  expect undone == screen_of(best_day + "u") and marked_gaps(undone) == []
+  expect undone.starts_with("BLAME THE DOG   Friday") and undone.contains("4:32   88 turns left")
+}
+
+test "a gap that he found in the night spoils the next day's alibi" {
+  text = prose(screen_of(to_saturday + "50. k 5h 3j 5h e"))
+  expect text.contains(
+    "[1] Fri night I searched, and found the gap between the study and the living room."
+  )
+  expect text.contains("1:04 I heard the ship smash.")
+  expect text.contains(
+    "from the living room [2] to the ship takes 12 turns, given [1], and she had 19."
+  )
+  expect text.contains("Verdict: It was the cat.")
+}
+
+// She goes in by the kitchen's gap for the vase, and he sees her in the garden's as she leaves.
+const vase_job = "52. h 6j 8h 4j 5l j 6. 6l 3k 4l"
+
+test "a lost day leads nowhere, and r replays it with just what he knew at its noon" {
+  set_time_limit(120s)
+  lost = to_saturday + vase_job + "e"
+  text = prose(screen_of(lost))
+  expect text.contains("1:32 I heard the vase smash.")
+    and text.contains("takes 28 turns, and she had 8.")
+  expect text.contains("It must have been an accident.") and text.contains("Broken: 1 of 5.")
+  expect not text.contains("Tonight") and text.contains("r play again q quit")
+  expect screen_of(lost + "u 10.")
+    .contains("1:46  He now knows about the gap between the dining room and the garden.")
+
+  expect screen_of(lost + "n") == screen_of(lost)
+  expect screen_of(lost + "r") == screen_of(to_saturday)
+  expect screen_of(lost + "r u") == screen_of(best_day)
+}
+
+test "n does nothing during play" {
+  script = each("", "3l", to_saturday[..], best_day + "u")
+  expect screen_of(script + "n") == screen_of(script)
+}
+
+test "he keeps a gap that he saw her in, and cites that sighting" {
+  seen_in_the_gap = best_day.replace("22.", "j 2l 2h k 16.") + "n"
+  expect marked_gaps(screen_of(seen_in_the_gap)) == ["study", "garden"]
+
+  text = prose(screen_of(seen_in_the_gap + "150. h 5j 5l 5j 5l 2k m 2j 5h 4k 5h 4k 5l e"))
+  expect text.contains(
+    "[1] Fri 1:19 I saw the cat in the gap between the dining room and the garden."
+  )
+  expect text.contains("[3] 2:54 I heard the cat in the garden. [4] 3:19 I heard the teacup smash.")
+  expect text.contains(
+    "from the garden [3] to the teacup takes 23 turns, given [1], and she had 25."
+  )
+  expect text.contains("Verdict: It could have been either")
+}
+
+test "the whole weekend can be won, and then n starts a fresh Friday" {
+  set_time_limit(120s)
+  expect screen_of(to_saturday + best_saturday)
+    .contains("Tonight he'll search the study, the bedroom and the living room.")
+  noon = screen_of(to_sunday)
+  expect noon.starts_with("BLAME THE DOG   Sunday") and marked_gaps(noon) == ["study", "kitchen"]
+
+  won = screen_of(to_sunday + best_sunday)
+  expect won.lines()[4].contains("The weekend is yours. The dog took the blame for 7 of 15.")
+  expect not won.contains("Tonight") and won.contains("n new weekend")
+  expect screen_of(to_sunday + best_sunday + each("n", "n u")) == screen_of("")
 }
