@@ -59,6 +59,9 @@ pub const best_day = trophy_job
   + "2l 3k 5h 6k 2h 12m"  // She meows through the study wall as it falls.
   + "7h 5l 35."  // He has left the study and shut it, so she goes in by the gap for the ship.
 
+// The same day, but he sees her in the garden's gap at 1:19. She still wins.
+pub const seen_in_the_gap = best_day.replace("22.", "j 2l 2h k 16.")
+
 // She's cleared of all five, but the last is still on its shelf at six.
 pub const late_day = "50. k 10h 8l 33."  // The ship, by the gap.
   + "5h 2j m 26. 2k 4l 7j 5h"  // The vase, after a meow from the shut study.

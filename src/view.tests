@@ -203,10 +203,10 @@ test "n does nothing during play" {
 }
 
 test "he keeps a gap that he saw her in, and cites that sighting" {
-  seen_in_the_gap = best_day.replace("22.", "j 2l 2h k 16.") + "n"
-  expect marked_gaps(screen_of(seen_in_the_gap)) == ["study", "garden"]
+  to_noon = plays.seen_in_the_gap + "n"
+  expect marked_gaps(screen_of(to_noon)) == ["study", "garden"]
 
-  text = prose(screen_of(seen_in_the_gap + "150. h 5j 5l 5j 5l 2k m 2j 5h 4k 5h 4k 5l e"))
+  text = prose(screen_of(to_noon + "150. h 5j 5l 5j 5l 2k m 2j 5h 4k 5h 4k 5l e"))
   expect text.contains(
     "[1] Fri 1:19 I saw the cat in the gap between the dining room and the garden."
   )
