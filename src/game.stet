@@ -1,6 +1,6 @@
 // One afternoon, a turn at a time.
 import ./alibi
-import ./house { Spot, Thing }
+import ./house { Room, Spot, Thing }
 import ./memory { Lesson, Observation }
 import ./night
 import ./owner { Owner }
@@ -27,6 +27,12 @@ pub type Outcome = won | suspected | unfinished
 pub fn Game.new(day: Weekday = :friday, lessons: [Lesson] = []) -> Game {
   scene = Scene.new(day)
   Game { owner: Owner.new(scene, lessons), scene }
+}
+
+// A weekend that's joined on this day. If it's under way, he searched every room the night before.
+pub fn Game.starting_on(day: Weekday) -> Game {
+  eve = day.previous() else return Game.new(day)
+  Game.new(day, night.lessons(eve, [], Room.all))
 }
 
 // Fails with a Refusal if the cat can't do that, and then no time passes.

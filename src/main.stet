@@ -5,12 +5,17 @@ import screen_io { ScreenIo }
 import terminal
 import extra/term_ui as ui
 import ./app { App }
+import ./game { Game }
 import ./view
+import ./weekday { Weekday }
 
-// Break five precious things in one afternoon, and have someone else blamed.
-data Options is cli.Cli {
-  ascii: Bool,  // draw with plain characters instead of emoji
+// Break five precious things each afternoon of a long weekend, and have someone else blamed.
+data Options {
+  ascii: Bool,             // draw with plain characters instead of emoji
+  day: Weekday = :friday,  // the day to start on
 }
+
+Options is cli.Cli { day as "--day" }
 
 // How long the program has to finish after a signal such as SIGTERM.
 const time_to_stop = 5s
@@ -32,7 +37,7 @@ fn run_on_screen(edit app: App) -> ui.Ending {
 
 fn main() -> u8 {
   options = cli.read<Options>("blame-the-dog") catch e { return cli.report(e) }
-  var app = App { is_ascii: options.ascii, shows_help: true }
+  var app = App { is_ascii: options.ascii, shows_help: true, game: Game.starting_on(options.day) }
   ending = run_on_screen(edit app) catch e {
     return io.report(1, "blame-the-dog: can't use the terminal: {e}")
   }

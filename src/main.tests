@@ -36,3 +36,24 @@ test "it says so if there's no terminal" {
   Terminal.attached = false
   expect main() == 1 and Log.lines.any(line => line.contains("can't use the terminal"))
 }
+
+test "--day chooses the day to start on" {
+  run_as_written()
+  (args, title, knows_gaps): (List<Text>, Str, Bool) = each(
+    ([], "Friday", false),
+    (["--day", "friday"], "Friday", false),
+    (["--day", "saturday"], "Saturday", true),
+    (["--day", "sunday"], "Sunday", true),
+  )
+  Env.arguments = args
+  Stdin.after(1s, " ")
+  Stdin.after(2s, "q")
+  expect main() == 0 and Stdout.out.contains(title)
+  expect Stdout.out.contains("><") == knows_gaps
+}
+
+test "any other day is refused before a screen opens, with the three that there are" {
+  Env.arguments = ["--day", each("monday", "sat", "Sunday", "")]
+  expect main() == 2 and Stdout.out.is_empty()
+  expect Log.lines.any(line => ["friday", "saturday", "sunday"].all(day => line.contains(day)))
+}

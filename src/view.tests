@@ -1,6 +1,7 @@
 // A Session runs the view with no terminal.
 
 import ./plays { best_day, best_saturday, best_sunday }
+import ./weekday { Weekday }
 
 // Returns the text on an 80 by 24 screen after these keys are typed.
 fn screen_after(keys: Str, is_ascii: Bool = true, noon: Game = Game.new()) -> Text {
@@ -137,7 +138,9 @@ fn screen_of(script: Str, noon: Game = Game.new()) -> Text {
 }
 
 // The screen's words, however they're wrapped and framed.
-fn prose(screen: Str) -> Text { screen.replace("│", " ").words().list().join(" ") }
+fn prose(screen: Str) -> Text {
+  screen.replace("│", " ").replace("┃", " ").words().list().join(" ")
+}
 
 // The gaps that the map marks as known. Its rows start under the title.
 fn marked_gaps(screen: Str) -> List<Text> {
@@ -228,4 +231,35 @@ test "the whole weekend can be won, and then n starts a fresh Friday" {
   expect won.lines()[4].contains("The weekend is yours. The dog took the blame for 7 of 15.")
   expect not won.contains("Tonight") and won.contains("n new weekend")
   expect screen_of(to_sunday + best_sunday + each("n", "n u")) == screen_of("")
+}
+
+test "on a later start he has searched every room, and there's no earlier day to go back to" {
+  (day, night) = each((Weekday.saturday, "Fri night"), (Weekday.sunday, "Sat night"))
+  noon = Game.starting_on(day)
+  expect marked_gaps(screen_of("", noon)) == ["study", "garden", "kitchen"]
+  expect screen_of(each("u", "e r", "e r u"), noon) == screen_of("", noon)
+  expect prose(screen_of(if day == :saturday { "k 5h 3j 5h e" } else { "k 7h 3j 3h e" }, noon))
+    .contains("[1] {night} I searched, and found the gap between the study and the living room.")
+}
+
+test "a trick that works after Friday fails when he has searched every room" {
+  (typed, noon) = (plays.keys(vase_job + "e"), Game.starting_on(:saturday))
+  text = prose(screen_after(typed, noon: noon))
+  expect text.contains(
+    "[1] Fri night I searched, and found the gap between the kitchen and the dining room."
+  )
+  expect text.contains("takes 6 turns, given [1], and she had 8.")
+  expect screen_after(typed + "\x1b[F", noon: noon).contains("Verdict: It was the cat.")
+}
+
+test "a shorter weekend counts just the days that were played, and is followed by a Friday" {
+  set_time_limit(120s)
+  (day, script, tally) = each(
+    (Weekday.saturday, best_saturday + "n" + best_sunday, "4 of 10"),
+    (Weekday.sunday, best_sunday, "2 of 5"),
+  )
+  noon = Game.starting_on(day)
+  expect screen_of(script, noon)
+    .contains("The weekend is yours. The dog took the blame for {tally}.")
+  expect screen_of(script + "n u", noon) == screen_of("")
 }

@@ -7,3 +7,5 @@ pub table Weekday | title: Str | short_title: Str {
 }
 
 pub fn Weekday.next(self) -> Weekday? { Weekday.all.get(Int(self) + 1) }
+
+pub fn Weekday.previous(self) -> Weekday? { Weekday.all.get(Int(self) - 1) }
