@@ -12,10 +12,14 @@ const reasoning = """
   After a crash your owner thinks of where he last saw each pet, and where he saw it next. He clears a pet if the shortest route he knows takes more turns than it had, or if, as the thing fell, he could see every square that the pet could reach it from, and the pet was on none. If he can clear neither, he looks for prints. A doubt is a loss.
   """
 
+const weekend = """
+  Win Friday, and n starts Saturday and then Sunday, with the things in new places and his chores in a new order. Accidents puzzle him, so each night he searches every room where he judged one, and finds its gaps. He keeps every gap that he knows all weekend, and nothing else. The map marks those as ><. At a report, r replays that day. At noon, u goes back to the day before. Nothing is saved, but --day saturday or --day sunday starts there, with every gap known.
+  """
+
 const sidebar_tip = "As things stand, \"alibi for 5\" clears you of a crash in the next 5 turns."
 
 const tricks: List<Text> = [
-  "He doesn't know the gaps in the walls. Don't be seen in one, or at a wreck.",
+  "At first he knows no gap in the walls. Don't be seen in one, or at a wreck.",
   "A meow tells him where you are from ten squares away, even through walls.",
   "The dog comes for a dropped sausage, if you've opened the doors. As he eats, his tail sweeps off whatever teeters on a low table right beside him.",
   "Your owner slams doors, which shakes off whatever teeters within four squares. But if he sees a thing teetering, he puts it right.",
@@ -39,6 +43,8 @@ pub fn show(is_ascii: Bool) {
     ui.text(sidebar_tip)
     ui.label("")
     legend(is_ascii)
+    ui.label("")
+    ui.text(weekend)
   })
 }
 

@@ -36,7 +36,7 @@ fn key_line(text: Str) { ui.label(text, style: Style { dim: true }) }
 
 fn help_page(edit app: App) {
   help.show(app.is_ascii)
-  key_line("space play  q quit")
+  key_line("arrows scroll for more  space play  q quit")
   for key in [Key.char(' '), :enter, :escape, :char('?')] {
     if ui.is_pressed(key) { app.shows_help = false }
   }

@@ -78,16 +78,21 @@ test "u takes back a turn, or the ending of the day, and a refused move isn't a 
   expect screen_after("kku") == screen_after("") and screen_after("uu") == screen_after("")
 }
 
-test "the help fits on one screen, and takes no turns" {
+test "the help opens on the rules and the legend, and takes no turns" {
   expect screen_after("?").contains("Break all five") and screen_after("?").contains("in his sight")
   expect screen_after("l?lu" + each(" ", "\r", "?")) == screen_after("l")
 }
 
+test "the help says that it scrolls, and the arrows bring all of the weekend into view" {
+  expect screen_after("?").contains("arrows scroll")
+  text = prose(screen_after("?" + "\x1b[B".repeat(10), is_ascii: each(true, false)))
+  expect text.contains("in his sight Win Friday, and n starts Saturday and then Sunday")
+  expect text.contains("each night he searches every room where he judged one")
+  expect text.contains("--day sunday starts there, with every gap known. arrows scroll")
+}
+
 test "the help says that he goes by what he saw of a fall" {
-  expect screen_after("?")
-    .words()
-    .list()
-    .join(" ")
+  expect prose(screen_after("?"))
     .contains("as the thing fell, he could see every square that the pet could reach it from")
 }
 
