@@ -22,8 +22,7 @@ pub fn Turn.events(self) -> List<Event> { @first.events + @last.events }
 // on the screen when she acted.
 pub data Day { game: Game, turns: List<Turn>, shown: List<Game> = [] }
 
-fn Day.new() -> Day {
-  game = Game.new()
+fn Day.new(take game: Game) -> Day {
   noon = Look { senses: game.owner.senses(), scene: game.scene, events: [] }
   Day { game, turns: [Turn { first: noon, last: noon }] }
 }
@@ -56,8 +55,8 @@ fn watch_turn(edit scene: Scene, edit owner: Owner, action: Action) -> Turn {
 }
 
 // Plays these keys, and then waits for any verdict that's due.
-pub fn scripted_day(script: Str) -> Day {
-  var day = Day.new()
+pub fn scripted_day(script: Str, noon: Game = Game.new()) -> Day {
+  var day = Day.new(noon)
   for action in plays.actions(script) { day.play(action) }
   while not day.game.owner.unexplained.is_empty() { day.play(:wait) }
   day
@@ -98,11 +97,12 @@ fn Day.lure_dog_to(edit self, thing: Thing, edit rng: random.Rng) {
 }
 
 // Plays the keys of `opening`, and then random mischief until the day is over.
-pub fn random_day(seed: u64, opening: Str = "") -> Day {
-  var rng = random.new(seed), day = Day.new()
+pub fn random_day(seed: u64, opening: Str = "", noon: Game = Game.new()) -> Day {
+  var rng = random.new(seed), day = Day.new(noon)
   for action in plays.actions(opening) { day.play(action) }
 
   squares = house.spots.filter(spot => spot.tile() != :wall)
+  low_things = Thing.all.filter(thing => thing.home(noon.scene.day).tile() == :low)
   while not day.game.is_over() {
     match rng.below(10) {
       0..=2 => day.walk_to(day.game.scene.placement(Thing.all[rng.below(5)]).at)
@@ -111,12 +111,23 @@ pub fn random_day(seed: u64, opening: Str = "") -> Day {
       5 => day.play(:drop)
       6 => day.play(:meow)
       7 => day.play(:move(Direction.all[rng.below(4)]))
-      8 => day.lure_dog_to([Thing.trophy, :vase, :teacup][rng.below(3)], edit rng)
+      8 => day.lure_dog_to(low_things[rng.below(low_things.size)], edit rng)
       else => for _ in 0..rng.below(20) { day.play(:wait) }
     }
   }
 
   day
+}
+
+// Every 16 seeds go through Saturday and Sunday, with each choice of the gaps that he knows at
+// noon.
+pub fn random_later_day(seed: u64) -> Day {
+  var known = List<Spot>()
+  for index, gap in house.gaps {
+    if (seed >> (index + 1)) % 2 == 1 { known.push(gap) }
+  }
+
+  random_day(seed, noon: plays.noon_knowing(if seed % 2 == 0 { :saturday } else { :sunday }, known))
 }
 
 // What he remembered when he gave this verdict.

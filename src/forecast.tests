@@ -1,7 +1,7 @@
 // Sets the sidebar's forecasts against the verdicts that follow them.
 import ./alibi { Alibi }
-import ./days { Day, random_day, scripted_day }
-import ./game { Forecast }
+import ./days { Day, random_day, random_later_day, scripted_day }
+import ./game { Forecast, Game }
 import ./house { Room }
 import ./memory { knows_gap }
 import ./plays
@@ -100,6 +100,18 @@ test "a forecast that nothing overtakes comes true" {
   for seed in 0..80 { timings.extend(check_forecasts(random_day(u64(seed)))) }
 
   // Chance seldom lands on the turn when an alibi runs out, so the next test does that.
+  expect timings.has_all(Set.of([Timing.no_route, :in_time, :late, :no_alibi]))
+}
+
+test "a forecast comes true on a Saturday or a Sunday, whichever gaps he has brought" {
+  set_time_limit(120s)
+
+  // Chance seldom has her break something in a shut room, by a gap that he doesn't know.
+  by_the_gap = scripted_day("145. k 5h 3j 5h 3l 3k 5l", Game.new(:saturday))
+  var timings = Set.of(check_forecasts(by_the_gap))
+  timings.extend(check_forecasts(scripted_day(plays.best_saturday, Game.new(:saturday))))
+  timings.extend(check_forecasts(scripted_day(plays.best_sunday, Game.starting_on(:sunday))))
+  for seed in 0..48 { timings.extend(check_forecasts(random_later_day(u64(seed)))) }
   expect timings.has_all(Set.of([Timing.no_route, :in_time, :late, :no_alibi]))
 }
 

@@ -1,4 +1,4 @@
-import ./days { random_day, scripted_day }
+import ./days { random_day, random_later_day, scripted_day }
 import ./game { Game }
 import ./memory { Lesson, Time }
 import ./model { Heading, Journey }
@@ -424,8 +424,14 @@ fn check_explanation(given: Verdict, memory: [Observation]) -> List<Journey> {
   lateness = if given.crash.turn > 360 { ", which fell too late to count" } else { "" }
   expect told.size == listed.size + 4 and told[0].text == "The {given.thing.name}{lateness}"
   for index, seen in listed {
-    expect told[index + 1].text.words().list().join(" ")
-      == "[{index + 1}] {timetable.clock(seen.turn)} {describe(seen.fact)}"
+    // On these days, all that he recalls is having seen her in a gap on Friday.
+    words = if seen.fact is :recalled(lesson) {
+      "Fri 1:19 I saw the cat in {place(lesson.gap)}."
+    } else {
+      "{timetable.clock(seen.turn)} {describe(seen.fact)}"
+    }
+
+    expect told[index + 1].text.words().list().join(" ") == "[{index + 1}] {words}"
   }
 
   [of_cat, of_dog, last] = told.last_items(3) else panic("its size was checked")
@@ -449,4 +455,15 @@ test "every sentence of his reasoning agrees with the plain model" {
 
   // Each pet had journeys both ways that were possible, and others that weren't.
   expect kinds.size == 8
+}
+
+test "his reasoning agrees with the model on later days, and lists the gaps that he brought first" {
+  set_time_limit(120s)
+  for seed in 0..48 {
+    day = random_later_day(u64(seed))
+    for given in day.game.owner.verdicts {
+      _ = check_explanation(given, day.memory_at(given))
+      expect given.evidence().map(seen => (seen.fact is not :recalled(_), seen.turn)).is_sorted()
+    }
+  }
 }

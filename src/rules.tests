@@ -1,6 +1,7 @@
 // Plays days of random mischief, and checks the rules in NOTES.md against what really happened.
-import ./days { Day, random_day }
-import ./house { Direction, Pet, Thing }
+import ./days { Day, random_day, random_later_day, scripted_day }
+import ./game { Game }
+import ./house { Direction, Pet, Spot, Thing }
 import ./memory { knows_gap }
 import ./model
 import ./plays
@@ -86,6 +87,29 @@ test "the rules hold on days that reach every kind of verdict" {
   }
 
   expect conclusions.size == 4
+}
+
+test "the rules hold on Saturdays and Sundays, whichever gaps he has brought" {
+  set_time_limit(120s)
+  var conclusions = Set<Conclusion>(), cited = Set<Spot>()
+  for seed in 0..=64 {
+    // Chance seldom puts the kitchen's gap on a shortest route, so the last day does.
+    day = if seed < 64 {
+      random_later_day(u64(seed))
+    } else {
+      scripted_day(plays.vase_job, Game.starting_on(:saturday))
+    }
+
+    check(day)
+    for given in day.game.owner.verdicts {
+      conclusions.add(given.conclusion)
+      for seen in given.evidence() {
+        if seen.fact is :recalled(lesson) { cited.add(lesson.gap) }
+      }
+    }
+  }
+
+  expect conclusions.size == 4 and cited.size == 3
 }
 
 test "what she does out of his sight and hearing leaves no mark on his memory" (

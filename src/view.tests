@@ -1,6 +1,6 @@
 // A Session runs the view with no terminal.
 
-import ./plays { best_day, best_saturday, best_sunday }
+import ./plays { best_day, best_saturday, best_sunday, vase_job }
 import ./weekday { Weekday }
 
 // Returns the text on an 80 by 24 screen after these keys are typed.
@@ -185,9 +185,6 @@ test "a gap that he found in the night spoils the next day's alibi" {
   )
   expect text.contains("Verdict: It was the cat.")
 }
-
-// She goes in by the kitchen's gap for the vase, and he sees her in the garden's as she leaves.
-const vase_job = "52. h 6j 8h 4j 5l j 6. 6l 3k 4l"
 
 test "a lost day leads nowhere, and r replays it with just what he knew at its noon" {
   set_time_limit(120s)

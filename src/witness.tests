@@ -1,9 +1,10 @@
 // He knows only what he saw or heard, and he knows all of that. These tests set his senses and his
 // memory against a plain model, which is written from NOTES.md and calls nothing in senses.stet.
-import ./days { Day, Look, Turn, random_day, scripted_day }
-import ./house { Pet, Spot, Thing, Walker }
-import ./memory { Fact, Observation }
+import ./days { Day, Look, Turn, random_day, random_later_day, scripted_day }
+import ./house { Pet, Room, Spot, Thing, Walker }
+import ./memory { Clue, Fact, Observation, Time }
 import ./model
+import ./night
 import ./plays
 import ./scene { Cause, Event, Scene }
 import ./senses { Senses }
@@ -135,10 +136,21 @@ fn sightings_at_scene(day: Day, given: Verdict) -> List<Observation> {
   sightings
 }
 
-table gaps_in_room_of(thing: Thing) -> List<Spot> {
-  :ship or :clock  => [Spot(7, 1)]
-  :teacup          => [Spot(17, 12), Spot(9, 13)]
-  :trophy or :vase => []
+table gaps_in(room: Room) -> List<Spot> {
+  :study or :living_room => [Spot(7, 1)]
+  :dining_room           => [Spot(17, 12), Spot(9, 13)]
+  :kitchen               => [Spot(9, 13)]
+  :garden                => [Spot(17, 12)]
+  :bedroom or :hall      => []
+}
+
+fn room_of(day: Day, thing: Thing) -> Room {
+  day.game.scene.placement(thing).at.room() else panic("furniture is in a room")
+}
+
+// What he knew at noon from earlier days. src/game.tests checks that.
+fn recalled(day: Day) -> List<Fact> {
+  day.shown[0].owner.memory.map(seen => seen.fact).filter(fact => fact is :recalled(_))
 }
 
 // All that he should have learned on this turn.
@@ -147,13 +159,14 @@ fn learned(day: Day, turn: Size) -> Set<Fact> {
   var facts = noticed(looks.first).union(noticed(looks.last))
   if turn == 0 {
     facts.extend(house.doors.map(door => Fact.saw_door(door, false)))
+    if day.game.scene.day != :friday { facts.extend(recalled(day)) }
   }
 
   for given in day.game.owner.verdicts {
     if given.wreck.turn != turn { continue }
     facts.extend(found_at_wreck(looks.last, given.thing))
     if not sightings_at_scene(day, given).is_empty() {
-      facts.extend(gaps_in_room_of(given.thing).map(gap => Fact.saw_gap(gap)))
+      facts.extend(gaps_in(room_of(day, given.thing)).map(gap => Fact.saw_gap(gap)))
     }
   }
 
@@ -216,6 +229,61 @@ test "on every turn of a day, he remembers all that he could perceive and no mor
 
   // Each thing's room was searched on some days, and not on others.
   expect searches.size == 10
+}
+
+test "on later days too, he remembers what he perceives, believes his eyes and steadies things" {
+  set_time_limit(120s)
+  for seed in 0..48 {
+    day = random_later_day(u64(seed))
+    check_memory(day)
+    _ = check_steadying(day)
+    for given in day.game.owner.verdicts {
+      for pet in Pet.all { _ = check_against_his_eyes(day, given, pet) }
+    }
+  }
+}
+
+// The time and the fact of the first thing that really told him of this gap, by day or by night.
+fn first_learned(day: Day, gap: Spot) -> (Time, Fact)? {
+  signs = [Fact.saw(:cat, gap), :heard(:cat, gap), :saw_prints(:cat, gap), :saw_gap(gap)]
+  for turn in 0..day.turns.size {
+    facts = learned(day, turn)
+    if signs.first_where(sign => facts.has(sign)) is some(sign) { return (:turn(turn), sign) }
+  }
+
+  accidents = day.game.owner.verdicts.filter(given => given.conclusion == :accident)
+  for search, room in Set.of(accidents.map(given => room_of(day, given.thing))).keys() {
+    if gaps_in(room).has(gap) { return (:night(search), :saw_gap(gap)) }
+  }
+
+  none
+}
+
+// Chance doesn't win a day, so this has him end each one as if she had.
+test "what he takes into the next day is what really first told him of each gap" {
+  set_time_limit(120s)
+  var kinds = Set<(Clue, Bool)>()
+  for seed in 0..48 {
+    day = if seed % 3 == 0 { random_later_day(u64(seed)) } else { random_day(u64(seed)) }
+    (today, owner) = (day.game.scene.day, day.game.owner)
+    lessons = night.lessons(today, owner.memory, night.rooms_to_search(owner.verdicts))
+    for gap in house.gaps {
+      kept = lessons.filter(lesson => lesson.gap == gap)
+      brought = recalled(day).filter(fact => fact is :recalled(lesson) and lesson.gap == gap)
+      if not brought.is_empty() {
+        expect kept.map(lesson => Fact.recalled(lesson)) == brought
+      } else if first_learned(day, gap) is some((time, fact)) {
+        expect kept.map(lesson => (lesson.day, lesson.time, lesson.fact())) == [(today, time, fact)]
+        kinds.add((kept[0].clue, time is :night(_)))
+      } else {
+        expect kept == []
+      }
+    }
+  }
+
+  // He learned by seeing her, by prints, and by searching both at a wreck and at night.
+  expect kinds.has((:saw(:cat), false)) and kinds.has((:saw_prints(:cat), false))
+  expect kinds.has((:saw_gap, false)) and kinds.has((:saw_gap, true))
 }
 
 // The event really happened on this turn, with both the pet and the thing in his sight.
