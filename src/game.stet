@@ -25,6 +25,11 @@ pub type Game {
 pub type Outcome = won | suspected | unfinished
 
 pub fn Game.new(day: Weekday = :friday, lessons: [Lesson] = []) -> Game {
+  claim result.scene.day == day and result.scene.turn == 0
+  claim every gap in house.gaps {
+    memory.knows_gap(result.owner.memory, gap) == lessons.any(lesson => lesson.gap == gap)
+  }
+
   scene = Scene.new(day)
   Game { owner: Owner.new(scene, lessons), scene }
 }
@@ -62,6 +67,29 @@ pub fn Game.is_won(self) -> Bool { outcome(@owner.verdicts) == :won }
 // The next noon, after the night's search. There's none after a Sunday.
 pub fn Game.next_day(self) -> Game? {
   require @is_won()
+  claim (result is none) == (@scene.day == :sunday)
+  claim if result is some(noon) {
+    noon.scene.turn == 0 and Int(noon.scene.day) == Int(@scene.day) + 1
+  }
+
+  // He knows a gap tomorrow exactly if he does today, or judged an accident in a room that has it.
+  claim if result is some(noon) {
+    every gap in house.gaps {
+      memory.knows_gap(noon.owner.memory, gap)
+        == (memory.knows_gap(@owner.memory, gap) or any room: Room {
+          room.touches(gap) and night.has_accident_in(room, @owner.verdicts)
+        })
+    }
+  }
+
+  // No sighting, door, nudge, print or crash carries over.
+  claim if result is some(noon) {
+    every seen in noon.owner.memory {
+      seen.turn == 0
+        and (seen.fact is :recalled(_) | :saw_door(_, false)
+          or noon.owner.senses().can_perceive(noon.scene, [], seen.fact))
+    }
+  }
 
   tomorrow = try @scene.day.next()
   searched = night.rooms_to_search(@owner.verdicts)

@@ -46,6 +46,9 @@ pub fn Observation.age_order(self) -> (Int, Bool, Size) {
 
 // Where he saw or heard the pet, if that's what this observation is.
 pub fn Observation.whereabouts(self, pet: Pet) -> Spot? {
+  // No earlier day's sighting counts today.
+  claim if @fact is :recalled(_) { result is none }
+
   match @fact {
     :saw(who, spot) | :heard(who, spot) if who == pet => spot
     else => none

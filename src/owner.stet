@@ -27,6 +27,17 @@ pub type Owner {
 
 // He has just been around the house, and shut all the doors himself.
 pub fn Owner.new(scene: Scene, lessons: [Lesson]) -> Owner {
+  require scene.turn == 0
+
+  // He knows these lessons, that the doors are shut and what's in front of him, and nothing else.
+  claim every seen: Observation {
+    result.memory.has(seen)
+      == (seen.turn == 0
+        and ((seen.fact is :recalled(lesson) and lessons.has(lesson))
+          or (seen.fact is :saw_door(door, false) and house.doors.has(door))
+          or result.senses().can_perceive(scene, [], seen.fact)))
+  }
+
   facts = lessons.map(lesson => Fact.recalled(lesson))
     + house.doors.map(door => Fact.saw_door(door, false))
   var owner = Owner { memory: facts.map(fact => Observation { turn: 0, fact }) }
