@@ -82,6 +82,15 @@ pub fn Game.next_day(self) -> Game? {
     }
   }
 
+  // What he recalls of each is how he really first learned of it.
+  claim if result is some(noon) {
+    every seen in noon.owner.memory {
+      if seen.fact is :recalled(lesson) {
+        night.is_true_to(lesson, @scene.day, @owner.memory, night.rooms_to_search(@owner.verdicts))
+      }
+    }
+  }
+
   // No sighting, door, nudge, print or crash carries over.
   claim if result is some(noon) {
     every seen in noon.owner.memory {
