@@ -70,9 +70,9 @@ None.
   gaps. The report names each room once, in the verdicts' order, even if it has no gap to find.
 - He keeps every gap that he knows all weekend, however he learned it. From noon the map marks it,
   and verdicts and the sidebar's alibis count it.
-- A verdict that cites such a gap lists the observation by which he first learned of it, in its usual
-  words, at a time such as "Fri 1:19" or "Fri night". Those come ahead of today's, oldest first, and
-  a night's are in the order that he searched the rooms.
+- A verdict that cites such a gap lists the observation by which he first learned of it, in its
+  usual words, at a time such as "Fri 1:19" or "Fri night". Those come ahead of today's, oldest
+  first, and a night's are in the order that he searched the rooms.
 - At a won day's report, n starts the next day, or after Sunday a fresh Friday with nothing
   remembered and nothing to undo. Otherwise it does nothing. At any report, r replays that day from
   its noon, with just what he knew then. At noon, u goes back to the previous day's report if I

@@ -2,13 +2,15 @@
 
 A stealth game for the terminal. You're a cat, and you mean to break five precious things between
 noon and six. After each crash your owner thinks of where he last saw each pet, what it could climb
-and whose prints are there. Build an alibi for all five, and read his reasoning at the end of the day.
+and whose prints are there. Build an alibi for all five, and read his reasoning at the end of the
+day. Then do it again on Saturday and Sunday, when he remembers the gaps that he has found.
 
 ## Playing
 
     stet build
-    tmp/main            # needs a terminal of 80 by 24
-    tmp/main --ascii    # the same, without emoji
+    tmp/main                  # needs a terminal of 80 by 24
+    tmp/main --ascii          # the same, without emoji
+    tmp/main --day saturday   # or sunday: start there, with every gap known
 
 | Key | What it does |
 |-|-|
@@ -16,9 +18,11 @@ and whose prints are there. Build an alibi for all five, and read his reasoning 
 | Space | Wait a turn, and wash your paws |
 | d | Drop a sausage, which the dog will come for |
 | m | Meow, so that he knows where you are |
-| u | Undo a turn |
-| e | End the day, and read his reasoning. After that, r starts again |
-| ? | Help, with the tricks that you can use |
+| u | Undo a turn. At noon, go back to the previous day's report |
+| e | End the day, and read his reasoning |
+| r | At a report, play that day again |
+| n | At a won day's report, start the next day, or after Sunday a fresh Friday |
+| ? | Help, with the tricks that you can use. The arrows scroll it |
 | q | Quit |
 
 Time passes only when you act. The lit, dotted squares are the ones that he can see.
@@ -33,6 +37,13 @@ For a first job, wait until 12:50, when he has left the living room. Press Up on
 times, which takes you through a gap that he doesn't know about and sends the ship off its shelf.
 Press Right eight times to get out again, and then e to read why it can't have been you.
 
+## The weekend
+
+Each day has the same house, with the things in new places and his chores in a new order. Accidents
+puzzle him, so after a won Friday or Saturday he searches each room where he judged one, and finds
+its gaps. He keeps every gap that he knows all weekend, however he learned it, and the map marks it
+as `><`. Nothing else carries over, and nothing is saved when you quit.
+
 ## What's proved
 
 Each item says where its proof stops. None of them rules out a panic, or a turn that never ends.
@@ -41,8 +52,13 @@ Each item says where its proof stops. None of them rules out a panic, or a turn 
   that's in his sight, every meow within ten squares, and every crash. As a thing falls, he notes
   that a pet is out of reach exactly when he sees all of its reach and it's on none of it. Nothing
   else goes into his memory, apart from what's at a wreck as he judges it, and nothing leaves it.
-  Asleep, he only hears. Awake, he sees all of his own room. Which other squares he sees, what he
-  knows at noon and which things he means to steady are only tested.
+  Asleep, he only hears. Awake, he sees all of his own room. Which other squares he sees and which
+  things he means to steady are only tested.
+- **What carries over.** At the next noon he knows a gap exactly if he knew it the day before, or
+  judged an accident in a room that has it. He keeps it with his first observation of it, or else
+  the night's search, and that never counts as a sighting. Otherwise he knows only that the doors
+  are shut, and what's in front of him. That undoing and replaying leave no trace is only tested, as
+  are a start with `--day` and the order of his searches.
 - **Searches.** At a wreck he finds the prints within two squares in its room. He finds the room's
   gaps exactly when he has seen or heard her in it on the turn of the crash or since. That he walks
   there first is only tested.
@@ -56,7 +72,7 @@ Each item says where its proof stops. None of them rules out a panic, or a turn 
   when both are cleared. If neither is, being seen to knock it off counts most, and then prints or
   a nudge that he saw. A tie is a doubt.
 - **Evidence.** Every observation that a verdict lists is in his memory. That they're enough to
-  reach it again is only tested.
+  reach it again is only tested, as are their order and how the report words them.
 - **One verdict for each crash.** Each broken thing has just one verdict, given or still to come,
   and no other thing has any. When the day ends at six, none is still to come.
 - **The forecast.** If a thing falls from where it stands within the turns that were forecast, she's
@@ -78,11 +94,17 @@ These are set against plain models:
   chore while a thing that he has seen teetering still is, on 150 days.
 - Where both pets leave prints, and for how long, on random moves.
 - Each sentence of his reasoning in the report, with its direction, turns and citations, on 80 days.
+- What he takes into the next day, against what really first told him of each gap, on 48 days.
+- Undoing, replaying and going on, against playing only what still stands, on 6 random weekends.
 
 The forecasts of the half hour before each crash are set against its verdict, on 80 days and on the
 turns around an alibi's end.
 
+Those runs of 80 and 150 days are Fridays. All but the one on whom he blames are repeated on at
+least 48 Saturdays and Sundays, with every choice of the gaps that he knows at noon.
+
 These have examples:
 
-- The dog, the doors, nudging, the order of his tasks, undo, the news and the screen.
-- That the day can be won. src/plays.tests has a winning day, which is a spoiler.
+- The dog, the doors, nudging, the order of his tasks, the news, the weekend's tally and the screen.
+- That each day can be won: Friday, and Saturday and Sunday with each of the eight choices of gaps
+  that he could know. src/plays.tests has the winning days, which are spoilers.
