@@ -19,6 +19,8 @@ None.
    same way.
 7. He brings only gaps from earlier days, and nothing from play that I undid or replayed. No earlier
    day's sighting, door, nudge, print or crash counts today.
+8. He never sees me while I'm under a rug.
+9. The rugs make no route longer or shorter.
 
 ## Other rules that a player would notice
 - A turn is a minute, and the day has 360. It ends early at the fifth verdict. A crash just before
@@ -45,6 +47,13 @@ None.
 - He sees all of his own room, and in a straight line through open doorways. Asleep he sees nothing,
   but still hears. A meow carries 10 squares, and a crash is heard everywhere. Ranges are counted
   along rows and columns.
+- Every day there's a rug at (14, 5) in the living room, and one at (21, 3) in the bedroom. The cat
+  is under one whenever she's on its square. He then sees neither her nor what she does, even if
+  he's standing on it, but he hears her meow. The dog is seen there as he is anywhere. For walking,
+  routes, prints, sausages, wrecks and lines of sight, a rug is plain floor.
+- The map draws a rug as `%%` in a color of its own, unless someone or something is on its square.
+  It's lit when he can see the square. While she's under one, the sidebar says "Hidden." and when he
+  last noticed her.
 - He judges a crash after three turns at the wreck, and never reopens a verdict. Crashes come before
   steadying what he has seen teetering, and that before his chores. He takes each kind in the order
   that he noticed them.
@@ -57,6 +66,9 @@ None.
 - Whatever fells a thing, he judges each pet's reach separately. For a paw or a tail, he goes by
   what he could see before his own move on that turn. For his slam, it's after his step, with the
   door shut. He gives that as his reason only where climbing and routes don't clear the pet.
+- He can't tell an empty rug from one that she's under. So if there's a rug in her reach, watching
+  the thing fall doesn't show him that she was out of reach, wherever she really is. Seeing her
+  elsewhere on that turn still clears her, by the route. For the dog, a rug hides nothing.
 - When she knocks a thing off, the dog is where that turn's step leaves him.
 - Apart from that, he doesn't go by where a pet wasn't. A route may cross a room that he was
   watching.
