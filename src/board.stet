@@ -73,6 +73,8 @@ pub table lit_look(tile: Tile) -> Look {
 }
 
 pub const shut_door = Look { glyph: "[]", color: 232, background: 179 }
+pub const rug = Look { glyph: "%%", color: 177, background: 233 }
+const lit_rug = Look { ..rug, background: 58 }
 const known_gap = Look { glyph: "><", color: 203, background: 236 }
 const basket = Look { glyph: "\\/", color: 174, background: 52 }
 const teetering_background: u8 = 160
@@ -111,12 +113,12 @@ fn ground_at(game: Game, spot: Spot) -> Look {
   if spot.tile() == :gap and memory.knows_gap(game.owner.memory, spot) { return known_gap }
   if spot == house.dog_basket { return basket }
 
-  ground = if game.owner.senses().sees(scene, spot) {
-    lit_look(spot.tile())
-  } else {
-    look(spot.tile())
+  is_lit = game.owner.senses().sees(scene, spot)
+  if house.rugs.has(spot) {
+    return if is_lit { lit_rug } else { rug }
   }
 
+  ground = if is_lit { lit_look(spot.tile()) } else { look(spot.tile()) }
   if scene.thing_at(spot) is some(thing) and scene.placement(thing).condition is :teetering(_) {
     return Look { ..ground, background: teetering_background }
   }

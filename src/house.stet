@@ -73,6 +73,9 @@ pub const doors: List<Spot> = spots.filter(spot => spot.tile() == :door)
 pub const gaps: List<Spot> = spots.filter(spot => spot.tile() == :gap)
 pub const dog_basket = Spot(7, 10)
 
+// The rugs lie on plain floor and aren't in the plan, so they can't change a route or a view.
+pub const rugs: List<Spot> = [Spot(14, 5), Spot(21, 3)]
+
 // The bounds are those of the room's floor, inside its walls.
 pub table Room | title: Str    | left: Int | top: Int | right: Int | bottom: Int {
   study        | "study"       | 1         | 1        | 6          | 5
@@ -113,6 +116,9 @@ pub table Pet | walker: Walker {
   cat         | :cat
   dog         | :dog
 }
+
+// The cat is under a rug whenever she's on its square. The dog is too big to get under.
+pub fn Pet.is_hidden_at(self, spot: Spot) -> Bool { self == :cat and rugs.has(spot) }
 
 pub fn Walker.can_stand(self, spot: Spot) -> Bool {
   tile = spot.tile()

@@ -33,3 +33,16 @@ test "everyone can reach every square that they can stand on" {
   routes = Ways { walker }.routes_from([Spot(1, 7)])
   for spot in house.spots { expect routes.has(spot) == walker.can_stand(spot) }
 }
+
+test "the rugs make no route longer or shorter" {
+  // Each total is of the shortest routes between all pairs of squares, from before there were rugs.
+  (walker, total) = each((Walker.cat, 1_029_986), (Walker.dog, 1_032_920), (Walker.owner, 841_172))
+  ways = Ways { walker }
+  starts = house.spots.filter(spot => walker.can_stand(spot))
+  expect starts.sum(start => ways.routes_from([start]).values().sum(route => route.size - 1))
+    == total
+
+  for rug in house.rugs {
+    expect rug.tile() == :floor and turns(ways, rug.next(:west), rug.next(:east)) == 2
+  }
+}

@@ -30,6 +30,13 @@ fn is_clear_between(scene: Scene, from: Spot, to: Spot) -> Bool {
 
 fn rounded(dividend: Int, divisor: Int) -> Int { (2 * dividend + divisor).floor_div(2 * divisor) }
 
+// Whether he'd see the pet if it were on this square.
+fn Senses.would_see(self, scene: Scene, pet: Pet, spot: Spot) -> Bool {
+  claim result == @is_exposed(scene, pet, spot)
+
+  @sees(scene, spot) and not pet.is_hidden_at(spot)
+}
+
 pub fn Senses.hears_meow(self, spot: Spot) -> Bool { @at.distance(spot) <= earshot }
 
 // The fact is true, and he's placed to see or hear it.
@@ -37,9 +44,14 @@ pub spec fn Senses.can_perceive(self, scene: Scene, events: [Event], fact: Fact)
   @is_on_view(scene, fact) or any event in events { @can_tell(scene, event, fact) }
 }
 
+// The square is in his sight, and if the pet is the cat, it has no rug.
+spec fn Senses.is_exposed(self, scene: Scene, pet: Pet, spot: Spot) -> Bool {
+  @sees(scene, spot) and (pet == :dog or (spot != Spot(14, 5) and spot != Spot(21, 3)))
+}
+
 spec fn Senses.is_on_view(self, scene: Scene, fact: Fact) -> Bool {
   match fact {
-    :saw(pet, spot) => spot == scene.spot_of(pet) and @sees(scene, spot)
+    :saw(pet, spot) => spot == scene.spot_of(pet) and @is_exposed(scene, pet, spot)
     :saw_door(door, is_open) =>
       house.doors.has(door) and is_open != scene.is_shut(door) and @sees(scene, door)
     :saw_prints(pet, spot) =>
@@ -62,7 +74,7 @@ spec fn Senses.can_tell(self, scene: Scene, event: Event, fact: Fact) -> Bool {
 }
 
 spec fn Senses.sees_both(self, scene: Scene, pet: Pet, thing: Thing) -> Bool {
-  @sees(scene, scene.spot_of(pet)) and @sees(scene, scene.placement(thing).at)
+  @is_exposed(scene, pet, scene.spot_of(pet)) and @sees(scene, scene.placement(thing).at)
 }
 
 // He can see every square of the pet's reach, and the pet is on none of them.
@@ -101,7 +113,7 @@ pub fn Senses.perceive(self, scene: Scene, events: [Event]) -> List<Fact> {
 fn Senses.look_around(self, scene: Scene) -> List<Fact> {
   claim every fact: Fact { result.has(fact) == @is_on_view(scene, fact) }
 
-  pets = Pet.all.filter(pet => @sees(scene, scene.spot_of(pet)))
+  pets = Pet.all.filter(pet => @would_see(scene, pet, scene.spot_of(pet)))
   doors = house.doors.filter(door => @sees(scene, door))
 
   // He's used to prints on the floor, but not to ones that lead into a wall.
@@ -151,7 +163,7 @@ fn Senses.witness(self, scene: Scene, event: Event) -> List<Fact> {
   }
 
   if event.toucher() is some((pet, thing))
-      and @sees(scene, scene.spot_of(pet))
+      and @would_see(scene, pet, scene.spot_of(pet))
       and @sees(scene, scene.placement(thing).at) {
     facts.push(
       if event is :nudged(_) { :saw_nudge(pet, thing) } else { :saw_knock_off(pet, thing) }

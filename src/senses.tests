@@ -1,3 +1,4 @@
+import ./plays
 import ./scene { Action }
 
 fn scene_after(actions: [Action]) -> Scene {
@@ -53,4 +54,13 @@ test "he hears a crash from anywhere, but knows who did it only if he's looking"
   near = perceived(Senses { at: Spot(12, 4) }, actions)
   expect near.has(:heard_crash(:clock)) and near.has(:saw_knock_off(:cat, :clock))
   expect perceived(Senses { at: Spot(8, 13) }, actions) == [:heard_crash(:clock)]
+}
+
+test "he doesn't see her under a rug even if he's standing on it, but he hears her meow" {
+  (senses, to_the_rug) = (Senses { at: Spot(14, 5) }, plays.actions("3j 3l"))
+  expect perceived(senses, to_the_rug[..5]).has(:saw(:cat, Spot(13, 5)))
+  expect not perceived(senses, to_the_rug).any(fact => fact is :saw(:cat, _))
+  expect perceived(senses, to_the_rug + [:meow])
+      .filter(fact => fact is :saw(:cat, _) | :heard(_, _))
+    == [:heard(:cat, Spot(14, 5))]
 }

@@ -3,7 +3,7 @@ import extra/term_ui as ui
 import extra/tui { Color, Style }
 import ./board
 import ./game { Game }
-import ./house { Thing }
+import ./house { Pet, Thing }
 import ./timetable { clock }
 import ./verdict { Conclusion }
 
@@ -28,12 +28,13 @@ pub fn show(game: Game, is_ascii: Bool) {
 
 fn cat_status(game: Game) {
   scene = game.scene
-  if game.owner.senses().sees(scene, scene.cat.at) {
+  is_hidden = Pet.cat.is_hidden_at(scene.cat.at)
+  if not is_hidden and game.owner.senses().sees(scene, scene.cat.at) {
     ui.label("He can see you.", style: Style { color: :yellow, bold: true })
   } else {
     last = game.owner.memory.last_where(seen => seen.whereabouts(:cat) is not none)
       else panic("he sees her at noon")
-    ui.label("Last noticed at {clock(last.turn)}.")
+    ui.label("{if is_hidden { "Hidden. Noticed" } else { "Last noticed" }} at {clock(last.turn)}.")
   }
 
   paws = if scene.cat.muddy_steps > 0 { "Muddy paws!" } else { "Clean paws." }

@@ -1,14 +1,18 @@
 // A Session runs the view with no terminal.
 
+import extra/tui { Frame }
 import ./plays { best_day, best_saturday, best_sunday, vase_job }
 import ./weekday { Weekday }
 
-// Returns the text on an 80 by 24 screen after these keys are typed.
-fn screen_after(keys: Str, is_ascii: Bool = true, noon: Game = Game.new()) -> Text {
+// Returns an 80 by 24 screen after these keys are typed.
+fn frame_after(keys: Str, is_ascii: Bool = true, noon: Game = Game.new()) -> Frame {
   var app = App { is_ascii, game: noon }, session = ui.Session.new((80, 24))
   session.send_keys(keys)
-  frame = session.render((edit provider) => with ui.View = edit provider { show(edit app) })
-  frame.text()
+  session.render((edit provider) => with ui.View = edit provider { show(edit app) })
+}
+
+fn screen_after(keys: Str, is_ascii: Bool = true, noon: Game = Game.new()) -> Text {
+  frame_after(keys, is_ascii, noon).text()
 }
 
 test "the cat starts on the sofa, in emoji or in ASCII" {
@@ -42,7 +46,7 @@ test "the sidebar shows the time, and what he'll do next" {
 }
 
 test "dots mark the floor that he can see" {
-  expect screen_after("").contains("##            ## . . . . . . . . . .##            ##")
+  expect screen_after("").contains("##            ## . . . . . .%% . . .##            ##")
 }
 
 test "e ends the day and shows his reasoning, and r starts again" {
@@ -264,4 +268,98 @@ test "a shorter weekend counts just the days that were played, and is followed b
   expect screen_of(script, noon)
     .contains("The weekend is yours. The dog took the blame for {tally}.")
   expect screen_of(script + "n u", noon) == screen_of("")
+}
+
+// What the map has on the living room's rug, and on the bedroom's.
+fn on_rugs(screen: Str) -> List<Text> {
+  rugs: List<(Size, Size)> = [(14, 5), (21, 3)]
+  rugs.map(((x, y)) => screen.lines()[y + 1][2 * x..2 * x + 2])
+}
+
+test "both rugs are on the map every day, in a color of their own" {
+  noon = Game.starting_on(each(Weekday.all))
+  expect on_rugs(screen_of("", noon)) == ["%%", "%%"]
+
+  runs = frame_after("", each(true, false), noon).runs().flat_map(row => row)
+  [in_his_sight, elsewhere] = runs.filter(run => run.text == "%%").reversed() else panic("two rugs")
+  expect runs.filter(run => run.style.color == elsewhere.style.color) == [elsewhere, in_his_sight]
+  expect in_his_sight.style.background == board.lit_look(:floor).run().style.background
+  expect elsewhere.style.background == board.look(:floor).run().style.background
+}
+
+// She fetches a sausage, and leaves it on the living room's rug at 4:09.
+const sausage_on_the_rug = "h 5j 8h 4j 4l 2j 2h k 2h 5k 8l 2k 4l 200. d"
+
+test "whoever or whatever is on a rug's square is drawn instead" {
+  (script, day, drawn): (Text, Weekday, List<Text>) = each(
+    ("3j 3l", :friday, ["@@", "%%"]),
+    ("3j 3l h", :friday, ["%%", "%%"]),
+    (sausage_on_the_rug + "h", :friday, ["c>", "%%"]),
+    (sausage_on_the_rug + "4h 3j h 10. 4h", :friday, ["dd", "%%"]),
+    ("85. h 5j 9l 5k 2l h", :friday, ["%%", ":."]),
+    ("60. 3l j 2j", :saturday, ["**", "%%"]),
+  )
+  expect on_rugs(screen_of(script, Game.new(day))) == drawn
+}
+
+test "the sidebar says that she's hidden, and when he last saw or heard her" {
+  (script, time, status) = each(
+    ("3j 3l", "12:06", "Hidden. Noticed at 12:05."),
+    ("3j 3l 10.", "12:16", "Hidden. Noticed at 12:05."),
+    ("3j 3l 10. m", "12:17", "Hidden. Noticed at 12:17."),
+    ("3j 3l 10. m h", "12:18", "He can see you."),
+  )
+  screen = screen_of(script)
+  expect screen.lines()[1].contains(time) and screen.lines()[2][53..].trim() == status
+  expect screen.contains("12:17  You meow, and he hears where you are.") == script.contains("m")
+}
+
+test "she stays hidden while he comes into the bedroom, naps and leaves" {
+  var app = App { is_ascii: true }, session = ui.Session.new((80, 24))
+  var has_napped = false
+  for turn in 107..=177 {
+    session.send_keys(plays.keys(if turn == 107 { "85. h 5j 9l 5k 2l" } else { "." }))
+    frame = session.render((edit provider) => with ui.View = edit provider { show(edit app) })
+    expect app.game.scene.turn == turn and on_rugs(frame.text())[1] == "@@"
+    expect frame.text().contains("Hidden. Noticed at 1:38.")
+    if app.game.owner.is_asleep { has_napped = true }
+  }
+
+  expect has_napped and app.game.owner.at.room() != :bedroom
+}
+
+test "if she hides after a crash, he doesn't search the room" {
+  to_the_rugs_edge = "180. k 5h 4j m 4k 11l 4j 2h 2j"
+  hidden = prose(screen_of(to_the_rugs_edge + "h e"))
+  expect hidden.contains("3:11 I heard the cat in the study.")
+  expect hidden.contains("3:30 I heard the clock smash.") and not hidden.contains("I searched")
+  expect hidden.contains("to the clock takes 27 turns") and hidden.contains("and she had 19.")
+  expect hidden.contains("It must have been an accident.")
+
+  seen = prose(screen_of(to_the_rugs_edge + "e"))
+  expect seen.contains("3:43 I saw the cat in the living room.")
+  expect seen.contains("I searched, and found the gap between the study and the living room.")
+  expect seen.contains("to the clock takes 17 turns") and seen.contains("Verdict: It was the cat.")
+}
+
+test "he doesn't see what she does from under a rug, but he sees what teeters" {
+  noon = Game.starting_on(:saturday)
+  screen = screen_of("3j 3l k 3.", noon)
+  expect screen.contains("12:07  The teacup teeters on the edge.")
+    and not screen.contains("He saw that.")
+  expect screen.contains("12:10  He tuts, and moves the teacup back from the edge.")
+
+  text = prose(screen_of("3j 3l k 63. 2k e", noon))
+  expect text.contains("12:05 I saw the cat in the living room.")
+  expect text.count("I saw the cat") == 1 and not text.contains("nudge")
+  expect text.contains("1:12 I heard the teacup smash.")
+  expect text.contains("to the teacup takes 1 turn, and she had 67.")
+  expect text.contains("Verdict: It was the cat.")
+}
+
+test "the dog is seen on a rug" {
+  text = prose(screen_of(sausage_on_the_rug + "4h 3j h 10. 4h e"))
+  expect text.contains("4:31 I saw the dog in the living room.")
+  expect text.contains("4:31 I heard the vase smash.")
+  expect text.contains("and he had no time at all. Cleared.")
 }

@@ -43,6 +43,10 @@ fn is_in_sight(look: Look, spot: Spot) -> Bool {
   true
 }
 
+const rugs = [Spot(14, 5), Spot(21, 3)]
+
+fn is_under_a_rug(look: Look) -> Bool { rugs.has(look.scene.cat.at) }
+
 // What he can see of a pet's reach.
 type Reach = hidden | partly_hidden | occupied | empty
 
@@ -96,6 +100,12 @@ fn noticed(look: Look) -> Set<Fact> {
   (ear, cat) = (senses.at, scene.cat.at)
   if events.has(:meowed) and (ear.x - cat.x).abs() + (ear.y - cat.y).abs() <= 10 {
     truths.push((:heard(:cat, cat), []))
+  }
+
+  if is_under_a_rug(look) {
+    truths.retain(
+      ((fact, _)) => fact is not (:saw(:cat, _) | :saw_nudge(:cat, _) | :saw_knock_off(:cat, _))
+    )
   }
 
   known = truths.filter(((_, squares)) => squares.all(spot => is_in_sight(look, spot)))
@@ -290,6 +300,7 @@ test "what he takes into the next day is what really first told him of each gap"
 fn is_watched(turn: Turn, event: Event, pet: Pet, thing: Thing) -> Bool {
   Look { scene, events, .. } = turn.first
   events.has(event)
+    and not (pet == :cat and is_under_a_rug(turn.first))
     and is_in_sight(turn.first, scene.spot_of(pet))
     and is_in_sight(turn.first, scene.placement(thing).at)
 }
