@@ -127,11 +127,11 @@ test "an alibi lasts for just as many turns as the sidebar says" {
 }
 
 test "a forecast doesn't count on a shut door that he won't look at again" {
-  // She leaves the trophy teetering, and has him shut her in the study. When he goes to dress, he
-  // slams the bedroom door behind him, and judges the crash without going back to the hall.
-  day = scripted_day("185. h 5j 9l 3k 4l k 2h j 3h 2j 17h 4k 70.")
+  // She leaves the teacup teetering, and has him shut her in the bedroom. When he goes to write, he
+  // slams the study door behind him, and judges the crash without going back to the hall.
+  day = scripted_day(plays.shut_in_the_bedroom, Game.new(:sunday))
   given = day.game.owner.verdicts[0]
   expect not alibi_by_routes(day, given).clears() and given.cat.alibi is :out_of_reach(_)
   expect check_forecasts(day) == [:no_alibi]
-  expect day.shown[given.crash.turn - 2].forecast(:trophy) == :no_route
+  expect day.shown[given.crash.turn - 2].forecast(:teacup) == :no_route
 }

@@ -115,6 +115,7 @@ test "the forecast knows that opening a door ends a shut room's alibi" {
 test "the day can be won, with the dog blamed for all that he can reach" {
   game = game_after(plays.best_day)
   expect game.is_over() and outcome(game.owner.verdicts) == :won
+  expect timetable.clock(game.scene.turn) == "4:33"
   expect game.owner.verdicts.map(verdict => (verdict.thing, verdict.conclusion)) == [
     (:trophy, :blames(:dog)),
     (:vase, :blames(:dog)),

@@ -44,10 +44,17 @@ pub fn noon_knowing(day: Weekday, gaps: [Spot]) -> Game {
 }
 
 // She leaves the trophy teetering, and stays beside it. His slam fells it at 2:12, in front of him.
+// The bedroom's rug is within her reach of it.
 pub const trophy_trap = "85. h 5j 9l 3k 4l k 2h"
 
 // The same trap, with a sausage. The dog is passing the trophy when the slam fells it at 4:55.
 pub const baited_trap = "h 5j 8h 4j 4l 2j 2h k 2h 5k 190. 17l . 3k 4l k 2h j 2l d 5h 2j 3l 4j"
+
+// The same trap on Sunday, with the teacup in the study and no rug near. His slam fells it at 2:29.
+pub const teacup_trap = "k 5h 3j 4h"
+
+// She leaves that trap for the bedroom, where he shuts her in.
+pub const shut_in_the_bedroom = teacup_trap + "3l 3k 4l 6j 9l 4k 110."
 
 // The dog wags the trophy off, and leaves muddy prints in the bedroom.
 pub const trophy_job = "h 5j 8h 4j 4l 2j 2h k 2h 5k 17l . 3k l k 3l d 3h 3j 4h . 4j 22."

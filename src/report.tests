@@ -66,13 +66,13 @@ fn verdict_after(script: Str, noon: Game = Game.new()) -> Text {
   explain(played.owner.verdicts[0]).map(line => line.text).join("\n")
 }
 
-test "it's an accident if he watches it fall in an empty room, whatever prints she left" {
-  expect verdict_after(plays.trophy_trap + "j 3h 2j 3l 4j") == """
-    The trophy
-     [1]  2:12  I heard the trophy smash.
-     [2]  2:12  I saw the trophy fall, and the cat wasn't within reach.
-     [3]  2:12  I saw the trophy fall, and the dog wasn't within reach.
-     [4]  2:17  I found the trophy below a low table in the bedroom.
+test "it's an accident if he watches it fall in an empty room" {
+  expect verdict_after(plays.teacup_trap + "3l 3k 11l", Game.new(:sunday)) == """
+    The teacup
+     [1]  2:29  I heard the teacup smash.
+     [2]  2:29  I saw the teacup fall, and the cat wasn't within reach.
+     [3]  2:29  I saw the teacup fall, and the dog wasn't within reach.
+     [4]  2:32  I found the teacup below a low table in the study.
     The cat: I could see that she wasn't within reach of it [2]. Cleared.
     The dog: I could see that he wasn't within reach of it [3]. Cleared.
     Verdict: Neither could have done it. It must have been an accident.
@@ -80,15 +80,48 @@ test "it's an accident if he watches it fall in an empty room, whatever prints s
 }
 
 test "watching it fall clears her, when a door that he doesn't go and look at can't" {
-  expect verdict_after("185. h 5j 9l 3k 4l k 2h j 3h 2j 17h 4k 70.") == """
-    The trophy
-     [1]  4:55  I heard the trophy smash.
-     [2]  4:55  I saw the trophy fall, and the cat wasn't within reach.
-     [3]  4:55  I saw the trophy fall, and the dog wasn't within reach.
-     [4]  5:00  I found the trophy below a low table in the bedroom.
+  expect verdict_after(plays.shut_in_the_bedroom, Game.new(:sunday)) == """
+    The teacup
+     [1]  2:29  I heard the teacup smash.
+     [2]  2:29  I saw the teacup fall, and the cat wasn't within reach.
+     [3]  2:29  I saw the teacup fall, and the dog wasn't within reach.
+     [4]  2:32  I found the teacup below a low table in the study.
     The cat: I could see that she wasn't within reach of it [2]. Cleared.
     The dog: I could see that he wasn't within reach of it [3]. Cleared.
     Verdict: Neither could have done it. It must have been an accident.
+    """
+}
+
+test "watching it fall beside a rug doesn't clear her, whether she's under it or far away" {
+  expect verdict_after(plays.trophy_trap + each("k h", "j 3h 2j 3l 4j")) == """
+    The trophy
+     [1]  1:38  I saw the cat in the hall.
+     [2]  2:12  I heard the trophy smash.
+     [3]  2:12  I saw the trophy fall, and the dog wasn't within reach.
+     [4]  2:17  I found the cat's prints in the bedroom.
+     [5]  2:17  I found the trophy below a low table in the bedroom.
+    The cat: My shortest route from the hall [1] to the trophy takes 6 turns, and she had 34. And she left prints there [4]. Not cleared.
+    The dog: I could see that he wasn't within reach of it [3]. Cleared.
+    Verdict: It was the cat.
+    """
+}
+
+test "seeing her elsewhere as it falls beside a rug clears her" {
+  text = verdict_after(plays.trophy_trap + "2l")
+  expect text.contains("to the trophy takes 2 turns, and she had no time at all. Cleared.")
+  expect text.ends_with("It must have been an accident.")
+}
+
+test "if she knocks it off from under a rug in front of him, she's neither caught nor cleared" {
+  expect verdict_after("3j 3l 2k", Game.new(:saturday)) == """
+    The teacup
+     [1] 12:05  I saw the cat in the living room.
+     [2] 12:07  I saw the dog in the hall.
+     [3] 12:08  I heard the teacup smash.
+     [4] 12:12  I found the teacup below a low table in the living room.
+    The cat: My shortest route from the living room [1] to the teacup takes 1 turn, and she had 3. Not cleared.
+    The dog: My shortest route from the hall [2] to the teacup takes 9 turns, and he had 1. Cleared.
+    Verdict: It was the cat.
     """
 }
 
@@ -122,13 +155,13 @@ test "she's blamed for his slam if she's right beside the thing" {
 test "the dog is blamed for his slam if he's passing right beside the thing" {
   expect verdict_after(plays.baited_trap) == """
     The trophy
-     [1]  4:55  I saw the dog in the bedroom.
-     [2]  4:55  I heard the trophy smash.
-     [3]  4:55  I saw the trophy fall, and the cat wasn't within reach.
+     [1]  4:04  I saw the cat in the bedroom doorway.
+     [2]  4:55  I saw the dog in the bedroom.
+     [3]  4:55  I heard the trophy smash.
      [4]  5:00  I found the dog's prints in the bedroom.
      [5]  5:00  I found the trophy below a low table in the bedroom.
-    The cat: I could see that she wasn't within reach of it [3]. Cleared.
-    The dog: I know that he was within reach of it [1]. And he left prints there [4]. Not cleared.
+    The cat: My shortest route from the bedroom doorway [1] to the trophy takes 3 turns, and she had 51. Not cleared.
+    The dog: I know that he was within reach of it [2]. And he left prints there [4]. Not cleared.
     Verdict: It was the dog. Bad dog!
     """
 }

@@ -77,14 +77,14 @@ spec fn Senses.sees_both(self, scene: Scene, pet: Pet, thing: Thing) -> Bool {
   @is_exposed(scene, pet, scene.spot_of(pet)) and @sees(scene, scene.placement(thing).at)
 }
 
-// He can see every square of the pet's reach, and the pet is on none of them.
+// He'd see the pet on every square of its reach, and it's on none of them.
 spec fn Senses.can_rule_out(self, scene: Scene, pet: Pet, thing: Thing) -> Bool {
   claim if result { @sees(scene, scene.placement(thing).at) }
 
   perch = scene.placement(thing).at
   every spot: Spot {
     if spot == perch or (spot.distance(perch) == 1 and pet.walker.can_step(spot, perch)) {
-      @sees(scene, spot) and spot != scene.spot_of(pet)
+      @is_exposed(scene, pet, spot) and spot != scene.spot_of(pet)
     }
   }
 }
@@ -188,8 +188,9 @@ fn Senses.watch_fall(self, scene: Scene, thing: Thing) -> List<Fact> {
 fn Senses.sees_out_of_reach(self, scene: Scene, pet: Pet, thing: Thing) -> Bool {
   claim result == @can_rule_out(scene, pet, thing)
 
+  // He can't tell an empty rug from one that she's under.
   reach = within_reach(pet, scene.placement(thing).at)
-  reach.all(spot => @sees(scene, spot)) and not reach.has(scene.spot_of(pet))
+  reach.all(spot => @would_see(scene, pet, spot)) and not reach.has(scene.spot_of(pet))
 }
 
 // The fact is there to be found at the wreck of this thing.

@@ -1,6 +1,7 @@
 // He knows only what he saw or heard, and he knows all of that. These tests set his senses and his
 // memory against a plain model, which is written from NOTES.md and calls nothing in senses.stet.
 import ./days { Day, Look, Turn, random_day, random_later_day, scripted_day }
+import ./game { Game }
 import ./house { Pet, Room, Spot, Thing, Walker }
 import ./memory { Clue, Fact, Observation, Time }
 import ./model
@@ -9,6 +10,7 @@ import ./plays
 import ./scene { Cause, Event, Scene }
 import ./senses { Senses }
 import ./verdict { Verdict }
+import ./weekday { Weekday }
 
 // A room's walls are the squares beside its floor, corners included.
 fn is_in_his_room(eye: Spot, spot: Spot) -> Bool {
@@ -47,14 +49,20 @@ const rugs = [Spot(14, 5), Spot(21, 3)]
 
 fn is_under_a_rug(look: Look) -> Bool { rugs.has(look.scene.cat.at) }
 
+// For all that he can see, the cat might be under a rug on one of these squares.
+fn has_cover(pet: Pet, squares: [Spot]) -> Bool {
+  pet == :cat and rugs.any(rug => squares.has(rug))
+}
+
 // What he can see of a pet's reach.
-type Reach = hidden | partly_hidden | occupied | empty
+type Reach = hidden | partly_hidden | has_cover | occupied | empty
 
 fn view_of_reach(look: Look, pet: Pet, thing: Thing) -> Reach {
   squares = model.reach_of(pet, look.scene.placement(thing).at)
   in_sight = squares.count(spot => is_in_sight(look, spot))
   if in_sight == 0 { return :hidden }
   if in_sight < squares.size { return :partly_hidden }
+  if has_cover(pet, squares) { return :has_cover }
   if squares.has(look.scene.spot_of(pet)) { :occupied } else { :empty }
 }
 
@@ -92,7 +100,9 @@ fn noticed(look: Look) -> Set<Fact> {
       truths.push((:heard_crash(thing), []))
       for pet in Pet.all {
         reach = model.reach_of(pet, perch)
-        if not reach.has(scene.spot_of(pet)) { truths.push((:saw_out_of_reach(pet, thing), reach)) }
+        if not reach.has(scene.spot_of(pet)) and not has_cover(pet, reach) {
+          truths.push((:saw_out_of_reach(pet, thing), reach))
+        }
       }
     }
   }
@@ -380,17 +390,34 @@ test "he never blames or doubts a pet that he could see wasn't within reach" {
 
   // Chance seldom leaves a thing teetering until he slams a door, so the last days start that way.
   traps: List<Text> = [plays.trophy_trap, plays.trophy_trap + "25.", plays.baited_trap + "25."]
+
+  // Those are all beside a rug, so here's a trap that isn't. Then she knocks a thing off from under
+  // a rug.
+  more: List<(Text, Weekday)> = [
+    (plays.teacup_trap + "140.", :sunday),
+    (plays.shut_in_the_bedroom, :sunday),
+    ("3j 3l 2k", :saturday),
+  ]
   var kinds = Set<(Cause, Pet, Reach)>()
-  for seed in 0..150 {
-    day = random_day(u64(seed), opening: if seed < 120 { "" } else { traps[seed % traps.size] })
+  for seed in 0..150 + more.size {
+    day = if seed < 150 {
+      random_day(u64(seed), opening: if seed < 120 { "" } else { traps[seed % traps.size] })
+    } else {
+      (script, weekday) = more[seed - 150]
+      scripted_day(script, Game.new(weekday))
+    }
+
     for given in day.game.owner.verdicts {
       for pet in Pet.all { kinds.add(check_against_his_eyes(day, given, pet)) }
     }
   }
 
-  // Every kind came up but four: a pet can't knock a thing off from out of reach, and a slam leaves
-  // him no half view of either pet's.
-  expect kinds.size == 20
+  // Away from the rugs, every kind came up but four: a pet can't knock a thing off from out of
+  // reach, and a slam leaves him no half view of either pet's.
+  expect kinds.count(((_, _, reach)) => reach != :has_cover) == 20
+
+  // She had a rug to hide under as things fell by her paw and by his slam.
+  expect kinds.has((:paw, :cat, :has_cover)) and kinds.has((:slam, :cat, :has_cover))
 }
 
 // Checks his task on each turn, and returns the most things that he had to steady at one time.
