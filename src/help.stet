@@ -9,7 +9,7 @@ const story = """
   """
 
 const reasoning = """
-  After a crash your owner thinks of where he last saw each pet, and where he saw it next. He clears a pet if the shortest route he knows takes more turns than it had, or if, as the thing fell, he could see every square that the pet could reach it from, and the pet was on none. If he can clear neither, he looks for prints. A doubt is a loss.
+  After a crash your owner thinks of where he last saw each pet, and where he saw it next. He clears a pet if the shortest route he knows takes more turns than it had, or if, as the thing fell, he could see every square that the pet could reach it from, and the pet was on none. He can't tell if you're under a rug. If he can clear neither, he looks for prints. A doubt is a loss.
   """
 
 const weekend = """
@@ -23,6 +23,7 @@ const tricks: List<Text> = [
   "A meow tells him where you are from ten squares away, even through walls.",
   "The dog comes for a dropped sausage, if you've opened the doors. As he eats, his tail sweeps off whatever teeters on a low table right beside him.",
   "Your owner slams doors, which shakes off whatever teeters within four squares. But if he sees a thing teetering, he puts it right.",
+  "Step onto a rug, and he can't see you or what you do. The dog can't hide.",
   "Mud leaves prints, the dog's too. Wait a turn to wash your paws.",
 ]
 
@@ -39,7 +40,6 @@ pub fn show(is_ascii: Bool) {
       })
     }
 
-    ui.label("")
     ui.text(sidebar_tip)
     ui.label("")
     legend(is_ascii)
@@ -60,6 +60,7 @@ fn legend(is_ascii: Bool) {
   ui.styled_text(cast.flat_map(((sprite, name)) => entry(sprite.run(is_ascii), name)))
   ui.styled_text(
     Thing.all.flat_map(thing => entry(board.sprite_of(thing).run(is_ascii), thing.name))
+      + entry(board.rug.run(), "rug")
   )
 
   tiles: List<(Tile, Str)> = [

@@ -100,6 +100,11 @@ test "the help says that he goes by what he saw of a fall" {
     .contains("as the thing fell, he could see every square that the pet could reach it from")
 }
 
+test "the help's first screen has the rug, among the tricks and in the legend" {
+  screen = screen_after("?", is_ascii: each(true, false))
+  expect screen.contains("- Step onto a rug, and he can't see you") and screen.contains("%% rug")
+}
+
 test "any keys can be pressed on a screen of any size" (columns: u8, rows: u8, choices: List<u8>) {
   var app = App {}, session = ui.Session.new((Int(columns), Int(rows)))
   for choice in choices.first_items(30) {
