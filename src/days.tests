@@ -9,6 +9,7 @@ import ./routes { Ways }
 import ./scene { Action, Event, Scene }
 import ./senses { Senses }
 import ./verdict { Verdict }
+import ./weekday { Weekday }
 
 // One of the owner's chances to notice something, with what has happened since the last.
 pub data Look { senses: Senses, scene: Scene, events: List<Event> }
@@ -128,6 +129,30 @@ pub fn random_later_day(seed: u64) -> Day {
   }
 
   random_day(seed, noon: plays.noon_knowing(if seed % 2 == 0 { :saturday } else { :sunday }, known))
+}
+
+// Any day of the weekend, on which she runs for the nearest rug after each bit of mischief.
+pub fn random_hiding_day(seed: u64) -> Day {
+  weekday = Weekday.all[Int(seed % 3)]
+  var rng = random.new(seed), day = Day.new(Game.new(weekday))
+  while not day.game.is_over() {
+    match rng.below(6) {
+      0..=1 => day.walk_to(day.game.scene.placement(Thing.all[rng.below(5)]).at)
+      2 => day.lure_dog_to(Thing.all[rng.below(5)], edit rng)
+      3 => day.play(:meow)
+      4 => for _ in 0..=rng.below(3) { day.play(:move(Direction.all[rng.below(4)])) }
+      else => {
+        // Each rug has a table just north or south of it.
+        push = Action.move(if rng.below(2) == 0 { :north } else { :south })
+        for _ in 0..=rng.below(2) { day.play(push) }
+      }
+    }
+
+    day.walk_to(house.rugs.min_by(rug => rug.distance(day.game.scene.cat.at)) else panic("a rug"))
+    for _ in 0..=rng.below(20) { day.play(:wait) }
+  }
+
+  day
 }
 
 // What he remembered when he gave this verdict.

@@ -1,6 +1,6 @@
 // Sets the sidebar's forecasts against the verdicts that follow them.
 import ./alibi { Alibi }
-import ./days { Day, random_day, random_later_day, scripted_day }
+import ./days { Day, random_day, random_hiding_day, random_later_day, scripted_day }
 import ./game { Forecast, Game }
 import ./house { Room }
 import ./memory { knows_gap }
@@ -113,6 +113,16 @@ test "a forecast comes true on a Saturday or a Sunday, whichever gaps he has bro
   timings.extend(check_forecasts(scripted_day(plays.best_sunday, Game.starting_on(:sunday))))
   for seed in 0..48 { timings.extend(check_forecasts(random_later_day(u64(seed)))) }
   expect timings.has_all(Set.of([Timing.no_route, :in_time, :late, :no_alibi]))
+}
+
+test "a forecast comes true on days when she keeps hiding" {
+  set_time_limit(120s)
+  var timings = Set<Timing>()
+  for seed in 0..48 {
+    timings.extend(check_forecasts(random_hiding_day(u64(seed))))
+  }
+
+  expect timings.has_all(Set.of([Timing.in_time, :no_alibi]))
 }
 
 test "an alibi lasts for just as many turns as the sidebar says" {

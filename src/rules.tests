@@ -1,5 +1,5 @@
 // Plays days of random mischief, and checks the rules in NOTES.md against what really happened.
-import ./days { Day, random_day, random_later_day, scripted_day }
+import ./days { Day, random_day, random_hiding_day, random_later_day, scripted_day }
 import ./game { Game }
 import ./house { Direction, Pet, Spot, Thing }
 import ./memory { knows_gap }
@@ -110,6 +110,11 @@ test "the rules hold on Saturdays and Sundays, whichever gaps he has brought" {
   }
 
   expect conclusions.size == 4 and cited.size == 3
+}
+
+test "the rules hold on days when she keeps hiding" {
+  set_time_limit(120s)
+  for seed in 0..48 { check(random_hiding_day(u64(seed))) }
 }
 
 test "what she does out of his sight and hearing leaves no mark on his memory" (

@@ -1,6 +1,6 @@
 // He knows only what he saw or heard, and he knows all of that. These tests set his senses and his
 // memory against a plain model, which is written from NOTES.md and calls nothing in senses.stet.
-import ./days { Day, Look, Turn, random_day, random_later_day, scripted_day }
+import ./days { Day, Look, Turn, random_day, random_hiding_day, random_later_day, scripted_day }
 import ./game { Game }
 import ./house { Pet, Room, Spot, Thing, Walker }
 import ./memory { Clue, Fact, Observation, Time }
@@ -261,6 +261,41 @@ test "on later days too, he remembers what he perceives, believes his eyes and s
       for pet in Pet.all { _ = check_against_his_eyes(day, given, pet) }
     }
   }
+}
+
+test "on days when she keeps hiding, he never sees her under a rug, and misses nothing else" {
+  set_time_limit(120s)
+  var hidden_at = Set<Spot>(), unseen = Set<Event>()
+  for seed in 0..=48 {
+    // Chance seldom has her push a thing from under a rug in front of him, so the last day does.
+    day = if seed < 48 {
+      random_hiding_day(u64(seed))
+    } else {
+      scripted_day("3j 3l 2k", Game.new(:saturday))
+    }
+
+    check_memory(day)
+    for given in day.game.owner.verdicts {
+      for pet in Pet.all { _ = check_against_his_eyes(day, given, pet) }
+    }
+
+    for seen in day.game.owner.memory {
+      if seen.fact is :saw(:cat, _) | :saw_nudge(:cat, _) | :saw_knock_off(:cat, _) {
+        expect not is_under_a_rug(day.turns[seen.turn].first)
+      }
+    }
+
+    for look in day.turns.map(turn => turn.first) {
+      if is_under_a_rug(look) and is_in_sight(look, look.scene.cat.at) {
+        hidden_at.add(look.scene.cat.at)
+        unseen.extend(look.events)
+      }
+    }
+  }
+
+  // With the rug in his sight, she hid under each, and meowed, nudged and knocked things off.
+  expect hidden_at == Set.of(rugs) and unseen.has(:meowed)
+  expect unseen.any(event => event is :nudged(_)) and unseen.any(event => event is :fell(_, :paw))
 }
 
 // The time and the fact of the first thing that really told him of this gap, by day or by night.
