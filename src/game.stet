@@ -18,6 +18,11 @@ pub type Game {
   // His reasoning relies on this order.
   claim @owner.is_in_order_to(@scene.turn)
 
+  // He has never seen her under a rug.
+  claim every seen in @owner.memory {
+    if seen.fact is :saw(:cat, spot) { not house.rugs.has(spot) }
+  }
+
   // Each broken thing has one verdict, given or to come, and nothing else has any.
   claim @scene.events.is_empty()
   claim every thing: Thing { @owner.cases(thing) == @scene.crashes_taken(thing) }

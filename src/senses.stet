@@ -1,5 +1,5 @@
 // What the owner can see and hear. This is the only way from the scene into his memory.
-import ./house { Pet, Spot, Thing, within_reach }
+import ./house { Pet, Spot, Thing, Walker, within_reach }
 import ./memory { Fact, times_heard }
 import ./scene { Event, Scene, falls }
 
@@ -98,6 +98,22 @@ pub fn Senses.perceive(self, scene: Scene, events: [Event]) -> List<Fact> {
   claim if not @sees(scene, scene.cat.at) and not events.has(:meowed) {
     every fact in result {
       fact is not (:saw(:cat, _) | :heard(:cat, _) | :saw_nudge(:cat, _) | :saw_knock_off(:cat, _))
+    }
+  }
+
+  // Nor is she seen or caught under a rug, wherever he is. He can only hear her.
+  claim if house.rugs.has(scene.cat.at) {
+    every fact in result {
+      fact is not (:saw(:cat, _) | :saw_nudge(:cat, _) | :saw_knock_off(:cat, _))
+    }
+  }
+
+  // He never takes a rug that's within her reach to be empty, wherever she really is.
+  claim every thing: Thing {
+    if result.has(:saw_out_of_reach(:cat, thing)) and scene.placement(thing) returns placed {
+      every rug in house.rugs {
+        not (rug.distance(placed.at) == 1 and Walker.cat.can_step(rug, placed.at))
+      }
     }
   }
 
