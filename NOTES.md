@@ -1,7 +1,10 @@
 # Notes
 
 ## Open questions
-None.
+- Is the bedroom's rug meant to spoil the slam trap there? A thing that falls from (21, 4) has the
+  rug in the cat's reach, and by rules 1 and 2 he can't know that she isn't under it. So watching it
+  fall no longer clears her, even if she never hid, and Friday's trophy trap needs another alibi.
+  The same goes for (14, 4) in the living room. A rug that's beside no thing's table would avoid it.
 
 ## Rules that must always hold
 1. He knows only what he saw or heard. What I do out of his sight and hearing can't count against

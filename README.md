@@ -33,6 +33,11 @@ pet is on none, he clears that pet, whatever prints it left or nudges he saw. So
 fells a thing in front of him with nobody near, it's an accident. The sidebar's alibis leave this
 out, and go by routes alone.
 
+There's a rug, `%%`, in the living room and another in the bedroom. Step onto one and you're under
+it, where he can't see you or what you do, though he still hears a meow. The dog is too big to hide.
+Your owner can't tell an empty rug from one that you're under, so watching a thing fall doesn't
+clear you if a rug is within your reach of it.
+
 For a first job, wait until 12:50, when he has left the living room. Press Up once and Left ten
 times, which takes you through a gap that he doesn't know about and sends the ship off its shelf.
 Press Right eight times to get out again, and then e to read why it can't have been you.
@@ -49,11 +54,15 @@ as `><`. Nothing else carries over, and nothing is saved when you quit.
 Each item says where its proof stops. None of them rules out a panic, or a turn that never ends.
 
 - **What he knows.** On each turn he remembers every pet, door, nudge, knock and print in a gap
-  that's in his sight, every meow within ten squares, and every crash. As a thing falls, he notes
-  that a pet is out of reach exactly when he sees all of its reach and it's on none of it. Nothing
-  else goes into his memory, apart from what's at a wreck as he judges it, and nothing leaves it.
-  Asleep, he only hears. Awake, he sees all of his own room. Which other squares he sees and which
-  things he means to steady are only tested.
+  that's in his sight, every meow within ten squares, and every crash. A cat under a rug isn't in
+  his sight. As a thing falls, he notes that a pet is out of reach exactly when he sees all of its
+  reach, it's on none of it and, for the cat, none of it has a rug. Nothing else goes into his
+  memory, apart from what's at a wreck as he judges it, and nothing leaves it. Asleep, he only
+  hears. Awake, he sees every square of his own room. Which other squares he sees and which things
+  he means to steady are only tested.
+- **Rugs.** While she's under one, he doesn't see her, her nudges or her knocks, wherever he is. In
+  no game does he remember seeing her on a rug's square. That the rugs change no route is only
+  tested, as is what the screen shows of them.
 - **What carries over.** At the next noon he knows a gap exactly if he knew it the day before, or
   judged an accident in a room that has it. He keeps it with his first observation of it, or else
   the night's search, and that never counts as a sighting. Otherwise he knows only that the doors
@@ -101,10 +110,12 @@ The forecasts of the half hour before each crash are set against its verdict, on
 turns around an alibi's end.
 
 Those runs of 80 and 150 days are Fridays. All but the one on whom he blames are repeated on at
-least 48 Saturdays and Sundays, with every choice of the gaps that he knows at noon.
+least 48 Saturdays and Sundays, with every choice of the gaps that he knows at noon. His memory,
+whom he clears and the forecasts are also checked on 48 days when she keeps running for a rug.
 
 These have examples:
 
 - The dog, the doors, nudging, the order of his tasks, the news, the weekend's tally and the screen.
+- That the shortest routes between all pairs of squares add up to what they did before the rugs.
 - That each day can be won: Friday, and Saturday and Sunday with each of the eight choices of gaps
   that he could know. src/plays.tests has the winning days, which are spoilers.
