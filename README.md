@@ -51,45 +51,54 @@ as `><`. Nothing else carries over, and nothing is saved when you quit.
 
 ## What's proved
 
-Each item says where its proof stops. None of them rules out a panic, or a turn that never ends.
+The proofs are about what he notices and how he reasons. None of them rules out a panic, or a turn
+that never ends. They all leave out these, which are only tested:
 
-- **What he knows.** On each turn he remembers every pet, door, nudge, knock and print in a gap
-  that's in his sight, every meow within ten squares, and every crash. A cat under a rug isn't in
-  his sight. As a thing falls, he notes that a pet is out of reach exactly when he sees all of its
-  reach, it's on none of it and, for the cat, none of it has a rug. Nothing else goes into his
-  memory, apart from what's at a wreck as he judges it, and nothing leaves it. Asleep, he only
-  hears. Awake, he sees every square of his own room. Which other squares he sees and which things
-  he means to steady are only tested.
-- **Rugs.** While she's under one, he doesn't see her, her nudges or her knocks, wherever he is. In
-  no game does he remember seeing her on a rug's square. That the rugs change no route is only
-  tested, as is what the screen shows of them.
+- When he sleeps, and which squares he sees outside his own room. So it isn't proved that a wall or
+  a shut door hides her.
+- That each meow, nudge and knock is passed on to his senses, as the act of the right pet.
+- Who can climb or step where, and that the rugs change no route.
+- Which observations teach him a gap, and which doors he counts as shut for a journey. He should
+  count one only if he saw it shut before and after, and never open in between.
+- What the keys do and what the screen shows, including the sidebar and the report.
+
+Within those limits, these are proved:
+
+- **What he knows.** On each turn he remembers the pets, doors, nudges and knocks that are in his
+  sight, any prints that he can see in a gap, every meow within ten squares, and every crash. As a
+  thing falls, he notes that a pet is out of reach exactly when he sees all of its reach, and it's
+  on none of it. The rugs make the only exceptions. Nothing else goes into his memory, apart from
+  what he finds at a wreck, and nothing leaves it that day. Asleep, he only hears. Awake, he sees
+  every square of his own room.
+- **Rugs.** While she's under one, he doesn't see her, her nudges or her knocks, wherever he is. If
+  there's a rug in her reach of a thing, he never notes that she was out of reach.
 - **What carries over.** At the next noon he knows a gap exactly if he knew it the day before, or
-  judged an accident in a room that has it. He keeps it with his first observation of it, or else
-  the night's search, and that never counts as a sighting. Otherwise he knows only that the doors
-  are shut, and what's in front of him. That undoing and replaying leave no trace is only tested, as
-  are a start with `--day` and the order of his searches.
-- **Searches.** At a wreck he finds the prints within two squares in its room. He finds the room's
-  gaps exactly when he has seen or heard her in it on the turn of the crash or since. That he walks
-  there first is only tested.
-- **Alibis.** A pet is cleared exactly when it can't climb to the spot, or no route that he knows
-  would get it there from its last sighting, or on to its next, in the turns that it had, or he
-  noted that it was out of reach. The route that he finds is a real one, and there's none shorter.
-  He counts a door as shut only if he saw it shut before and after, and not open on any turn in
-  between. That he counts all such doors is only tested, as are which gaps he knows and who can step
-  where.
+  judged an accident in a room that has it. He recalls how he first learned of it, and that never
+  counts as a sighting. Otherwise he knows only that the doors are shut, and what's in front of him.
+  That undoing and replaying leave no trace is only tested, as are a start with `--day` and the
+  order of his searches.
+- **Searches.** At a wreck he finds the prints in that room that are within two squares of where the
+  thing stood. He finds the room's gaps exactly when he has seen or heard her in it on the turn of
+  the crash or since. That he walks there first is only tested.
+- **Alibis.** He clears a pet for any of three reasons, and for no other. It can't climb to the
+  spot, or he noted that it was out of reach, or no route that he knows fits in the turns that it
+  had. That route is either from its last sighting to the crash, or from the crash to its next. Each
+  route that he finds is a shortest one, going by the gaps that he knows and the doors that he
+  counts as shut.
 - **Blame.** A cleared pet is never blamed or left in doubt, and he calls it an accident exactly
   when both are cleared. If neither is, being seen to knock it off counts most, and then prints or
   a nudge that he saw. A tie is a doubt.
 - **Evidence.** Every observation that a verdict lists is in his memory. That they're enough to
-  reach it again is only tested, as are their order and how the report words them.
+  reach it again is only tested, as is their order.
 - **One verdict for each crash.** Each broken thing has just one verdict, given or still to come,
   and no other thing has any. When the day ends at six, none is still to come.
-- **The forecast.** If a thing falls from where it stands within the turns that were forecast, she's
-  cleared, provided that he goes by the same sighting of her, and still rules out every gap and door
-  that the forecast did. That he does, unless one of the things in NOTES.md overtakes it, is only
-  tested. So is that the forecast doesn't promise too little.
-- **Winning.** A set of verdicts is a win exactly when it has all five things falling by six, and
-  none blames the cat or leaves her in doubt.
+- **The forecast** behind the sidebar's "alibi for 5". She's cleared if the thing falls from where
+  it stands within those turns, on two conditions. He mustn't have noticed her again by the crash,
+  and at his verdict he must still rule out every gap and door that the forecast did. NOTES.md lists
+  what can spoil a forecast. It's only tested that nothing else can, and that a forecast shows an
+  alibi when she has one.
+- **Winning.** A day is won exactly when its verdicts have all five things falling by six, and none
+  blames the cat or leaves her in doubt.
 
 ## What's only tested
 
