@@ -50,3 +50,48 @@ Each of these plays as NOTES.md says, or isn't ruled out by it, but could hurt a
    The help warns of this, but the sidebar doesn't.
 5. **A sausage hides a shut door.** After `h 5j 8h 4j 4l 2j 2h k 2h 5k 17l 100. 2k d j 2h`, one lies
    in the bedroom's doorway, drawn in place of the door. Only its color shows that the door is shut.
+
+## 2027-01-08, a second look (50fe98a)
+
+Two small bugs, both on the screen. I found no wrong verdict and no panic.
+
+### What I tried
+I looked where the review above didn't: at whether the screen tells the truth, and at the terminal.
+
+- Every turn of 300 new random days, over all three days, drawn at 80 by 24. I set the news, "He saw
+  that.", "He can see you.", "Hidden.", the teetering marks and the gaps against what really
+  happened. No line was cut off, and only bug 1 turned up.
+- On the same days, that he never clears the dog of what his tail felled, nor the cat of what she
+  knocked off once he knows every gap.
+- The built program: one slam that fells two things, a crash after six, and the report's scroll
+  position after help, undo and a change of day.
+- Terminals with 16 colors or none, the C locale, Ctrl and Alt keys, pasted text, Ctrl-Z and `fg`,
+  signals, and closing the terminal. Two won days and then 359 meows took about a second and 19 MB.
+
+### Bugs
+1. **Her prints hide a gap, and whether he knows it, for an hour.**
+   - Input: `65. h 5j 5l 5j 3l 3h`. She goes into the garden's mud and back through the gap at
+     (17, 12). The news at 1:23 is "He now knows about the gap between the dining room and the
+     garden."
+   - Right answer: once she's out of it, the map shows that he knows that gap. README.md and the
+     help say that it marks each one as `><`, and a player plans her alibis by that. Prints already
+     aren't allowed to hide a shut door.
+   - What it did: it drew `:.` there until 2:25. The glyph and the colors are the same as after
+     `h 5j 5l 5j 3l 3h`, when he doesn't know the gap. With `--day saturday`, those keys hide the
+     `><` until 1:20. The garden's side of that gap is mud, so this follows every crossing from the
+     garden unless she stops there to wash.
+2. **"1 turns left".**
+   - Input: `359.`
+   - Right answer: "5:59   1 turn left", as the report says "takes 1 turn".
+   - What it did: the sidebar said "5:59   1 turns left".
+
+### For the owner to decide
+1. **With 16 colors, the map misleads about what he can see.** Start with `TERM=xterm` or
+   `TERM=screen`. The dots are yellow on yellow, and a low table has the lit floor's background even
+   when he can't see it, as the trophy's does at noon. With `NO_COLOR=1`, furniture, mud, gaps and
+   rugs look the same lit or unlit. README.md asks only for a terminal of 80 by 24.
+2. **He goes to steady a thing that he has watched her put back.** Play `78. h 5j 2h j 2h k 2h j l`.
+   At 1:34 she pushes the teetering vase back to the middle of its table, and "He saw that." The
+   sidebar still says "He'll steady the vase." until 1:42, when he has walked there and done nothing.
+3. **She can wash while she stands in the mud.** After `h 5j 7l .` she's in it with "Clean paws.",
+   and `3h` leaves no prints. The help says to wait a turn, and doesn't say where.
