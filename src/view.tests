@@ -1,7 +1,9 @@
 // A Session runs the view with no terminal.
 
 import extra/tui { Frame }
+import ./house { Spot }
 import ./plays { best_day, best_saturday, best_sunday, vase_job }
+import ./squares { Square, dark_basket, dark_gap, lit_floor }
 import ./weekday { Weekday }
 
 // Returns an 80 by 24 screen after these keys are typed.
@@ -367,4 +369,30 @@ test "the dog is seen on a rug" {
   expect text.contains("4:31 I saw the dog in the living room.")
   expect text.contains("4:31 I heard the vase smash.")
   expect text.contains("and he had no time at all. Cleared.")
+}
+
+// The map after these keys, which have to lead to this time.
+fn map_at(time: Str, script: Str, noon: Game = Game.new()) -> Map<Spot, Square> {
+  frame = frame_after(plays.keys(script), noon: noon)
+  expect frame.text().lines()[1].contains(" {time} ")
+  squares.of(frame, top: 1)
+}
+
+test "a gap that he knows is lit while he can see it, even with her in it" {
+  noon = Game.starting_on(:saturday)
+  beside = map_at("12:11", "k 5h 5.", noon)
+  expect beside.get(Spot(7, 1)) == Square { glyph: "><", background: lit_floor }
+  expect beside.get(Spot(9, 13)) == Square { glyph: "><", background: dark_gap }
+  expect beside.get(Spot(17, 12)) == Square { glyph: "><", background: dark_gap }
+
+  expect map_at("12:12", "k 5h 5. l", noon).get(Spot(7, 1))
+    == Square { glyph: "@@", background: lit_floor }
+  expect screen_of("k 5h 5. l", noon).contains("He can see you.")
+}
+
+test "the dog's basket is lit while he can see it" {
+  (script, time, background) =
+    each(("h 5j 8h 3j 5l", "12:22", dark_basket), ("h 5j 8h 3j 5l 175.", "3:17", lit_floor))
+  expect map_at(time, script).get(Spot(7, 10)) == Square { glyph: "@@", background }
+  expect screen_of(script).contains("He can see you.") == (background == lit_floor)
 }

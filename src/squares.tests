@@ -1,0 +1,31 @@
+// Reads the map back from a frame, for the tests of several modules.
+import extra/tui { Color, Frame }
+import ./house { Spot }
+
+pub data Square { glyph: Text, background: Color }
+
+pub const lit_floor = Color.numbered(58)
+pub const dark_gap = Color.numbered(236)
+pub const dark_basket = Color.numbered(52)
+
+// What's drawn on each square of a map that starts on row `top`.
+pub fn of(frame: Frame, top: Size = 0) -> Map<Spot, Square> {
+  var squares = Map<Spot, Square>()
+  rows = frame.runs()
+  for y in 0..house.height {
+    var column = 0
+    for run in rows[top + y] {
+      background = run.style.background
+      for char in run.text.chars {
+        if column >= 2 * house.width { break }
+
+        edit square = squares.get_or_insert(Spot(column / 2, y), Square { glyph: "", background })
+        expect square.background == background
+        square.glyph.push_char(char)
+        column += tui.display_width("{char}")
+      }
+    }
+  }
+
+  squares
+}
