@@ -3,6 +3,7 @@ import extra/tui { Frame, Run, Style }
 import ./game { Game }
 import ./house { Room, Spot, Thing, Tile }
 import ./memory
+import ./scene { Scene }
 
 pub const columns = 2 * house.width
 
@@ -107,7 +108,20 @@ fn sprite_at(game: Game, spot: Spot) -> Sprite? {
   none
 }
 
+// It has the background of lit floor, or of lit furniture.
+spec fn Look.is_lit(self) -> Bool { @background is 58 | 136 | 32 }
+
+spec fn keeps_its_colors(scene: Scene, spot: Spot) -> Bool {
+  spot.tile() == :wall
+    or scene.is_shut(spot)
+    or (scene.thing_at(spot) is some(thing) and scene.placement(thing).condition is :teetering(_))
+}
+
 fn ground_at(game: Game, spot: Spot) -> Look {
+  claim if not keeps_its_colors(game.scene, spot) {
+    result.is_lit() == game.owner.senses().sees(game.scene, spot)
+  }
+
   scene = game.scene
   if scene.is_shut(spot) { return shut_door }
   if spot.tile() == :gap and memory.knows_gap(game.owner.memory, spot) { return known_gap }
