@@ -24,6 +24,8 @@
    day's sighting, door, nudge, print or crash counts today.
 8. He never sees me while I'm under a rug.
 9. The rugs make no route longer or shorter.
+10. Every square that I could step onto is lit exactly when he can see it, whatever is on it. Walls,
+    shut doors and a teetering thing's square keep their colors.
 
 ## Other rules that a player would notice
 - A turn is a minute, and the day has 360. It ends early at the fifth verdict. A crash just before
@@ -55,8 +57,8 @@
   he's standing on it, but he hears her meow. The dog is seen there as he is anywhere. For walking,
   routes, prints, sausages, wrecks and lines of sight, a rug is plain floor.
 - The map draws a rug as `%%` in a color of its own, unless someone or something is on its square.
-  It's lit when he can see the square. While she's under one, the sidebar says "Hidden." and when he
-  last noticed her.
+  While she's under one, the sidebar says "Hidden." and when he last noticed her.
+- In his sight, a rug, a gap and the dog's basket have the lit floor's background.
 - He judges a crash after three turns at the wreck, and never reopens a verdict. Crashes come before
   steadying what he has seen teetering, and that before his chores. He takes each kind in the order
   that he noticed them.

@@ -25,7 +25,9 @@ day. Then do it again on Saturday and Sunday, when he remembers the gaps that he
 | ? | Help, with the tricks that you can use. The arrows scroll it |
 | q | Quit |
 
-Time passes only when you act. The lit, dotted squares are the ones that he can see.
+Time passes only when you act. The lit squares are the ones that he can see, and bare floor is
+dotted too. Walls, shut doors and a teetering thing's square keep their colors, whether or not he
+can see them.
 
 He also believes his own eyes. A pet's reach is the square that a thing falls from, and each square
 beside it from which that pet could step onto it. If he can see all of those as it falls, and the

@@ -75,7 +75,6 @@ pub table lit_look(tile: Tile) -> Look {
 
 pub const shut_door = Look { glyph: "[]", color: 232, background: 179 }
 pub const rug = Look { glyph: "%%", color: 177, background: 233 }
-const lit_rug = Look { ..rug, background: 58 }
 const known_gap = Look { glyph: "><", color: 203, background: 236 }
 const basket = Look { glyph: "\\/", color: 174, background: 52 }
 const teetering_background: u8 = 160
@@ -108,6 +107,14 @@ fn sprite_at(game: Game, spot: Spot) -> Sprite? {
   none
 }
 
+// What's drawn in place of a square's tile.
+fn marking_at(game: Game, spot: Spot) -> Look? {
+  if spot.tile() == :gap and memory.knows_gap(game.owner.memory, spot) { return known_gap }
+  if spot == house.dog_basket { return basket }
+  if house.rugs.has(spot) { return rug }
+  none
+}
+
 // It has the background of lit floor, or of lit furniture.
 spec fn Look.is_lit(self) -> Bool { @background is 58 | 136 | 32 }
 
@@ -124,12 +131,14 @@ fn ground_at(game: Game, spot: Spot) -> Look {
 
   scene = game.scene
   if scene.is_shut(spot) { return shut_door }
-  if spot.tile() == :gap and memory.knows_gap(game.owner.memory, spot) { return known_gap }
-  if spot == house.dog_basket { return basket }
 
   is_lit = game.owner.senses().sees(scene, spot)
-  if house.rugs.has(spot) {
-    return if is_lit { lit_rug } else { rug }
+  if marking_at(game, spot) is some(marking) {
+    return if is_lit {
+      Look { ..marking, background: lit_look(:floor).background }
+    } else {
+      marking
+    }
   }
 
   ground = if is_lit { lit_look(spot.tile()) } else { look(spot.tile()) }
