@@ -396,3 +396,41 @@ test "the dog's basket is lit while he can see it" {
   expect map_at(time, script).get(Spot(7, 10)) == Square { glyph: "@@", background }
   expect screen_of(script).contains("He can see you.") == (background == lit_floor)
 }
+
+const question = "r again to lose this day and start at noon  u undo  q quit"
+const ship_report = "50. k 10h 8l e"
+
+fn key_line_of(screen: Str) -> Text { screen.lines()[23].trim() }
+
+fn with_question(screen: Str) -> Text { screen.replace(key_line_of(screen), question) }
+
+test "the first r only asks, and the second replays the day" {
+  report = screen_of(ship_report)
+  expect key_line_of(report) == "arrows scroll  u undo  r play again  q quit"
+  expect screen_of(ship_report + "r") == with_question(report)
+
+  undone = screen_of(ship_report + "r u")
+  expect undone.contains("1:09   291 turns left") and undone.contains("Sh ship    CRASH!")
+  expect screen_of(ship_report + "r u e") == report
+  expect screen_of(ship_report + "r u e r ?") == screen_of("?")
+  expect screen_of(ship_report + "r u e r ? ?") == report
+  expect screen_of(ship_report + "r u e r ? ? r") == with_question(report)
+  expect screen_of(ship_report + "r u e r ? ? r r") == screen_of("")
+}
+
+test "r only asks at a won day's report too, and n still goes on" {
+  set_time_limit(120s)
+  (won, noon) = (screen_of(best_day), screen_of(to_saturday))
+  expect screen_of(best_day + "r") == with_question(won)
+  expect screen_of(best_day + "r n") == noon
+  expect screen_of(best_day + "r n u") == won
+  expect screen_of(best_day + "r n u n e r r") == noon
+  expect screen_of(best_day + "r n u n e r r u") == won
+}
+
+test "r only asks without moving the report, and the arrows still scroll it" {
+  (typed, down) = (plays.keys(best_day), "\x1b[B")
+  scrolled = screen_after(typed + down + down)
+  expect not scrolled.contains("YOU WIN.")
+  expect screen_after(typed + down + "r" + down) == with_question(scrolled)
+}
