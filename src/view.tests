@@ -1,6 +1,7 @@
 // A Session runs the view with no terminal.
 
-import extra/tui { Frame }
+import random
+import extra/tui { Event, Frame }
 import ./house { Spot }
 import ./plays { best_day, best_saturday, best_sunday, vase_job }
 import ./squares { Square, dark_basket, dark_gap, lit_floor }
@@ -433,4 +434,50 @@ test "r only asks without moving the report, and the arrows still scroll it" {
   scrolled = screen_after(typed + down + down)
   expect not scrolled.contains("YOU WIN.")
   expect screen_after(typed + down + "r" + down) == with_question(scrolled)
+}
+
+fn render(edit session: ui.Session, edit app: App) -> Text {
+  session.render((edit provider) => with ui.View = edit provider { show(edit app) }).text()
+}
+
+// How many of the weekend's moves still stand.
+fn moves_kept(app: App) -> Int { app.past.size + app.won_days.sum(day => day.past.size) }
+
+// A won Sunday isn't among these reports, since its n is meant to start afresh.
+test "no key loses more than one move, but an r that answers the question" {
+  set_time_limit(120s)
+  var at_report = App {}, first_session = ui.Session.new((80, 24))
+  first_session.send_keys(plays.keys(each(ship_report, "360.", best_day[..], to_saturday + "3l e")))
+  _ = render(edit first_session, edit at_report)
+
+  var replays = 0
+  for seed in 0..100 {
+    var rng = random.new(u64(seed)), app = copy at_report, session = ui.Session.new((80, 24))
+    var screen = render(edit session, edit app)
+    for _ in 0..10 {
+      // Most keys are from these few, and the rest are any that the screen listens for.
+      likely = "rrune?x".char_list().map(key => Event.key(:char(key), :plain))
+      events = if rng.below(4) > 0 { likely } else { session.active_events() }
+      event = events[rng.below(events.size)]
+      if event is :key(:char('q'), _) { continue }
+
+      (before, kept) = (copy screen, moves_kept(app))
+      session.send_event(event)
+      screen = render(edit session, edit app)
+
+      (is_r, was_asked) = (event is :key(:char('r'), _), key_line_of(before) == question)
+      if is_r and was_asked {
+        expect screen.contains("12:00   360 turns left")
+        replays += 1
+      } else {
+        expect moves_kept(app) >= kept - 1
+      }
+
+      // The question stands from the first r until she leaves the report.
+      has_stayed = before.contains("His reasoning") and screen.contains("His reasoning")
+      expect (key_line_of(screen) == question) == (has_stayed and (is_r or was_asked))
+    }
+  }
+
+  expect replays >= 10
 }
