@@ -91,9 +91,11 @@
   usual words, at a time such as "Fri 1:19" or "Fri night". Those come ahead of today's, oldest
   first, and a night's are in the order that he searched the rooms.
 - At a won day's report, n starts the next day, or after Sunday a fresh Friday with nothing
-  remembered and nothing to undo. Otherwise it does nothing. At any report, r replays that day from
-  its noon, with just what he knew then. At noon, u goes back to the previous day's report if I
-  played that day, which takes back the night's search.
+  remembered and nothing to undo. Otherwise it does nothing. At noon, u goes back to the previous
+  day's report if I played that day, which takes back the night's search.
+- At any report, the first r only changes the key line, to ask. A second r replays that day from its
+  noon, with just what he knew then, and can't be undone. Meanwhile every other key does what it
+  usually does, and the question stands until I leave the report, even if that's only for the help.
 - A won Sunday's report counts the dog's share of the won days that led there. A rank goes by its
   own day alone.
 - Nothing is saved. `--day saturday` or `--day sunday` starts there, with him having searched every

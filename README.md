@@ -20,7 +20,7 @@ day. Then do it again on Saturday and Sunday, when he remembers the gaps that he
 | m | Meow, so that he knows where you are |
 | u | Undo a turn. At noon, go back to the previous day's report |
 | e | End the day, and read his reasoning |
-| r | At a report, play that day again |
+| r | At a report, press it twice to lose that day and play it again |
 | n | At a won day's report, start the next day, or after Sunday a fresh Friday |
 | ? | Help, with the tricks that you can use. The arrows scroll it |
 | q | Quit |

@@ -7,6 +7,8 @@ import ./scene { Action }
 pub data App {
   is_ascii: Bool = false,
   shows_help: Bool = false,
+  // The report is asking whether to lose this day. Leaving the report takes the question away.
+  is_confirming_replay: Bool = false,
   game: Game = Game.new(),
   news: List<Line> = [],
   // Why the last key did nothing.
@@ -48,7 +50,13 @@ fn App.checkpoint(self) -> Frozen<Checkpoint> {
   Frozen.of(Checkpoint { game: @game, news_count: @news.size })
 }
 
+pub fn App.open_help(edit self) {
+  @is_confirming_replay = false
+  @shows_help = true
+}
+
 pub fn App.undo(edit self) {
+  @is_confirming_replay = false
   if @past.pop() is some(checkpoint) {
     @game = checkpoint.game
     @news.truncate(checkpoint.news_count)
@@ -61,6 +69,7 @@ pub fn App.undo(edit self) {
 
 // Goes back to this day's noon, which is its first checkpoint.
 pub fn App.replay_day(edit self) {
+  @is_confirming_replay = false
   noon = @past.first() else return
   @game = noon.game
   @past.clear()

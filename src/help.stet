@@ -13,7 +13,7 @@ const reasoning = """
   """
 
 const weekend = """
-  Win Friday, and n starts Saturday and then Sunday, with the things in new places and his chores in a new order. Accidents puzzle him, so each night he searches every room where he judged one, and finds its gaps. He keeps every gap that he knows all weekend, and nothing else. The map marks those as ><. At a report, r replays that day. At noon, u goes back to the day before. Nothing is saved, but --day saturday or --day sunday starts there, with every gap known.
+  Win Friday, and n starts Saturday and then Sunday, with the things in new places and his chores in a new order. Accidents puzzle him, so each night he searches every room where he judged one, and finds its gaps. He keeps every gap that he knows all weekend, and nothing else. The map marks those as ><. At a report, r asks whether to lose that day, and a second r replays it. At noon, u goes back to the day before. Nothing is saved, but --day saturday or --day sunday starts there, with every gap known.
   """
 
 const sidebar_tip = "As things stand, \"alibi for 5\" clears you of a crash in the next 5 turns."

@@ -26,7 +26,7 @@ pub fn show(edit app: App) {
   } else {
     if app.game.is_over() { end_of_day(edit app) } else { afternoon(edit app) }
     if ui.is_pressed(:char('u')) { app.undo() }
-    if ui.is_pressed(:char('?')) { app.shows_help = true }
+    if ui.is_pressed(:char('?')) { app.open_help() }
   }
 
   if ui.is_pressed(:char('q')) { ui.quit() }
@@ -56,8 +56,14 @@ fn end_of_day(edit app: App) {
     for line in app.report() { ui.text(line.text, style: style_of(line.tone)) }
   }))
 
-  key_line("arrows scroll  u undo  r play again  {offer_of_next_day(app.game)}q quit")
-  if ui.is_pressed(:char('r')) { app.replay_day() }
+  if app.is_confirming_replay {
+    key_line("r again to lose this day and start at noon  u undo  q quit")
+    if ui.is_pressed(:char('r')) { app.replay_day() }
+  } else {
+    key_line("arrows scroll  u undo  r play again  {offer_of_next_day(app.game)}q quit")
+    if ui.is_pressed(:char('r')) { app.is_confirming_replay = true }
+  }
+
   if ui.is_pressed(:char('n')) { app.start_next_day() }
 }
 

@@ -52,9 +52,9 @@ test "dots mark the floor that he can see" {
   expect screen_after("").contains("##            ## . . . . . .%% . . .##            ##")
 }
 
-test "e ends the day and shows his reasoning, and r starts again" {
+test "e ends the day and shows his reasoning, and r twice starts again" {
   expect screen_after("lllllljjje").contains("Verdict: It was the cat.")
-  expect screen_after("lllllljjjer") == screen_after("")
+  expect screen_after("lllllljjjerr") == screen_after("")
 }
 
 test "the sidebar follows a crash from the alibi to the verdict" {
@@ -95,6 +95,7 @@ test "the help says that it scrolls, and the arrows bring all of the weekend int
   text = prose(screen_after("?" + "\x1b[B".repeat(10), is_ascii: each(true, false)))
   expect text.contains("in his sight Win Friday, and n starts Saturday and then Sunday")
   expect text.contains("each night he searches every room where he judged one")
+  expect text.contains("r asks whether to lose that day, and a second r replays it.")
   expect text.contains("--day sunday starts there, with every gap known. arrows scroll")
 }
 
@@ -210,8 +211,8 @@ test "a lost day leads nowhere, and r replays it with just what he knew at its n
     .contains("1:46  He now knows about the gap between the dining room and the garden.")
 
   expect screen_of(lost + "n") == screen_of(lost)
-  expect screen_of(lost + "r") == screen_of(to_saturday)
-  expect screen_of(lost + "r u") == screen_of(best_day)
+  expect screen_of(lost + "r r") == screen_of(to_saturday)
+  expect screen_of(lost + "r r u") == screen_of(best_day)
 }
 
 test "n does nothing during play" {
@@ -251,7 +252,7 @@ test "on a later start he has searched every room, and there's no earlier day to
   (day, night) = each((Weekday.saturday, "Fri night"), (Weekday.sunday, "Sat night"))
   noon = Game.starting_on(day)
   expect marked_gaps(screen_of("", noon)) == ["study", "garden", "kitchen"]
-  expect screen_of(each("u", "e r", "e r u"), noon) == screen_of("", noon)
+  expect screen_of(each("u", "e r r", "e r r u"), noon) == screen_of("", noon)
   expect prose(screen_of(if day == :saturday { "k 5h 3j 5h e" } else { "k 7h 3j 3h e" }, noon))
     .contains("[1] {night} I searched, and found the gap between the study and the living room.")
 }
@@ -480,4 +481,11 @@ test "no key loses more than one move, but an r that answers the question" {
   }
 
   expect replays >= 10
+}
+
+test "q quits while the report is asking" {
+  var app = App {}, session = ui.Session.new((80, 24))
+  session.send_keys("erq")
+  _ = render(edit session, edit app)
+  expect session.has_quit()
 }

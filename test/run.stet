@@ -32,6 +32,8 @@ fn main() {
   wait_for(terminal, edit screen, "That's a wall.")
   terminal.add("lllllljjjje".bytes)
   wait_for(terminal, edit screen, "Verdict: It was the cat.")
+  terminal.add("r".bytes)
+  wait_for(terminal, edit screen, "r again to lose this day")
 
   // The longest day there can be: a key for every turn until six o'clock.
   terminal.add("r{"m".repeat(360)}".bytes)
