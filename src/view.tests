@@ -489,3 +489,14 @@ test "q quits while the report is asking" {
   _ = render(edit session, edit app)
   expect session.has_quit()
 }
+
+test "her prints show in a gap only until he knows it" {
+  through_the_mud = "h 5j 5l 5j 3l 3h"
+  (script, time, glyph, background) = each(
+    ("65." + through_the_mud, "1:27", "><", dark_gap),
+    (through_the_mud + "24.", "12:46", ":.", dark_gap),
+    (through_the_mud + "25.", "12:47", "><", lit_floor),
+  )
+  expect map_at(time, script).get(Spot(17, 12)) == Square { glyph, background }
+  expect screen_of(script).contains("He now knows about the gap") == (glyph == "><")
+}
