@@ -52,3 +52,40 @@ test "all but walls, shut doors and what's teetering are lit exactly when he can
   // Each square that she can stand on was drawn both lit and dark.
   expect views.size == 2 * house.spots.count(spot => spot.tile() != :wall)
 }
+
+test "only a person, a pet or a sausage hides that a gap is known, or that a door is shut" {
+  set_time_limit(120s)
+
+  // Chance seldom leaves prints in those, so most of these days start with muddy paws.
+  openings: List<Text> = ["", "h 5j 5l 5j 3l 3h", "65. h 5j 5l 5j 3l 3h", "85. h 5j 9l 3k"]
+  var under_prints = Set<Text>()
+  for seed in 0..12 {
+    is_ascii = seed % 8 < 4
+    noon = Game.starting_on(if seed < 8 { :friday } else { :saturday })
+    for game in random_day(u64(seed), openings[seed % 4], noon).shown {
+      (scene, map) = (game.scene, drawn(game, is_ascii))
+      for spot in house.gaps + house.doors {
+        if [scene.cat.at, scene.dog.at, game.owner.at].has(spot) { continue }
+
+        has_prints = scene.prints.has((:cat, spot))
+        glyph = if scene.sausages.has(spot) {
+          Sprite.sausage.glyph(is_ascii)
+        } else if spot.tile() == :door {
+          if scene.open_doors.has(spot) { continue }
+          "[]"
+        } else if memory.knows_gap(game.owner.memory, spot) {
+          "><"
+        } else if has_prints {
+          Sprite.cat_prints.glyph(is_ascii)
+        } else {
+          "()"
+        }
+
+        expect map.get(spot)?.glyph == glyph
+        if has_prints { under_prints.add(glyph) }
+      }
+    }
+  }
+
+  expect ["[]", "><", ":.", "∴ "].all(glyph => under_prints.has(glyph))
+}

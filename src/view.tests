@@ -500,3 +500,8 @@ test "her prints show in a gap only until he knows it" {
   expect map_at(time, script).get(Spot(17, 12)) == Square { glyph, background }
   expect screen_of(script).contains("He now knows about the gap") == (glyph == "><")
 }
+
+test "a sausage is drawn over a gap that he knows" {
+  map = map_at("12:33", "h 5j 8h 3j 4l 3j 2h 5l d l", Game.starting_on(:saturday))
+  expect map.get(Spot(9, 13))?.glyph == "c>"
+}
