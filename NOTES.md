@@ -59,6 +59,8 @@
 - The map draws a rug as `%%` in a color of its own, unless someone or something is on its square.
   While she's under one, the sidebar says "Hidden." and when he last noticed her.
 - In his sight, a rug, a gap and the dog's basket have the lit floor's background.
+- Prints aren't drawn over a shut door, or over the `><` of a gap that he knows. They are in a gap
+  that he doesn't know. A sausage is drawn over any door or gap.
 - He judges a crash after three turns at the wreck, and never reopens a verdict. Crashes come before
   steadying what he has seen teetering, and that before his chores. He takes each kind in the order
   that he noticed them.

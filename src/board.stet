@@ -90,6 +90,10 @@ table label_position(room: Room) -> (Int, Int) {
   :garden      => (40, 14)
 }
 
+fn is_known_gap(game: Game, spot: Spot) -> Bool {
+  spot.tile() == :gap and memory.knows_gap(game.owner.memory, spot)
+}
+
 fn sprite_at(game: Game, spot: Spot) -> Sprite? {
   scene = game.scene
   if spot == scene.cat.at { return :cat }
@@ -101,7 +105,9 @@ fn sprite_at(game: Game, spot: Spot) -> Sprite? {
   if scene.thing_at(spot) is some(thing) { return sprite_of(thing) }
   if scene.sausages.has(spot) { return :sausage }
   if scene.has_wreck_at(spot) { return :wreck }
-  if scene.is_shut(spot) { return none }  // Prints in a doorway mustn't hide that the door is shut.
+
+  // Prints mustn't hide that a door is shut, or that he knows a gap.
+  if scene.is_shut(spot) or is_known_gap(game, spot) { return none }
   if scene.prints.has((:cat, spot)) { return :cat_prints }
   if scene.prints.has((:dog, spot)) { return :dog_prints }
   none
@@ -109,7 +115,7 @@ fn sprite_at(game: Game, spot: Spot) -> Sprite? {
 
 // What's drawn in place of a square's tile.
 fn marking_at(game: Game, spot: Spot) -> Look? {
-  if spot.tile() == :gap and memory.knows_gap(game.owner.memory, spot) { return known_gap }
+  if is_known_gap(game, spot) { return known_gap }
   if spot == house.dog_basket { return basket }
   if house.rugs.has(spot) { return rug }
   none
