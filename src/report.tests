@@ -30,7 +30,7 @@ test "it says when she was caught in the act" {
   expect text.starts_with("YOU LOSE. He's on to you")
   expect text.contains("[2] 12:09  I saw the cat knock the clock off.")
   expect text.contains(
-    "she was within reach of it [1]. And she was seen to knock it off [2]. Not cleared."
+    "The cat: I know that she was within reach of it [1]. And she was seen to knock it off [2]. Not cleared."
   )
 }
 
@@ -190,6 +190,20 @@ test "nor does walking in later on the turn when it fell" {
     The cat: I know that she was within reach of it [2]. Not cleared.
     The dog: My shortest route from the hall [1] to the vase takes 3 turns, and he had 80. Not cleared.
     Verdict: It could have been either, so the cat isn't in the clear.
+    """
+}
+
+test "a sighting within reach on another turn is a route that takes no turns" {
+  expect verdict_after("3j 3l 60. l k 3h", Game.starting_on(:saturday)) == """
+    The teacup
+     [1] 12:05  I saw the cat in the living room.
+     [2]  1:11  I saw the dog in the kitchen.
+     [3]  1:11  I heard the teacup smash.
+     [4]  1:26  I saw the cat in the living room.
+     [5]  1:32  I found the teacup below a low table in the living room.
+    The cat: My shortest route from the living room [1] to the teacup takes no turns, and she had 66. My shortest route from the teacup to the living room [4] takes no turns, and she had 15. Not cleared.
+    The dog: My shortest route from the kitchen [2] to the teacup takes 21 turns, and he had no time at all. Cleared.
+    Verdict: It was the cat.
     """
 }
 
