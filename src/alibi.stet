@@ -19,6 +19,9 @@ pub fn Leg.is_impossible(self) -> Bool {
   not (@turns_needed is some(needed) and needed <= @turns_had)
 }
 
+// Whether its sighting shows that the pet was within reach as the thing fell.
+pub fn Leg.puts_pet_at_crash(self) -> Bool { @turns_needed == 0 }
+
 // A leg is none if he has no sighting on that side of the crash, or needs none.
 pub type Alibi = cannot_climb | journey(before: Leg?, after: Leg?) | out_of_reach(Observation)
 
@@ -91,6 +94,14 @@ pub fn of(memory: [Observation], pet: Pet, perch: Spot, crash_turn: Size) -> Ali
         stop_at(there.sighting, pet).spots,
         within_reach(pet, perch),
       )
+  }
+
+  // A sighting puts the pet at the crash exactly if it's on that turn, and within reach.
+  claim every leg in result.legs() {
+    leg.puts_pet_at_crash()
+      == (leg.sighting.turn == crash_turn
+        and leg.sighting.whereabouts(pet) is some(spot)
+        and within_reach(pet, perch).has(spot))
   }
 
   if not pet.walker.can_stand(perch) { return :cannot_climb }

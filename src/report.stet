@@ -146,7 +146,7 @@ fn argue(leg: Leg, pet: Pet, verdict: Verdict, evidence: [Observation]) -> Text 
   }
 
   needed = leg.turns_needed else return "I know of no route from {from} to {to}{given}."
-  if needed == 0 {
+  if leg.puts_pet_at_crash() {
     return "I know that {pronoun(pet)} was within reach of it {number}."
   }
 

@@ -1,4 +1,4 @@
-import ./days { random_day, random_later_day, scripted_day }
+import ./days { random_day, random_hiding_day, random_later_day, scripted_day }
 import ./game { Game }
 import ./memory { Lesson, Time }
 import ./model { Heading, Journey }
@@ -379,7 +379,7 @@ fn Reader.expect_sighting(edit self, spot: Spot, sighting: Observation) {
 fn Reader.expect_journey(edit self, journey: Journey, thing: Thing, memory: [Observation]) {
   who = if journey.pet == :cat { "she" } else { "he" }
   needed = journey.turns_needed(memory)
-  if needed == 0 {
+  if needed == 0 and journey.start == journey.end {
     @expect_words("I know that {who} was within reach of it ")
     expect @citations() == [journey.sighting]
     return @expect_words(". ")
@@ -395,7 +395,11 @@ fn Reader.expect_journey(edit self, journey: Journey, thing: Thing, memory: [Obs
   }
 
   if needed is some(turns) {
-    @expect_words(" takes {turns} turn{if turns == 1 { "" } else { "s" }}")
+    @expect_words(match turns {
+      0 => " takes no turns"
+      1 => " takes 1 turn"
+      else => " takes {turns} turns"
+    })
   }
 
   // The gaps and doors that he cites are enough to get the same route.
@@ -513,4 +517,33 @@ test "his reasoning agrees with the model on later days, and lists the gaps that
       expect given.evidence().map(seen => (seen.fact is not :recalled(_), seen.turn)).is_sorted()
     }
   }
+}
+
+// This goes by where the pet really was, and not by any route.
+test "he knows that a pet was within reach just if he noticed it there on the turn of the crash" {
+  set_time_limit(120s)
+  var known = Set<Pet>(), a_route_of_no_turns = Set<Pet>()
+  for seed in 0..40 {
+    for day in [random_day(u64(seed)), random_later_day(u64(seed)), random_hiding_day(u64(seed))] {
+      for given in day.game.owner.verdicts {
+        turn = given.crash.turn
+        scene = day.turns[turn].last.scene
+        for pet in Pet.all {
+          at = scene.spot_of(pet)
+          was_there = model.reach_of(pet, scene.placement(given.thing).at).has(at)
+          was_noticed = [Fact.saw(pet, at), :heard(pet, at)].any(
+            fact => day.game.owner.memory.has(Observation { turn, fact })
+          )
+
+          told = reasoning(given, pet, given.evidence())
+          expect told.count("was within reach") == if was_there and was_noticed { 1 } else { 0 }
+          if was_there and was_noticed { known.add(pet) }
+          if told.contains("takes no turns") { a_route_of_no_turns.add(pet) }
+        }
+      }
+    }
+  }
+
+  // He said each of those of each pet.
+  expect known.size == 2 and a_route_of_no_turns.size == 2
 }
