@@ -26,6 +26,7 @@
 9. The rugs make no route longer or shorter.
 10. Every square that I could step onto is lit exactly when he can see it, whatever is on it. Walls,
     shut doors and a teetering thing's square keep their colors.
+11. He says that he knows a pet was within reach only if he noticed it there on the turn of the crash.
 
 ## Other rules that a player would notice
 - A turn is a minute, and the day has 360. It ends early at the fifth verdict. A crash just before
@@ -69,7 +70,8 @@
   pet could step onto it. His routes go to and from those squares.
 - A pet is cleared by either journey: from its last sighting to the crash, or from the crash to its
   next sighting. Hearing a meow counts as a sighting. A route counts steps alone, with nothing for
-  opening a door or for the knock.
+  opening a door or for the knock. If he noticed a pet within reach on any turn but the crash's, he
+  says that his shortest route "takes no turns".
 - Whatever fells a thing, he judges each pet's reach separately. For a paw or a tail, he goes by
   what he could see before his own move on that turn. For his slam, it's after his step, with the
   door shut. He gives that as his reason only where climbing and routes don't clear the pet.

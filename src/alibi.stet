@@ -20,7 +20,7 @@ pub fn Leg.is_impossible(self) -> Bool {
 }
 
 // Whether its sighting shows that the pet was within reach as the thing fell.
-pub fn Leg.puts_pet_at_crash(self) -> Bool { @turns_needed == 0 }
+pub fn Leg.puts_pet_at_crash(self) -> Bool { @turns_needed == 0 and @turns_had == 0 }
 
 // A leg is none if he has no sighting on that side of the crash, or needs none.
 pub type Alibi = cannot_climb | journey(before: Leg?, after: Leg?) | out_of_reach(Observation)

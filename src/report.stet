@@ -150,7 +150,7 @@ fn argue(leg: Leg, pet: Pet, verdict: Verdict, evidence: [Observation]) -> Text 
     return "I know that {pronoun(pet)} was within reach of it {number}."
   }
 
-  turns = needed.with_noun("turn", "turns")
+  turns = if needed == 0 { "no turns" } else { needed.with_noun("turn", "turns") }
   had = if leg.turns_had == 0 { "no time at all" } else { "{leg.turns_had}" }
   "My shortest route from {from} to {to} takes {turns}{given}, and {pronoun(pet)} had {had}."
 }

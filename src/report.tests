@@ -174,7 +174,7 @@ test "seeing the thing fall clears nobody if a square beside it is hidden" {
      [3] 12:51  I heard the teacup smash.
      [4] 12:53  I saw the cat in the dining room.
      [5] 12:59  I found the teacup below a low table in the dining room.
-    The cat: My shortest route from the dining room doorway [2] to the teacup takes 3 turns, and she had 5. I know that she was within reach of it [4]. Not cleared.
+    The cat: My shortest route from the dining room doorway [2] to the teacup takes 3 turns, and she had 5. My shortest route from the teacup to the dining room [4] takes no turns, and she had 2. Not cleared.
     The dog: My shortest route from the hall [1] to the teacup takes 11 turns, and he had 46. Not cleared.
     Verdict: It could have been either, so the cat isn't in the clear.
     """
@@ -217,7 +217,7 @@ test "a gap from an earlier day is listed by how he first learned of it, ahead o
      [4]  3:19  I heard the teacup smash.
      [5]  3:36  I saw the cat in the living room.
      [6]  3:44  I found the teacup below a low table in the living room.
-    The cat: My shortest route from the garden [3] to the teacup takes 23 turns, given [1], and she had 25. I know that she was within reach of it [5]. Not cleared.
+    The cat: My shortest route from the garden [3] to the teacup takes 23 turns, given [1], and she had 25. My shortest route from the teacup to the living room [5] takes no turns, and she had 17. Not cleared.
     The dog: My shortest route from the kitchen [2] to the teacup takes 22 turns, and he had 116. Not cleared.
     Verdict: It could have been either, so the cat isn't in the clear.
     """
