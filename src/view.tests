@@ -48,6 +48,11 @@ test "the sidebar shows the time, and what he'll do next" {
   expect not screen.contains("12:00 read")
 }
 
+test "the sidebar counts down to 1 turn left" {
+  expect screen_of("358.").contains("5:58   2 turns left")
+  expect screen_of("359.").contains("5:59   1 turn left")
+}
+
 test "dots mark the floor that he can see" {
   expect screen_after("").contains("##            ## . . . . . .%% . . .##            ##")
 }
