@@ -11,7 +11,8 @@ const heading = Style { bold: true }
 
 pub fn show(game: Game, is_ascii: Bool) {
   turn = game.scene.turn
-  ui.label("{clock(turn)}   {timetable.last_turn - turn} turns left", style: heading)
+  turns_left = timetable.last_turn - turn
+  ui.label("{clock(turn)}   {turns_left.with_noun("turn")} left", style: heading)
   cat_status(game)
   ui.label("")
   ui.label("If it fell next turn", style: heading)
