@@ -1,10 +1,7 @@
 # Notes
 
 ## Open questions
-- Is the bedroom's rug meant to spoil the slam trap there? A thing that falls from (21, 4) has the
-  rug in the cat's reach, and by rules 1 and 2 he can't know that she isn't under it. So watching it
-  fall no longer clears her, even if she never hid, and Friday's trophy trap needs another alibi.
-  The same goes for (14, 4) in the living room. A rug that's beside no thing's table would avoid it.
+None.
 
 ## Rules that must always hold
 1. He knows only what he saw or heard. What I do out of his sight and hearing can't count against
@@ -26,7 +23,8 @@
 9. The rugs make no route longer or shorter.
 10. Every square that I could step onto is lit exactly when he can see it, whatever is on it. Walls,
     shut doors and a teetering thing's square keep their colors.
-11. He says that he knows a pet was within reach only if he noticed it there on the turn of the crash.
+11. He says that he knows a pet was within reach only if he noticed it there on the turn of the
+    crash.
 
 ## Other rules that a player would notice
 - A turn is a minute, and the day has 360. It ends early at the fifth verdict. A crash just before
@@ -64,7 +62,7 @@
   that he doesn't know. A sausage is drawn over any door or gap.
 - He judges a crash after three turns at the wreck, and never reopens a verdict. Crashes come before
   steadying what he has seen teetering, and that before his chores. He takes each kind in the order
-  that he noticed them.
+  that he noticed them. He still goes to check a thing that she has pushed back from the edge.
 - He knows his house's plan and what each pet can climb, but at Friday's noon he knows no gap.
 - A pet's reach is the square that the thing fell from, and each square beside it from which that
   pet could step onto it. His routes go to and from those squares.
@@ -76,8 +74,9 @@
   what he could see before his own move on that turn. For his slam, it's after his step, with the
   door shut. He gives that as his reason only where climbing and routes don't clear the pet.
 - He can't tell an empty rug from one that she's under. So if there's a rug in her reach, watching
-  the thing fall doesn't show him that she was out of reach, wherever she really is. Seeing her
-  elsewhere on that turn still clears her, by the route. For the dog, a rug hides nothing.
+  the thing fall doesn't show him that she was out of reach, wherever she really is. That goes for
+  a fall from (21, 4) or (14, 4), even if she never hid. Seeing her elsewhere on that turn still
+  clears her, by the route. For the dog, a rug hides nothing.
 - When she knocks a thing off, the dog is where that turn's step leaves him.
 - Apart from that, he doesn't go by where a pet wasn't. A route may cross a room that he was
   watching.
@@ -108,11 +107,13 @@
   counts most, and then prints within two squares or having been seen to nudge it. A tie is a doubt,
   and a doubt loses the day. She wins whether he blames the dog or an accident, and the dog's share
   only sets her rank.
-- Muddy paws leave 12 prints, which last 60 turns. Only the cat washes.
+- Muddy paws leave 12 prints, which last 60 turns. Only the cat washes, and she can do it while she
+  stands in mud.
 - There are two sausages, and she carries one at a time. The dog eats for 5 turns, and his tail
   topples what's teetering on low furniture beside him. A slam topples what's teetering within 4
   squares.
 - The sidebar's alibis go by routes alone, as things stand now, and count a shut door only if he's
   sure to see it again before his verdict. One can still be lost, but only if, by the crash, he
   notices her again, opens a door, comes to be in the thing's room or loses sight of a door from
-  there, or the thing is moved; or if, by the verdict, she opens a door or he learns of a gap.
+  there, or the thing is moved; or if, by the verdict, she opens a door or he learns of a gap. So
+  even "alibi, no route" can be lost, by his search at the wreck.

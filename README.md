@@ -8,7 +8,7 @@ day. Then do it again on Saturday and Sunday, when he remembers the gaps that he
 ## Playing
 
     stet build
-    tmp/main                  # needs a terminal of 80 by 24
+    tmp/main                  # needs a terminal of 80 by 24, with 256 colors
     tmp/main --ascii          # the same, without emoji
     tmp/main --day saturday   # or sunday: start there, with every gap known
 
@@ -27,7 +27,7 @@ day. Then do it again on Saturday and Sunday, when he remembers the gaps that he
 
 Time passes only when you act. The lit squares are the ones that he can see, and bare floor is
 dotted too. Walls, shut doors and a teetering thing's square keep their colors, whether or not he
-can see them.
+can see them. With fewer than 256 colors, the map can't be trusted to show what's lit.
 
 He also believes his own eyes. A pet's reach is the square that a thing falls from, and each square
 beside it from which that pet could step onto it. If he can see all of those as it falls, and the
@@ -53,8 +53,8 @@ as `><`. Nothing else carries over, and nothing is saved when you quit.
 
 ## What's proved
 
-The proofs are about what he notices and how he reasons. None of them rules out a panic, or a turn
-that never ends. They all leave out these, which are only tested:
+The proofs are mostly about what he notices and how he reasons. None of them rules out a panic, or a
+turn that never ends. They all leave out these, which are only tested:
 
 - When he sleeps, and which squares he sees outside his own room. So it isn't proved that a wall or
   a shut door hides her.
@@ -92,6 +92,9 @@ Within those limits, these are proved:
   a nudge that he saw. A tie is a doubt.
 - **Evidence.** Every observation that a verdict lists is in his memory. That they're enough to
   reach it again is only tested, as is their order.
+- **Within reach.** A sighting that he reasons from puts a pet at the crash exactly when it's on the
+  turn of the crash, and within that pet's reach. That the report says "was within reach of it" just
+  then is only tested.
 - **One verdict for each crash.** Each broken thing has just one verdict, given or still to come,
   and no other thing has any. When the day ends at six, none is still to come.
 - **The forecast** behind the sidebar's "alibi for 5". She's cleared if the thing falls from where
@@ -101,6 +104,9 @@ Within those limits, these are proved:
   alibi when she has one.
 - **Winning.** A day is won exactly when its verdicts have all five things falling by six, and none
   blames the cat or leaves her in doubt.
+- **Light.** The map picks a lit background for a square exactly when he can see it, apart from
+  walls, shut doors and a teetering thing's square. That it's drawn so, whatever is on the square,
+  is only tested.
 
 ## What's only tested
 
@@ -114,8 +120,13 @@ These are set against plain models:
   chore while a thing that he has seen teetering still is, on 150 days.
 - Where both pets leave prints, and for how long, on random moves.
 - Each sentence of his reasoning in the report, with its direction, turns and citations, on 80 days.
+- That he says a pet was within reach just when it really was and he noticed it, on 120 days of all
+  kinds.
 - What he takes into the next day, against what really first told him of each gap, on 48 days.
 - Undoing, replaying and going on, against playing only what still stands, on 6 random weekends.
+- That r asks first, and that no other key loses more than one move, on random keys from four
+  reports. That leaves out q, and n after a won Sunday, which don't ask.
+- Every square's background on every turn of 12 days, and how gaps and shut doors are drawn on 12.
 
 The forecasts of the half hour before each crash are set against its verdict, on 80 days and on the
 turns around an alibi's end.
