@@ -1,13 +1,11 @@
+import ./fixtures { at, study_gap }
 import ./memory { Clue, Fact, Lesson }
 
 // The ship's shelf is in the study. It's reached from the shelf itself, at (2, 1) or (4, 1). From
 // the sofa, (4, 1) is 7 steps away by the gap, and 25 by the door.
 const shelf = Spot(3, 1)
 const sofa = Spot(11, 1)
-const gap = Spot(7, 1)
 const door = Spot(2, 6)
-
-fn at(turn: Size, fact: Fact) -> Observation { Observation { turn, fact } }
 
 fn is_cleared(memory: [Observation], crash_turn: Size) -> Bool {
   of(memory, :cat, shelf, crash_turn).clears()
@@ -38,7 +36,12 @@ test "a pet that he has never seen has no alibi, unless it couldn't climb there"
 test "a gap spoils the alibi once he knows of it, and he says how he knows" {
   clue = at(
     2,
-    each(Fact.saw(:cat, gap), Fact.heard(:cat, gap), Fact.saw_prints(:cat, gap), Fact.saw_gap(gap)),
+    each(
+      Fact.saw(:cat, study_gap),
+      Fact.heard(:cat, study_gap),
+      Fact.saw_prints(:cat, study_gap),
+      Fact.saw_gap(study_gap),
+    ),
   )
   memory = [clue, at(10, :saw(:cat, sofa))]
   expect is_cleared(memory, 16) and not is_cleared(memory, 17)
@@ -76,7 +79,13 @@ test "a pet that he saw at the crash isn't cleared by where it turns up next" {
 }
 
 test "an earlier day's sighting in a gap tells him of the gap, and not of where she is today" {
-  lesson = Lesson { gap, day: :friday, time: :turn(15), clue: each(Clue.saw(:cat), :heard(:cat)) }
+  lesson = Lesson {
+    gap: study_gap,
+    day: :friday,
+    time: :turn(15),
+    clue: each(Clue.saw(:cat), :heard(:cat)),
+  }
+
   recalled = at(0, :recalled(lesson))
   expect of([recalled], :cat, shelf, 1) == :journey(none, none)
 

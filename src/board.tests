@@ -1,6 +1,7 @@
 // These tests draw the map on every turn of random days, and read it back as a player would.
 import extra/tui { Color }
 import ./days { random_day, random_hiding_day, random_later_day }
+import ./fixtures { dog_basket }
 import ./squares { Square, dark_basket, dark_gap, lit_floor }
 
 fn drawn(game: Game, is_ascii: Bool) -> Map<Spot, Square> {
@@ -19,7 +20,7 @@ fn backgrounds(game: Game, spot: Spot) -> (Color, Color) {
   match spot.tile() {
     :wall => (:numbered(240), :numbered(240))
     :door if not scene.open_doors.has(spot) => (:numbered(179), :numbered(179))
-    :floor if spot == Spot(7, 10) => (dark_basket, lit_floor)
+    :floor if spot == dog_basket => (dark_basket, lit_floor)
     :door | :floor | :mud => (:numbered(233), lit_floor)
     :gap => (dark_gap, lit_floor)
     :low => (:numbered(94), :numbered(136))

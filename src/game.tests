@@ -1,3 +1,4 @@
+import ./fixtures { garden_gap, kitchen_gap, study_gap }
 import ./house { Spot }
 import ./memory { knows_gap }
 import ./plays { game_after }
@@ -143,9 +144,9 @@ test "a thing that falls after six is too late to win the day" {
 }
 
 test "muddy prints give a gap away, unless she washes before she goes through" {
-  (onto_the_garden_mud, gap) = ("h 5j 5l 5j 3l", Spot(17, 12))
-  expect knows_gap(game_after(onto_the_garden_mud + "2h 50.").owner.memory, gap)
-  expect not knows_gap(game_after(onto_the_garden_mud + ". 2h 50.").owner.memory, gap)
+  onto_the_garden_mud = "h 5j 5l 5j 3l"
+  expect knows_gap(game_after(onto_the_garden_mud + "2h 50.").owner.memory, garden_gap)
+  expect not knows_gap(game_after(onto_the_garden_mud + ". 2h 50.").owner.memory, garden_gap)
 }
 
 test "a gap is a short cut that he can't account for, even with the door open" {
@@ -157,16 +158,15 @@ test "a gap is a short cut that he can't account for, even with the door open" {
 }
 
 test "a nudge on the turn when the dog sweeps it off is still only a nudge" {
-  // He's at tea, and watches her push the teacup to the edge just as the dog starts to eat.
-  game = game_after("h 5j 8h 4j 4l 2j 2h 6l 3k 3l 42. d 25. j")
+  game = game_after(plays.teacup_at_tea)
   expect game.events == [:nudged(:teacup), :dog_eats, :fell(:teacup, :tail)]
-  expect conclusions("h 5j 8h 4j 4l 2j 2h 6l 3k 3l 42. d 25. j 4.") == [:blames(:dog)]
+  expect conclusions(plays.teacup_at_tea + "4.") == [:blames(:dog)]
 }
 
 test "on the turn that she knocks a thing off, the dog is where his own step takes him" {
   // He's coming down the hall, and the dog is making for a sausage beside the teetering vase.
   (delay, dog_at, is_cleared) = each((9, Spot(6, 8), true), (10, Spot(7, 8), false))
-  script = "h 5j 8h 4j 4l 2j 2h k 2h 5k 30. j 6l 5. d {delay}. l"
+  script = plays.sausage_to_the_hall + "30. j 6l 5. d {delay}. l"
   expect game_after(script).events == [:fell(:vase, :paw)]
   expect game_after(script).scene.dog.at == dog_at
 
@@ -196,7 +196,7 @@ test "Saturday and Sunday can be won, whichever gaps he knows at noon" {
 
 test "from noon, the forecast counts a gap that he has brought with him" {
   expect Game.new(:saturday).forecast(:ship) == :no_route
-  expect plays.noon_knowing(:saturday, [Spot(7, 1)]).forecast(:ship) == :alibi_for(10)
+  expect plays.noon_knowing(:saturday, [study_gap]).forecast(:ship) == :alibi_for(10)
 }
 
 fn Game.tomorrow(self) -> Game { @next_day() else panic("the weekend goes on") }
@@ -206,7 +206,7 @@ fn Game.known_gaps(self) -> List<Spot> { house.gaps.filter(gap => knows_gap(@own
 test "each noon he knows the gaps that he has found, and nothing else carries over" {
   saturday = game_after(plays.best_day).tomorrow()
   sunday = game_after(plays.best_saturday, saturday).tomorrow()
-  expect saturday.known_gaps() == [Spot(7, 1)] and sunday.known_gaps() == [Spot(7, 1), Spot(9, 13)]
+  expect saturday.known_gaps() == [study_gap] and sunday.known_gaps() == [study_gap, kitchen_gap]
   for (noon, day) in [(saturday, Weekday.saturday), (sunday, Weekday.sunday)] {
     expect noon.scene == Scene.new(day) and noon.owner.verdicts.is_empty()
     expect noon.owner.memory.filter(seen => seen.fact is not :recalled(_))

@@ -1,3 +1,5 @@
+import ./fixtures { study_gap }
+
 test "the plan is a rectangle with a wall all around it" {
   expect plan.size == height and plan.all(row => row.size == width)
   for spot in spots {
@@ -26,7 +28,7 @@ test "the dog gets no higher than a stool, and the owner stays on the floor" {
 
 test "only the cat fits through a gap" {
   walker = each(Walker.all)
-  expect walker.can_step(Spot(8, 1), Spot(7, 1)) == (walker == :cat)
+  expect walker.can_step(Spot(8, 1), study_gap) == (walker == :cat)
 }
 
 // The forecast relies on this.

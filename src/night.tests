@@ -1,10 +1,5 @@
+import ./fixtures { at, garden_gap, kitchen_gap, study_gap }
 import ./memory { Fact }
-
-const study_gap = Spot(7, 1)
-const garden_gap = Spot(17, 12)
-const kitchen_gap = Spot(9, 13)
-
-fn at(turn: Size, fact: Fact) -> Observation { Observation { turn, fact } }
 
 test "he keeps a gap however he learned of it, with the first observation of it" {
   first = each(

@@ -43,12 +43,21 @@ pub fn noon_knowing(day: Weekday, gaps: [Spot]) -> Game {
   Game.new(day, gaps.map(gap => Lesson { gap, day: :friday, time: :turn(79), clue: :saw(:cat) }))
 }
 
+// She picks up a sausage from the kitchen counter at 12:26.
+pub const fetch_sausage = "h 5j 8h 4j 4l 2j 2h"
+
+// She takes it to the west end of the hall.
+pub const sausage_to_the_hall = fetch_sausage + "k 2h 5k"
+
+// He's at tea, and watches her push the teacup to the edge just as the dog starts to eat.
+pub const teacup_at_tea = fetch_sausage + "6l 3k 3l 42. d 25. j"
+
 // She leaves the trophy teetering, and stays beside it. His slam fells it at 2:12, in front of him.
 // The bedroom's rug is within her reach of it.
 pub const trophy_trap = "85. h 5j 9l 3k 4l k 2h"
 
 // The same trap, with a sausage. The dog is passing the trophy when the slam fells it at 4:55.
-pub const baited_trap = "h 5j 8h 4j 4l 2j 2h k 2h 5k 190. 17l . 3k 4l k 2h j 2l d 5h 2j 3l 4j"
+pub const baited_trap = sausage_to_the_hall + "190. 17l . 3k 4l k 2h j 2l d 5h 2j 3l 4j"
 
 // The same trap on Sunday, with the teacup in the study and no rug near. His slam fells it at 2:29.
 pub const teacup_trap = "k 5h 3j 4h"
@@ -57,7 +66,7 @@ pub const teacup_trap = "k 5h 3j 4h"
 pub const shut_in_the_bedroom = teacup_trap + "3l 3k 4l 6j 9l 4k 110."
 
 // The dog wags the trophy off, and leaves muddy prints in the bedroom.
-pub const trophy_job = "h 5j 8h 4j 4l 2j 2h k 2h 5k 17l . 3k l k 3l d 3h 3j 4h . 4j 22."
+pub const trophy_job = sausage_to_the_hall + "17l . 3k l k 3l d 3h 3j 4h . 4j 22."
 
 pub const best_day = trophy_job
   + "4k 5h 5k 7l 2j 4h 2j 2m 3h 2j h j 10."  // The clock is left teetering.

@@ -1,4 +1,5 @@
 import ./days { random_day, random_hiding_day, random_later_day, scripted_day }
+import ./fixtures { dog_basket, garden_gap, kitchen_gap, study_gap }
 import ./game { Game }
 import ./memory { Lesson, Time }
 import ./model { Heading, Journey }
@@ -44,7 +45,7 @@ test "it gives the turns that a route takes, and how he knows of its gap" {
 
 test "one look at a door is cited once, even if it serves for both ends of a journey" {
   // She's shut in the study with him when the dog fells the teacup.
-  text = text_after("h 5j 8h 4j 4l 2j 2h 6l 3k 3l 170. j d 2l 3k 5h 6k 4h 3j 3h 30.")
+  text = text_after(plays.fetch_sausage + "6l 3k 3l 170. j d 2l 3k 5h 6k 4h 3j 3h 30.")
   expect text.contains("[4]  3:56  I saw that the study door was shut.")
   expect text.contains("takes 26 turns, given [2][4], and she had no time at all.")
 }
@@ -208,7 +209,7 @@ test "a sighting within reach on another turn is a route that takes no turns" {
 }
 
 test "a gap from an earlier day is listed by how he first learned of it, ahead of today's" {
-  noon = plays.noon_knowing(:saturday, [Spot(17, 12)])
+  noon = plays.noon_knowing(:saturday, [garden_gap])
   expect verdict_after("150. h 5j 5l 5j 5l 2k m 2j 5h 4k 5h 4k 5l", noon) == """
     The teacup
      [1] Fri 1:19  I saw the cat in the gap between the dining room and the garden.
@@ -232,7 +233,7 @@ test "gaps from earlier days are listed oldest first" {
     ((:friday, :night(2)), (:saturday, :turn(1)), ["Fri night", "Sat 12:01"]),
     ((:friday, :turn(300)), (:saturday, :night(0)), ["Fri 5:00", "Sat night"]),
   )
-  gaps = each([Spot(7, 1), Spot(17, 12)], [Spot(17, 12), Spot(7, 1)])
+  gaps = each([study_gap, garden_gap], [garden_gap, study_gap])
   lessons = [
     Lesson { gap: gaps[1], day: newer.0, time: newer.1, clue: :saw_gap },
     Lesson { gap: gaps[0], day: older.0, time: older.1, clue: :saw_gap },
@@ -254,7 +255,7 @@ test "gaps from earlier days are listed oldest first" {
 }
 
 test "every square that a pet can be on has a name" {
-  expect place(Spot(7, 1)) == "the gap between the study and the living room"
+  expect place(study_gap) == "the gap between the study and the living room"
   expect place(Spot(10, 6)) == "the living room doorway"
   for spot in house.spots.filter(spot => spot.tile() != :wall) {
     expect place(spot).starts_with("the ")
@@ -262,16 +263,16 @@ test "every square that a pet can be on has a name" {
 }
 
 test place {
-  Spot(2, 6)   => "the study doorway"
-  Spot(19, 6)  => "the bedroom doorway"
-  Spot(2, 9)   => "the kitchen doorway"
-  Spot(15, 9)  => "the dining room doorway"
-  Spot(22, 9)  => "the garden doorway"
-  Spot(17, 12) => "the gap between the dining room and the garden"
+  Spot(2, 6)  => "the study doorway"
+  Spot(19, 6) => "the bedroom doorway"
+  Spot(2, 9)  => "the kitchen doorway"
+  Spot(15, 9) => "the dining room doorway"
+  Spot(22, 9) => "the garden doorway"
+  garden_gap  => "the gap between the dining room and the garden"
 }
 
 test describe {
-  :saw(:dog, Spot(7, 10))        => "I saw the dog in the kitchen."
+  :saw(:dog, dog_basket)         => "I saw the dog in the kitchen."
   :heard(:cat, Spot(1, 1))       => "I heard the cat in the study."
   :saw_door(Spot(19, 6), true)   => "I saw that the bedroom door was open."
   :saw_door(Spot(22, 9), false)  => "I saw that the garden door was shut."
@@ -279,7 +280,7 @@ test describe {
   :saw_knock_off(:dog, :vase)    => "I saw the dog knock the vase off."
   :saw_prints(:dog, Spot(9, 7))  => "I found the dog's prints in the hall."
   :saw_prints(:cat, Spot(20, 4)) => "I found the cat's prints in the bedroom."
-  :saw_gap(Spot(9, 13))          => "I searched, and found the gap between the kitchen and the dining room."
+  :saw_gap(kitchen_gap)          => "I searched, and found the gap between the kitchen and the dining room."
   :saw_wreck(:vase, Spot(8, 8))  => "I found the vase below a low table in the hall."
   :heard_crash(:teacup)          => "I heard the teacup smash."
 }

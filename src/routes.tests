@@ -1,3 +1,5 @@
+import ./fixtures { study_gap }
+
 fn turns(ways: Ways, from: Spot, to: Spot) -> Int? { (try ways.shortest([from], [to])).size - 1 }
 
 test "a route lists its squares, with both ends" {
@@ -14,11 +16,11 @@ test "it joins the nearest start to the nearest goal" {
 }
 
 test "a gap is a short cut for the cat alone" {
-  (living_room, study, gap, door) = (Spot(8, 1), Spot(6, 1), Spot(7, 1), Spot(2, 6))
+  (living_room, study, door) = (Spot(8, 1), Spot(6, 1), Spot(2, 6))
   expect turns(Ways { walker: :cat }, living_room, study) == 2
   expect turns(Ways { walker: :dog }, living_room, study) == 26
-  expect turns(Ways { walker: :cat, blocked: [gap] }, living_room, study) == 26
-  expect turns(Ways { walker: :cat, blocked: [gap, door] }, living_room, study) is none
+  expect turns(Ways { walker: :cat, blocked: [study_gap] }, living_room, study) == 26
+  expect turns(Ways { walker: :cat, blocked: [study_gap, door] }, living_room, study) is none
 }
 
 test "the way up a counter is longer than the way down" {

@@ -1,3 +1,4 @@
+import ./fixtures { living_room_rug }
 import ./plays
 import ./scene { Action }
 
@@ -57,10 +58,10 @@ test "he hears a crash from anywhere, but knows who did it only if he's looking"
 }
 
 test "he doesn't see her under a rug even if he's standing on it, but he hears her meow" {
-  (senses, to_the_rug) = (Senses { at: Spot(14, 5) }, plays.actions("3j 3l"))
+  (senses, to_the_rug) = (Senses { at: living_room_rug }, plays.actions("3j 3l"))
   expect perceived(senses, to_the_rug[..5]).has(:saw(:cat, Spot(13, 5)))
   expect not perceived(senses, to_the_rug).any(fact => fact is :saw(:cat, _))
   expect perceived(senses, to_the_rug + [:meow])
       .filter(fact => fact is :saw(:cat, _) | :heard(_, _))
-    == [:heard(:cat, Spot(14, 5))]
+    == [:heard(:cat, living_room_rug)]
 }

@@ -1,10 +1,9 @@
+import ./fixtures { at }
 import ./memory { Fact }
 
 const table_end = Spot(8, 8)
 const beside = Spot(9, 8)
 const far_away = Spot(23, 12)
-
-fn at(turn: Size, fact: Fact) -> Observation { Observation { turn, fact } }
 
 // The vase falls on turn 50, and he examines it on turn 60.
 fn vase_verdict(observations: [Observation]) -> Verdict {

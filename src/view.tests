@@ -2,6 +2,7 @@
 
 import random
 import extra/tui { Event, Frame }
+import ./fixtures { dog_basket, garden_gap, kitchen_gap, study_gap }
 import ./house { Spot }
 import ./plays { best_day, best_saturday, best_sunday, vase_job }
 import ./squares { Square, dark_basket, dark_gap, lit_floor }
@@ -302,7 +303,7 @@ test "both rugs are on the map every day, in a color of their own" {
 }
 
 // She fetches a sausage, and leaves it on the living room's rug at 4:09.
-const sausage_on_the_rug = "h 5j 8h 4j 4l 2j 2h k 2h 5k 8l 2k 4l 200. d"
+const sausage_on_the_rug = plays.sausage_to_the_hall + "8l 2k 4l 200. d"
 
 test "whoever or whatever is on a rug's square is drawn instead" {
   (script, day, drawn): (Text, Weekday, List<Text>) = each(
@@ -388,11 +389,11 @@ fn map_at(time: Str, script: Str, noon: Game = Game.new()) -> Map<Spot, Square> 
 test "a gap that he knows is lit while he can see it, even with her in it" {
   noon = Game.starting_on(:saturday)
   beside = map_at("12:11", "k 5h 5.", noon)
-  expect beside.get(Spot(7, 1)) == Square { glyph: "><", background: lit_floor }
-  expect beside.get(Spot(9, 13)) == Square { glyph: "><", background: dark_gap }
-  expect beside.get(Spot(17, 12)) == Square { glyph: "><", background: dark_gap }
+  expect beside.get(study_gap) == Square { glyph: "><", background: lit_floor }
+  expect beside.get(kitchen_gap) == Square { glyph: "><", background: dark_gap }
+  expect beside.get(garden_gap) == Square { glyph: "><", background: dark_gap }
 
-  expect map_at("12:12", "k 5h 5. l", noon).get(Spot(7, 1))
+  expect map_at("12:12", "k 5h 5. l", noon).get(study_gap)
     == Square { glyph: "@@", background: lit_floor }
   expect screen_of("k 5h 5. l", noon).contains("He can see you.")
 }
@@ -400,7 +401,7 @@ test "a gap that he knows is lit while he can see it, even with her in it" {
 test "the dog's basket is lit while he can see it" {
   (script, time, background) =
     each(("h 5j 8h 3j 5l", "12:22", dark_basket), ("h 5j 8h 3j 5l 175.", "3:17", lit_floor))
-  expect map_at(time, script).get(Spot(7, 10)) == Square { glyph: "@@", background }
+  expect map_at(time, script).get(dog_basket) == Square { glyph: "@@", background }
   expect screen_of(script).contains("He can see you.") == (background == lit_floor)
 }
 
@@ -502,11 +503,11 @@ test "her prints show in a gap only until he knows it" {
     (through_the_mud + "24.", "12:46", ":.", dark_gap),
     (through_the_mud + "25.", "12:47", "><", lit_floor),
   )
-  expect map_at(time, script).get(Spot(17, 12)) == Square { glyph, background }
+  expect map_at(time, script).get(garden_gap) == Square { glyph, background }
   expect screen_of(script).contains("He now knows about the gap") == (glyph == "><")
 }
 
 test "a sausage is drawn over a gap that he knows" {
   map = map_at("12:33", "h 5j 8h 3j 4l 3j 2h 5l d l", Game.starting_on(:saturday))
-  expect map.get(Spot(9, 13))?.glyph == "c>"
+  expect map.get(kitchen_gap)?.glyph == "c>"
 }

@@ -1,6 +1,7 @@
 // He knows only what he saw or heard, and he knows all of that. These tests set his senses and his
 // memory against a plain model, which is written from NOTES.md and calls nothing in senses.stet.
 import ./days { Day, Look, Turn, random_day, random_hiding_day, random_later_day, scripted_day }
+import ./fixtures { bedroom_rug, garden_gap, kitchen_gap, living_room_rug, study_gap }
 import ./game { Game }
 import ./house { Pet, Room, Spot, Thing, Walker }
 import ./memory { Clue, Fact, Observation, Time }
@@ -45,7 +46,7 @@ fn is_in_sight(look: Look, spot: Spot) -> Bool {
   true
 }
 
-const rugs = [Spot(14, 5), Spot(21, 3)]
+const rugs = [living_room_rug, bedroom_rug]
 
 fn is_under_a_rug(look: Look) -> Bool { rugs.has(look.scene.cat.at) }
 
@@ -157,10 +158,10 @@ fn sightings_at_scene(day: Day, given: Verdict) -> List<Observation> {
 }
 
 table gaps_in(room: Room) -> List<Spot> {
-  :study or :living_room => [Spot(7, 1)]
-  :dining_room           => [Spot(17, 12), Spot(9, 13)]
-  :kitchen               => [Spot(9, 13)]
-  :garden                => [Spot(17, 12)]
+  :study or :living_room => [study_gap]
+  :dining_room           => [garden_gap, kitchen_gap]
+  :kitchen               => [kitchen_gap]
+  :garden                => [garden_gap]
   :bedroom or :hall      => []
 }
 
@@ -372,7 +373,7 @@ test "when he can clear neither, he blames the one that more really points to" {
   // dog's prints, or the dog with her beside it.
   scripts: List<Text> = [
     plays.trophy_job + "4k 5h 5k 7l 2j 4h 2j 2m 3h 2j h j 37. 4h",
-    "h 5j 8h 4j 4l 2j 2h k 2h 5k 30. j 6l 5. d 14.",
+    plays.sausage_to_the_hall + "30. j 6l 5. d 14.",
   ]
   var signs = Set<(Sign, Sign)>()
   for seed in 0..150 + scripts.size {
