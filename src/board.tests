@@ -7,7 +7,7 @@ import ./squares { Square, dark_basket, dark_gap, lit_floor }
 fn drawn(game: Game, is_ascii: Bool) -> Map<Spot, Square> {
   var frame = Frame.new((columns, house.height))
   draw(edit frame, game, is_ascii)
-  squares.of(frame)
+  squares.of(frame.runs())
 }
 
 // A square's background while he can't see it, and while he can.

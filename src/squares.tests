@@ -1,5 +1,5 @@
-// Reads the map back from a frame, for the tests of several modules.
-import extra/tui { Color, Frame }
+// Reads the map back from a frame's runs, for the tests of several modules.
+import extra/tui { Color, Run }
 import ./house { Spot }
 
 pub data Square { glyph: Text, background: Color }
@@ -8,13 +8,12 @@ pub const lit_floor = Color.numbered(58)
 pub const dark_gap = Color.numbered(236)
 pub const dark_basket = Color.numbered(52)
 
-// What's drawn on each square of a map that starts on row `top`.
-pub fn of(frame: Frame, top: Size = 0) -> Map<Spot, Square> {
+// What's drawn on each square of a map that starts on the first of these rows.
+pub fn of(rows: [List<Run>]) -> Map<Spot, Square> {
   var squares = Map<Spot, Square>()
-  rows = frame.runs()
   for y in 0..house.height {
     var column = 0
-    for run in rows[top + y] {
+    for run in rows[y] {
       background = run.style.background
       for char in run.text.chars {
         if column >= 2 * house.width { break }
