@@ -1,8 +1,95 @@
-// These tests draw the map on every turn of random days, and read it back as a player would.
+// These tests read the map back as a player would.
 import extra/tui { Color }
 import ./days { random_day, random_hiding_day, random_later_day }
-import ./fixtures { dog_basket }
+import ./fixtures { bedroom_rug, dog_basket, garden_gap, kitchen_gap, living_room_rug, study_gap }
+import ./plays
+import ./screens { screen_after }
 import ./squares { Square, dark_basket, dark_gap, lit_floor }
+import ./weekday { Weekday }
+
+test "the cat starts on the sofa, in emoji or in ASCII" {
+  expect screen_after("").shows("--@@--")
+  expect screen_after("", is_ascii: false).shows("--🐈--")
+}
+
+test "a thing that's knocked off leaves a wreck" {
+  to_the_edge = "h 5j h j 2. 3h"  // She waits for the dog to get out of the way.
+  expect screen_after(to_the_edge).shows("Va vase!")
+  expect screen_after(to_the_edge + "h").shows("**--@@--")
+  expect screen_after(to_the_edge + "h").shows("Va vase    CRASH!")
+}
+
+test "dots mark the floor that he can see" {
+  expect screen_after("").shows("##            ## . . . . . .%% . . .##            ##")
+}
+
+test "a door that's shut over prints still looks shut" {
+  expect screen_after(plays.trophy_job + "15.").shows("hall ######[]###")
+}
+
+test "a gap that he knows is lit while he can see it, even with her in it" {
+  noon = Game.starting_on(:saturday)
+  beside = screen_after("k 5h 5.", noon)
+  expect beside.time() == "12:11"
+  expect beside.square(study_gap) == Square { glyph: "><", background: lit_floor }
+  expect beside.square(kitchen_gap) == Square { glyph: "><", background: dark_gap }
+  expect beside.square(garden_gap) == Square { glyph: "><", background: dark_gap }
+
+  inside = screen_after("k 5h 5. l", noon)
+  expect inside.time() == "12:12" and inside.shows("He can see you.")
+  expect inside.square(study_gap) == Square { glyph: "@@", background: lit_floor }
+}
+
+test "her prints show in a gap only until he knows it" {
+  through_the_mud = "h 5j 5l 5j 3l 3h"
+  (script, time, glyph, background) = each(
+    ("65." + through_the_mud, "1:27", "><", dark_gap),
+    (through_the_mud + "24.", "12:46", ":.", dark_gap),
+    (through_the_mud + "25.", "12:47", "><", lit_floor),
+  )
+  screen = screen_after(script)
+  expect screen.time() == time and screen.square(garden_gap) == Square { glyph, background }
+  expect screen.shows("He now knows about the gap") == (glyph == "><")
+}
+
+test "a sausage is drawn over a gap that he knows" {
+  screen = screen_after("h 5j 8h 3j 4l 3j 2h 5l d l", Game.starting_on(:saturday))
+  expect screen.time() == "12:33" and screen.square(kitchen_gap).glyph == "c>"
+}
+
+test "the dog's basket is lit while he can see it" {
+  (script, time, background) =
+    each(("h 5j 8h 3j 5l", "12:22", dark_basket), ("h 5j 8h 3j 5l 175.", "3:17", lit_floor))
+  screen = screen_after(script)
+  expect screen.time() == time and screen.square(dog_basket) == Square { glyph: "@@", background }
+  expect screen.shows("He can see you.") == (background == lit_floor)
+}
+
+test "both rugs are on the map every day, in a color of their own" {
+  screen = screen_after("", Game.starting_on(each(Weekday.all)), is_ascii: each(true, false))
+  expect screen.square(living_room_rug).glyph == "%%" and screen.square(bedroom_rug).glyph == "%%"
+
+  runs = screen.runs.flat_map(row => row)
+  [in_his_sight, elsewhere] = runs.filter(run => run.text == "%%").reversed() else panic("two rugs")
+  expect runs.filter(run => run.style.color == elsewhere.style.color) == [elsewhere, in_his_sight]
+  expect in_his_sight.style.background == lit_look(:floor).run().style.background
+  expect elsewhere.style.background == look(:floor).run().style.background
+}
+
+test "whoever or whatever is on a rug's square is drawn instead" {
+  (script, day, glyphs): (Text, Weekday, List<Text>) = each(
+    ("3j 3l", :friday, ["@@", "%%"]),
+    ("3j 3l h", :friday, ["%%", "%%"]),
+    (plays.sausage_on_the_rug + "h", :friday, ["c>", "%%"]),
+    (plays.sausage_on_the_rug + "4h 3j h 10. 4h", :friday, ["dd", "%%"]),
+    ("85. h 5j 9l 5k 2l h", :friday, ["%%", ":."]),
+    ("60. 3l j 2j", :saturday, ["**", "%%"]),
+  )
+  screen = screen_after(script, Game.new(day))
+  expect [living_room_rug, bedroom_rug].map(spot => screen.square(spot).glyph) == glyphs
+}
+
+// The rest of this file draws the map on every turn of random days.
 
 fn drawn(game: Game, is_ascii: Bool) -> Map<Spot, Square> {
   var frame = Frame.new((columns, house.height))

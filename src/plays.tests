@@ -49,6 +49,9 @@ pub const fetch_sausage = "h 5j 8h 4j 4l 2j 2h"
 // She takes it to the west end of the hall.
 pub const sausage_to_the_hall = fetch_sausage + "k 2h 5k"
 
+// She leaves it on the living room's rug at 4:09.
+pub const sausage_on_the_rug = sausage_to_the_hall + "8l 2k 4l 200. d"
+
 // He's at tea, and watches her push the teacup to the edge just as the dog starts to eat.
 pub const teacup_at_tea = fetch_sausage + "6l 3k 3l 42. d 25. j"
 

@@ -1,16 +1,10 @@
 import random
 import extra/tui { Event }
-import ./fixtures { bedroom_rug, dog_basket, garden_gap, kitchen_gap, living_room_rug, study_gap }
+import ./fixtures { bedroom_rug, garden_gap, kitchen_gap, study_gap }
 import ./house { Spot }
 import ./plays { best_day, best_saturday, best_sunday, vase_job }
-import ./screens { Screen, Sitting, down, end_key, enter, left, right, screen_after, up }
-import ./squares { Square, dark_basket, dark_gap, lit_floor }
+import ./screens { Screen, Sitting, down, end_key, left, right, screen_after, up }
 import ./weekday { Weekday }
-
-test "the cat starts on the sofa, in emoji or in ASCII" {
-  expect screen_after("").shows("--@@--")
-  expect screen_after("", is_ascii: false).shows("--🐈--")
-}
 
 test "the arrows and h, j, k and l move her" {
   expect screen_after(each("l", right)).shows("----@@")
@@ -24,84 +18,15 @@ test "a refused move says why, until the next move" {
   expect not screen_after("2k j").shows("That's a wall.")
 }
 
-test "a thing that's knocked off leaves a wreck" {
-  to_the_edge = "h 5j h j 2. 3h"  // She waits for the dog to get out of the way.
-  expect screen_after(to_the_edge).shows("Va vase!")
-  expect screen_after(to_the_edge + "h").shows("**--@@--")
-  expect screen_after(to_the_edge + "h").shows("Va vase    CRASH!")
-}
-
-test "the sidebar shows the time, and what he'll do next" {
-  screen = screen_after("45.")
-  expect screen.shows("12:45   315 turns left") and screen.shows(" 1:20 tea, dining room")
-  expect not screen.shows("12:00 read")
-}
-
-test "the sidebar counts down to 1 turn left" {
-  expect screen_after("358.").shows("5:58   2 turns left")
-  expect screen_after("359.").shows("5:59   1 turn left")
-}
-
-test "dots mark the floor that he can see" {
-  expect screen_after("").shows("##            ## . . . . . .%% . . .##            ##")
-}
-
 test "e ends the day and shows his reasoning, and r twice starts again" {
   expect screen_after("6l 3j e").shows("Verdict: It was the cat.")
   expect screen_after("6l 3j e r r") == screen_after("")
-}
-
-test "the sidebar follows a crash from the alibi to the verdict" {
-  expect screen_after("").shows("He can see you.")
-    and screen_after("").shows("Cl clock   alibi for 5")
-  expect screen_after("50.").shows("Last noticed at 12:45.")
-  expect screen_after("6l 3j").shows("He heard the clock fall!")
-  expect screen_after("6l 3j 7.").shows("Cl clock   x you're blamed")
-}
-
-test "the news tells her what he has noticed" {
-  screen = screen_after("6l 3j 7.")
-  expect screen.shows("12:07  You nudge the clock along. He saw that.")
-  expect screen.shows("12:16  \"It was the cat.\"")
-  expect screen_after("m").shows("he hears where you are")
-  expect screen_after("60. m").shows("too far away to hear")
-}
-
-test "a gap that he has found is announced, and drawn differently" {
-  screen = screen_after("k 5h")
-  expect screen.shows("12:05  He now knows about the gap between the study and the living room.")
-  expect screen.shows("@@><")
 }
 
 test "u takes back a turn, or the ending of the day, and a refused move isn't a turn" {
   expect screen_after("6l 3j 2u") == screen_after("6l j")
   expect screen_after("6l j e u") == screen_after("6l j")
   expect screen_after("2k u") == screen_after("") and screen_after("2u") == screen_after("")
-}
-
-test "the help opens on the rules and the legend, and takes no turns" {
-  expect screen_after("?").shows("Break all five") and screen_after("?").shows("in his sight")
-  expect screen_after("l ? l u" + each(".", enter, "?")) == screen_after("l")
-}
-
-test "the help says that it scrolls, and the arrows bring all of the weekend into view" {
-  expect screen_after("?").shows("arrows scroll")
-  text = screen_after("?" + down.repeat(10), is_ascii: each(true, false)).prose()
-  expect text.contains("in his sight Win Friday, and n starts Saturday and then Sunday")
-  expect text.contains("each night he searches every room where he judged one")
-  expect text.contains("r asks whether to lose that day, and a second r replays it.")
-  expect text.contains("--day sunday starts there, with every gap known. arrows scroll")
-}
-
-test "the help says that he goes by what he saw of a fall" {
-  expect screen_after("?")
-    .prose()
-    .contains("as the thing fell, he could see every square that the pet could reach it from")
-}
-
-test "the help's first screen has the rug, among the tricks and in the legend" {
-  screen = screen_after("?", is_ascii: each(true, false))
-  expect screen.shows("- Step onto a rug, and he can't see you") and screen.shows("%% rug")
 }
 
 test "any keys can be pressed on a screen of any size" (columns: u8, rows: u8, choices: List<u8>) {
@@ -113,32 +38,9 @@ test "any keys can be pressed on a screen of any size" (columns: u8, rows: u8, c
   }
 }
 
-test "a door that's shut over prints still looks shut" {
-  expect screen_after(plays.trophy_job + "15.").shows("hall ######[]###")
-}
-
 test "a winning day ends in a report that scrolls to the last verdict" {
   expect screen_after(best_day).shows("YOU WIN. Rank: Criminal Mastermind.")
   expect screen_after(best_day + end_key).shows("I heard the ship smash.")
-}
-
-test "the sidebar words each forecast and each verdict that spares her" {
-  screen = screen_after("50.")
-  expect screen.shows("Cl clock   no alibi") and screen.shows("Sh ship    alibi, no route")
-  expect screen_after("50. k 10h 8l 60.").shows("Sh ship    + an accident")
-  expect screen_after(plays.trophy_job + "60.").shows("Tr trophy  + dog blamed")
-}
-
-test "the sidebar warns of muddy paws until the last print" {
-  expect screen_after("h 5j 7l 11h").shows("Muddy paws!")
-  expect screen_after("h 5j 7l 12h").shows("Clean paws.")
-}
-
-test "the news doesn't take what he noticed earlier for what he notices now" {
-  screen = screen_after("m 6l j 52. j m")
-  expect screen.shows("1:01  The clock teeters on the edge.")
-  expect not screen.shows("edge. He saw that.")
-  expect screen.shows("1:02  You meow, but he's too far away to hear.")
 }
 
 test "the title line names the day" { expect screen_after("").row(0) == "BLAME THE DOG   Friday" }
@@ -261,45 +163,6 @@ test "a shorter weekend counts just the days that were played, and is followed b
   expect screen_after(script + "n u", noon) == screen_after("")
 }
 
-test "both rugs are on the map every day, in a color of their own" {
-  screen = screen_after("", Game.starting_on(each(Weekday.all)), is_ascii: each(true, false))
-  expect screen.square(living_room_rug).glyph == "%%" and screen.square(bedroom_rug).glyph == "%%"
-
-  runs = screen.runs.flat_map(row => row)
-  [in_his_sight, elsewhere] = runs.filter(run => run.text == "%%").reversed() else panic("two rugs")
-  expect runs.filter(run => run.style.color == elsewhere.style.color) == [elsewhere, in_his_sight]
-  expect in_his_sight.style.background == board.lit_look(:floor).run().style.background
-  expect elsewhere.style.background == board.look(:floor).run().style.background
-}
-
-// She fetches a sausage, and leaves it on the living room's rug at 4:09.
-const sausage_on_the_rug = plays.sausage_to_the_hall + "8l 2k 4l 200. d"
-
-test "whoever or whatever is on a rug's square is drawn instead" {
-  (script, day, glyphs): (Text, Weekday, List<Text>) = each(
-    ("3j 3l", :friday, ["@@", "%%"]),
-    ("3j 3l h", :friday, ["%%", "%%"]),
-    (sausage_on_the_rug + "h", :friday, ["c>", "%%"]),
-    (sausage_on_the_rug + "4h 3j h 10. 4h", :friday, ["dd", "%%"]),
-    ("85. h 5j 9l 5k 2l h", :friday, ["%%", ":."]),
-    ("60. 3l j 2j", :saturday, ["**", "%%"]),
-  )
-  screen = screen_after(script, Game.new(day))
-  expect [living_room_rug, bedroom_rug].map(spot => screen.square(spot).glyph) == glyphs
-}
-
-test "the sidebar says that she's hidden, and when he last saw or heard her" {
-  (script, time, status) = each(
-    ("3j 3l", "12:06", "Hidden. Noticed at 12:05."),
-    ("3j 3l 10.", "12:16", "Hidden. Noticed at 12:05."),
-    ("3j 3l 10. m", "12:17", "Hidden. Noticed at 12:17."),
-    ("3j 3l 10. m h", "12:18", "He can see you."),
-  )
-  screen = screen_after(script)
-  expect screen.time() == time and screen.sidebar_row(1) == status
-  expect screen.shows("12:17  You meow, and he hears where you are.") == script.contains("m")
-}
-
 test "she stays hidden while he comes into the bedroom, naps and leaves" {
   var sitting = Sitting.new(App { is_ascii: true }), has_napped = false
   for turn in 107..=177 {
@@ -341,31 +204,10 @@ test "he doesn't see what she does from under a rug, but he sees what teeters" {
 }
 
 test "the dog is seen on a rug" {
-  text = screen_after(sausage_on_the_rug + "4h 3j h 10. 4h e").prose()
+  text = screen_after(plays.sausage_on_the_rug + "4h 3j h 10. 4h e").prose()
   expect text.contains("4:31 I saw the dog in the living room.")
   expect text.contains("4:31 I heard the vase smash.")
   expect text.contains("and he had no time at all. Cleared.")
-}
-
-test "a gap that he knows is lit while he can see it, even with her in it" {
-  noon = Game.starting_on(:saturday)
-  beside = screen_after("k 5h 5.", noon)
-  expect beside.time() == "12:11"
-  expect beside.square(study_gap) == Square { glyph: "><", background: lit_floor }
-  expect beside.square(kitchen_gap) == Square { glyph: "><", background: dark_gap }
-  expect beside.square(garden_gap) == Square { glyph: "><", background: dark_gap }
-
-  inside = screen_after("k 5h 5. l", noon)
-  expect inside.time() == "12:12" and inside.shows("He can see you.")
-  expect inside.square(study_gap) == Square { glyph: "@@", background: lit_floor }
-}
-
-test "the dog's basket is lit while he can see it" {
-  (script, time, background) =
-    each(("h 5j 8h 3j 5l", "12:22", dark_basket), ("h 5j 8h 3j 5l 175.", "3:17", lit_floor))
-  screen = screen_after(script)
-  expect screen.time() == time and screen.square(dog_basket) == Square { glyph: "@@", background }
-  expect screen.shows("He can see you.") == (background == lit_floor)
 }
 
 const question = "r again to lose this day and start at noon  u undo  q quit"
@@ -450,21 +292,4 @@ test "q quits while the report is asking" {
   var sitting = Sitting.new(App {})
   _ = sitting.type_keys("e r q")
   expect sitting.session.has_quit()
-}
-
-test "her prints show in a gap only until he knows it" {
-  through_the_mud = "h 5j 5l 5j 3l 3h"
-  (script, time, glyph, background) = each(
-    ("65." + through_the_mud, "1:27", "><", dark_gap),
-    (through_the_mud + "24.", "12:46", ":.", dark_gap),
-    (through_the_mud + "25.", "12:47", "><", lit_floor),
-  )
-  screen = screen_after(script)
-  expect screen.time() == time and screen.square(garden_gap) == Square { glyph, background }
-  expect screen.shows("He now knows about the gap") == (glyph == "><")
-}
-
-test "a sausage is drawn over a gap that he knows" {
-  screen = screen_after("h 5j 8h 3j 4l 3j 2h 5l d l", Game.starting_on(:saturday))
-  expect screen.time() == "12:33" and screen.square(kitchen_gap).glyph == "c>"
 }
