@@ -97,5 +97,9 @@ pub const best_saturday = "12. h 5j 5l 6j 13h 9k l k h 7j 5l j 4l 2k 15. 3l d k 
 pub const best_sunday = "27. h 5j 8h 3j 4l 3j 4h 6k 8l 4k 2l k 2. d 2h 4j 8h 3k h 2k l j 19. l 2j h"
   + "6j 5l 2j 4. 5h 12k 4l k 11l 3j 7h 4j 73. j 4h k h d 13l 3k 5l k 3h j 49."
 
+// These two press n at each report, so they're for a screen and not for `game_after`.
+pub const to_saturday = best_day + "n"
+pub const to_sunday = to_saturday + best_saturday + "n"
+
 // On Saturday, she goes in by the kitchen's gap for the vase. He sees her leave by the garden's.
 pub const vase_job = "52. h 6j 8h 4j 5l j 6. 6l 3k 4l"
