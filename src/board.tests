@@ -7,6 +7,24 @@ import ./screens { screen_after }
 import ./squares { Square, dark_basket, dark_gap, lit_floor }
 import ./weekday { Weekday }
 
+// A square's background while he can't see it, and while he can.
+fn backgrounds(game: Game, spot: Spot) -> (Color, Color) {
+  scene = game.scene
+  if scene.thing_at(spot) is some(thing) and scene.placement(thing).condition is :teetering(_) {
+    return (:numbered(160), :numbered(160))
+  }
+
+  match spot.tile() {
+    :wall => (:numbered(240), :numbered(240))
+    :door if not scene.open_doors.has(spot) => (:numbered(179), :numbered(179))
+    :floor if spot == dog_basket => (dark_basket, lit_floor)
+    :door | :floor | :mud => (:numbered(233), lit_floor)
+    :gap => (dark_gap, lit_floor)
+    :low => (:numbered(94), :numbered(136))
+    :high => (:numbered(24), :numbered(32))
+  }
+}
+
 test "the cat starts on the sofa, in emoji or in ASCII" {
   expect screen_after("").shows("--@@--")
   expect screen_after("", is_ascii: false).shows("--🐈--")
@@ -21,6 +39,17 @@ test "a thing that's knocked off leaves a wreck" {
 
 test "dots mark the floor that he can see" {
   expect screen_after("").shows("##            ## . . . . . .%% . . .##            ##")
+}
+
+test "no square is lit while he naps" {
+  screen = screen_after("140.")
+  expect screen.time() == "2:20" and screen.square(Spot(22, 3)).glyph == "Zz"
+
+  game = plays.game_after("140.")
+  for spot in house.spots {
+    (dark, _) = backgrounds(game, spot)
+    expect (spot, screen.square(spot).background) == (spot, dark)
+  }
 }
 
 test "a door that's shut over prints still looks shut" {
@@ -95,24 +124,6 @@ fn drawn(game: Game, is_ascii: Bool) -> Map<Spot, Square> {
   var frame = Frame.new((columns, house.height))
   draw(edit frame, game, is_ascii)
   squares.of(frame.runs())
-}
-
-// A square's background while he can't see it, and while he can.
-fn backgrounds(game: Game, spot: Spot) -> (Color, Color) {
-  scene = game.scene
-  if scene.thing_at(spot) is some(thing) and scene.placement(thing).condition is :teetering(_) {
-    return (:numbered(160), :numbered(160))
-  }
-
-  match spot.tile() {
-    :wall => (:numbered(240), :numbered(240))
-    :door if not scene.open_doors.has(spot) => (:numbered(179), :numbered(179))
-    :floor if spot == dog_basket => (dark_basket, lit_floor)
-    :door | :floor | :mud => (:numbered(233), lit_floor)
-    :gap => (dark_gap, lit_floor)
-    :low => (:numbered(94), :numbered(136))
-    :high => (:numbered(24), :numbered(32))
-  }
 }
 
 test "all but walls, shut doors and what's teetering are lit exactly when he can see them" {

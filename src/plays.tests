@@ -55,6 +55,10 @@ pub const sausage_on_the_rug = sausage_to_the_hall + "8l 2k 4l 200. d"
 // He's at tea, and watches her push the teacup to the edge just as the dog starts to eat.
 pub const teacup_at_tea = fetch_sausage + "6l 3k 3l 42. d 25. j"
 
+// She leaves the clock teetering, and waits in the living room until 2:11. His slam of the bedroom
+// door fells it at 2:13.
+pub const clock_trap = "50. 6l 2j 2k 3h 68."
+
 // She leaves the trophy teetering, and stays beside it. His slam fells it at 2:12, in front of him.
 // The bedroom's rug is within her reach of it.
 pub const trophy_trap = "85. h 5j 9l 3k 4l k 2h"

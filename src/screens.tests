@@ -37,6 +37,12 @@ pub fn Screen.sidebar_row(self, index: Size) -> Text { @row(1 + index)[2 * house
 
 pub fn Screen.time(self) -> Text { @sidebar_row(0).cut(' ').0 }
 
+// The lines of news under the map. This needs a screen with no refusal on it.
+pub fn Screen.news(self) -> List<Text> {
+  rows = @text.lines()[1 + house.height..23]
+  rows.filter(row => not row.is_blank()).map(row => "{row.trim()}")
+}
+
 // The screen's words, however they're wrapped and framed.
 pub fn Screen.prose(self) -> Text {
   @text.replace("│", " ").replace("┃", " ").words().list().join(" ")

@@ -1,5 +1,5 @@
 import ./plays
-import ./screens { left, screen_after }
+import ./screens { screen_after }
 
 test "the sidebar shows the time, and what he'll do next" {
   screen = screen_after("45.")
@@ -42,4 +42,15 @@ test "the sidebar says that she's hidden, and when he last saw or heard her" {
   screen = screen_after(script)
   expect screen.time() == time and screen.sidebar_row(1) == status
   expect screen.shows("12:17  You meow, and he hears where you are.") == script.contains("m")
+}
+
+test "he still goes to steady a thing that she has pushed back, and finds nothing to do" {
+  pushed_back = "78. h 5j 2h j 2h k 2h j l"
+  screen = screen_after(pushed_back)
+  expect screen.time() == "1:34" and screen.shows("He'll steady the vase.")
+  expect not screen.shows("vase!")
+  expect screen_after(pushed_back + "7.").shows("He'll steady the vase.")
+
+  arrived = screen_after(pushed_back + "8.")
+  expect arrived.shows("His afternoon") and not arrived.shows("He tuts")
 }

@@ -19,6 +19,21 @@ test "a refused move says why, until the next move" {
   expect not screen_after("2k j").shows("That's a wall.")
 }
 
+test "each refusal has its own words, and takes no turn" {
+  (script, key, time, words) = each(
+    ("", "d", "12:00", "You have nothing to drop. Try the kitchen counter."),
+    ("j 5l", "l", "12:06", "Too high. Climb something low first."),
+    ("h 5j 3h", "j", "12:09", "It won't go that way. Try from another side."),
+  )
+  (before, after) = (screen_after(script), screen_after(script + key))
+  expect before.time() == time and not before.shows(words)
+  expect after.time() == time and after.shows(words)
+}
+
+test "a refusal outlasts the help, and an undo with nothing to take back" {
+  expect screen_after("d" + each("? ?", "u")) == screen_after("d")
+}
+
 test "u takes back a turn, or the ending of the day, and a refused move isn't a turn" {
   expect screen_after("6l 3j 2u") == screen_after("6l j")
   expect screen_after("6l j e u") == screen_after("6l j")

@@ -3,7 +3,7 @@ import ./fixtures { garden_gap, kitchen_gap, study_gap }
 import ./game { Game }
 import ./house { Spot }
 import ./plays { best_day, best_saturday, best_sunday, to_saturday, to_sunday, vase_job }
-import ./screens { Screen, end_key, left, screen_after }
+import ./screens { Screen, end_key, screen_after }
 import ./weekday { Weekday }
 
 // The gaps that the map marks as known.

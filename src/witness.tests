@@ -498,18 +498,14 @@ fn is_searched(script: Str) -> Bool {
   day.game.owner.memory.any(seen => seen.fact is :saw_gap(_))
 }
 
-// She leaves the clock teetering, and waits in the living room until 2:11. His slam of the bedroom
-// door fells it at 2:13.
-const clock_trap = "50. 6l 2j 2k 3h 68."
-
 test "a meow from the room brings a search if it's on the turn of the crash or later" {
-  expect not is_searched(clock_trap + "m 8h")
-  expect is_searched(clock_trap + ". m 8h")
-  expect is_searched(clock_trap + "2. m 8h")
+  expect not is_searched(plays.clock_trap + "m 8h")
+  expect is_searched(plays.clock_trap + ". m 8h")
+  expect is_searched(plays.clock_trap + "2. m 8h")
 }
 
 test "noticing her next door, or in the doorway, doesn't bring a search" {
-  expect not is_searched(clock_trap + "8h 30m")
-  expect not is_searched(clock_trap + "4h 5j")
-  expect is_searched(clock_trap + "4h 4j")
+  expect not is_searched(plays.clock_trap + "8h 30m")
+  expect not is_searched(plays.clock_trap + "4h 5j")
+  expect is_searched(plays.clock_trap + "4h 4j")
 }
