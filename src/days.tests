@@ -1,7 +1,7 @@
 // Plays whole days and records what really happened, for the tests of several modules.
 import random
 import ./game { Game }
-import ./house { Direction, Spot, Thing }
+import ./house { Direction, Room, Spot, Thing }
 import ./memory { Observation }
 import ./owner { Owner }
 import ./plays
@@ -12,10 +12,10 @@ import ./verdict { Verdict }
 import ./weekday { Weekday }
 
 // One of the owner's chances to notice something, with what has happened since the last.
-pub data Look { senses: Senses, scene: Scene, events: List<Event> }
+pub data Glance { senses: Senses, scene: Scene, events: List<Event> }
 
 // He looks once when the pets have moved, and again when he has.
-pub data Turn { first: Look, last: Look }
+pub data Turn { first: Glance, last: Glance }
 
 pub fn Turn.events(self) -> List<Event> { @first.events + @last.events }
 
@@ -24,7 +24,7 @@ pub fn Turn.events(self) -> List<Event> { @first.events + @last.events }
 pub data Day { game: Game, turns: List<Turn>, shown: List<Game> = [] }
 
 fn Day.new(take game: Game) -> Day {
-  noon = Look { senses: game.owner.senses(), scene: game.scene, events: [] }
+  noon = Glance { senses: game.owner.senses(), scene: game.scene, events: [] }
   Day { game, turns: [Turn { first: noon, last: noon }] }
 }
 
@@ -50,9 +50,9 @@ fn watch_turn(edit scene: Scene, edit owner: Owner, action: Action) -> Turn {
 
   var middle = copy scene
   earlier = middle.take_events()
-  first = Look { senses: owner.senses(), scene: middle, events: earlier }
+  first = Glance { senses: owner.senses(), scene: middle, events: earlier }
   events = owner.take_turn(edit scene)
-  Turn { first, last: Look { senses: owner.senses(), scene, events: events[earlier.size..] } }
+  Turn { first, last: Glance { senses: owner.senses(), scene, events: events[earlier.size..] } }
 }
 
 // Plays these keys, and then waits for any verdict that's due.
@@ -158,4 +158,8 @@ pub fn random_hiding_day(seed: u64) -> Day {
 // What he remembered when he gave this verdict.
 pub fn Day.memory_at(self, given: Verdict) -> List<Observation> {
   @game.owner.memory.filter(seen => seen.turn <= given.wreck.turn)
+}
+
+pub fn Day.room_of(self, thing: Thing) -> Room {
+  @game.scene.placement(thing).at.room() else panic("furniture is in a room")
 }

@@ -7,16 +7,12 @@ import ./memory { knows_gap }
 import ./plays
 import ./verdict { Verdict }
 
-fn room_of(day: Day, given: Verdict) -> Room {
-  day.game.scene.placement(given.thing).at.room() else panic("furniture is in a room")
-}
-
 // Someone opened a door between this turn and the crash, or she did before the verdict.
 fn was_door_opened(day: Day, given: Verdict, since: Size) -> Bool {
   for turn in since + 1..=given.wreck.turn {
-    (before, looks) = (day.turns[turn - 1].last, day.turns[turn])
-    by_her = not before.scene.open_doors.has_all(looks.first.scene.open_doors)
-    by_him = not looks.first.scene.open_doors.has_all(looks.last.scene.open_doors)
+    (before, glances) = (day.turns[turn - 1].last, day.turns[turn])
+    by_her = not before.scene.open_doors.has_all(glances.first.scene.open_doors)
+    by_him = not glances.first.scene.open_doors.has_all(glances.last.scene.open_doors)
     if by_her or (by_him and turn < given.crash.turn) { return true }
   }
 
@@ -26,7 +22,7 @@ fn was_door_opened(day: Day, given: Verdict, since: Size) -> Bool {
 // Whether anything that NOTES.md says can spoil a forecast came after the one on this turn.
 fn is_overtaken(day: Day, given: Verdict, turn: Size) -> Bool {
   (then, eve) = (day.shown[turn], day.shown[given.crash.turn - 1])
-  (memory, room) = (day.memory_at(given), room_of(day, given))
+  (memory, room) = (day.memory_at(given), day.room_of(given.thing))
   memory.any(seen => turn < seen.turn <= given.crash.turn and seen.whereabouts(:cat) is not none)
     or house.gaps.any(gap => knows_gap(memory, gap) and not knows_gap(then.owner.memory, gap))
     or then.scene.placement(given.thing).at != day.game.scene.placement(given.thing).at
@@ -40,7 +36,7 @@ fn is_settled_in(room: Room, day: Day, turn: Size) -> Bool {
 
 // He was in the thing's room, and yet got to see a door elsewhere. No forecast counts on that.
 fn had_a_lucky_look(day: Day, given: Verdict, turn: Size) -> Bool {
-  room = room_of(day, given)
+  room = day.room_of(given.thing)
   room.touches(day.shown[turn].owner.at) and day.memory_at(given).any(seen => {
     seen.turn >= given.crash.turn and seen.fact is :saw_door(door, false) and not room.touches(door)
   })

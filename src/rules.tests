@@ -8,7 +8,8 @@ import ./plays
 import ./report
 import ./verdict { Conclusion, Verdict }
 
-fn check_memory(day: Day) {
+// All that he remembers really happened.
+fn check_memory_is_true(day: Day) {
   for seen in day.game.owner.memory {
     truth = day.turns[seen.turn]
     match seen.fact {
@@ -65,7 +66,7 @@ fn check_verdict(day: Day, given: Verdict) {
 }
 
 fn check(day: Day) {
-  check_memory(day)
+  check_memory_is_true(day)
   verdicts = day.game.owner.verdicts
   for given in verdicts { check_verdict(day, given) }
   for thing in Thing.all {

@@ -1,6 +1,6 @@
 // He knows only what he saw or heard, and he knows all of that. These tests set his senses and his
 // memory against a plain model, which is written from NOTES.md and calls nothing in senses.stet.
-import ./days { Day, Look, Turn, random_day, random_hiding_day, random_later_day, scripted_day }
+import ./days { Day, Glance, Turn, random_day, random_hiding_day, random_later_day, scripted_day }
 import ./fixtures { bedroom_rug, garden_gap, kitchen_gap, living_room_rug, study_gap }
 import ./game { Game }
 import ./house { Pet, Room, Spot, Thing, Walker }
@@ -26,9 +26,9 @@ fn part_way(from: Int, to: Int, step: Int, steps: Int) -> Int {
   (exact + 0.5).floor().to_int() else panic("it's on the plan")
 }
 
-fn is_in_sight(look: Look, spot: Spot) -> Bool {
-  eye = look.senses.at
-  if look.senses.is_asleep { return false }
+fn is_in_sight(glance: Glance, spot: Spot) -> Bool {
+  eye = glance.senses.at
+  if glance.senses.is_asleep { return false }
   if is_in_his_room(eye, spot) { return true }
 
   steps = max((spot.x - eye.x).abs(), (spot.y - eye.y).abs())
@@ -36,7 +36,7 @@ fn is_in_sight(look: Look, spot: Spot) -> Bool {
     between = Spot(part_way(eye.x, spot.x, step, steps), part_way(eye.y, spot.y, step, steps))
     is_clear = match between.tile() {
       :floor | :mud | :low | :high => true
-      :door => look.scene.open_doors.has(between)
+      :door => glance.scene.open_doors.has(between)
       :wall | :gap => false
     }
 
@@ -48,7 +48,7 @@ fn is_in_sight(look: Look, spot: Spot) -> Bool {
 
 const rugs = [living_room_rug, bedroom_rug]
 
-fn is_under_a_rug(look: Look) -> Bool { rugs.has(look.scene.cat.at) }
+fn is_under_a_rug(glance: Glance) -> Bool { rugs.has(glance.scene.cat.at) }
 
 // For all that he can see, the cat might be under a rug on one of these squares.
 fn has_cover(pet: Pet, squares: [Spot]) -> Bool {
@@ -58,17 +58,17 @@ fn has_cover(pet: Pet, squares: [Spot]) -> Bool {
 // What he can see of a pet's reach.
 type Reach = hidden | partly_hidden | has_cover | occupied | empty
 
-fn view_of_reach(look: Look, pet: Pet, thing: Thing) -> Reach {
-  squares = model.reach_of(pet, look.scene.placement(thing).at)
-  in_sight = squares.count(spot => is_in_sight(look, spot))
+fn view_of_reach(glance: Glance, pet: Pet, thing: Thing) -> Reach {
+  squares = model.reach_of(pet, glance.scene.placement(thing).at)
+  in_sight = squares.count(spot => is_in_sight(glance, spot))
   if in_sight == 0 { return :hidden }
   if in_sight < squares.size { return :partly_hidden }
   if has_cover(pet, squares) { return :has_cover }
-  if squares.has(look.scene.spot_of(pet)) { :occupied } else { :empty }
+  if squares.has(glance.scene.spot_of(pet)) { :occupied } else { :empty }
 }
 
-fn noticed(look: Look) -> Set<Fact> {
-  Look { senses, scene, events } = look
+fn noticed(glance: Glance) -> Set<Fact> {
+  Glance { senses, scene, events } = glance
 
   // Each thing that's so, with the squares that he has to see to know it.
   var truths: List<(Fact, List<Spot>)> = [
@@ -113,26 +113,26 @@ fn noticed(look: Look) -> Set<Fact> {
     truths.push((:heard(:cat, cat), []))
   }
 
-  if is_under_a_rug(look) {
+  if is_under_a_rug(glance) {
     truths.retain(
       ((fact, _)) => fact is not (:saw(:cat, _) | :saw_nudge(:cat, _) | :saw_knock_off(:cat, _))
     )
   }
 
-  known = truths.filter(((_, squares)) => squares.all(spot => is_in_sight(look, spot)))
+  known = truths.filter(((_, squares)) => squares.all(spot => is_in_sight(glance, spot)))
   Set.of(known.map(((fact, _)) => fact))
 }
 
-fn found_at_wreck(look: Look, thing: Thing) -> List<Fact> {
-  perch = look.scene.placement(thing).at
-  expect look.scene.placement(thing).condition is :broken(_) and is_in_sight(look, perch)
+fn found_at_wreck(glance: Glance, thing: Thing) -> List<Fact> {
+  perch = glance.scene.placement(thing).at
+  expect glance.scene.placement(thing).condition is :broken(_) and is_in_sight(glance, perch)
 
   var facts: List<Fact> = [:saw_wreck(thing, perch)]
   for spot in house.spots {
     if (spot.x - perch.x).abs() + (spot.y - perch.y).abs() <= 2 and spot.room() == perch.room() {
-      expect is_in_sight(look, spot)
+      expect is_in_sight(glance, spot)
       for pet in Pet.all {
-        if look.scene.prints.has((pet, spot)) { facts.push(:saw_prints(pet, spot)) }
+        if glance.scene.prints.has((pet, spot)) { facts.push(:saw_prints(pet, spot)) }
       }
     }
   }
@@ -165,10 +165,6 @@ table gaps_in(room: Room) -> List<Spot> {
   :bedroom or :hall      => []
 }
 
-fn room_of(day: Day, thing: Thing) -> Room {
-  day.game.scene.placement(thing).at.room() else panic("furniture is in a room")
-}
-
 // What he knew at noon from earlier days. src/game.tests checks that.
 fn recalled(day: Day) -> List<Fact> {
   day.shown[0].owner.memory.map(seen => seen.fact).filter(fact => fact is :recalled(_))
@@ -176,8 +172,8 @@ fn recalled(day: Day) -> List<Fact> {
 
 // All that he should have learned on this turn.
 fn learned(day: Day, turn: Size) -> Set<Fact> {
-  looks = day.turns[turn]
-  var facts = noticed(looks.first).union(noticed(looks.last))
+  glances = day.turns[turn]
+  var facts = noticed(glances.first).union(noticed(glances.last))
   if turn == 0 {
     facts.extend(house.doors.map(door => Fact.saw_door(door, false)))
     if day.game.scene.day != :friday { facts.extend(recalled(day)) }
@@ -185,16 +181,17 @@ fn learned(day: Day, turn: Size) -> Set<Fact> {
 
   for given in day.game.owner.verdicts {
     if given.wreck.turn != turn { continue }
-    facts.extend(found_at_wreck(looks.last, given.thing))
+    facts.extend(found_at_wreck(glances.last, given.thing))
     if not sightings_at_scene(day, given).is_empty() {
-      facts.extend(gaps_in(room_of(day, given.thing)).map(gap => Fact.saw_gap(gap)))
+      facts.extend(gaps_in(day.room_of(given.thing)).map(gap => Fact.saw_gap(gap)))
     }
   }
 
   facts
 }
 
-fn check_memory(day: Day) {
+// On each turn he remembers all that he should have learned, and no more.
+fn check_what_he_learned(day: Day) {
   memory = day.game.owner.memory
   expect memory.map(seen => seen.turn).is_sorted() and Set.of(memory).size == memory.size
 
@@ -212,9 +209,9 @@ test "he sees just what's in sight, from every square and with any doors open" {
   }
 
   for at in floor {
-    look = Look { senses: Senses { at }, scene, events: [] }
+    glance = Glance { senses: Senses { at }, scene, events: [] }
     for spot in house.spots {
-      expect look.senses.sees(scene, spot) == is_in_sight(look, spot)
+      expect glance.senses.sees(scene, spot) == is_in_sight(glance, spot)
     }
   }
 }
@@ -224,11 +221,11 @@ test "wherever he stood when something happened, he'd notice all that he could a
   set_time_limit(120s)
   for seed in 0..12 {
     for turn in random_day(u64(seed)).turns.filter(turn => not turn.first.events.is_empty()) {
-      var look = copy turn.first
+      var glance = copy turn.first
       for at in floor {
         for is_asleep in [false, true] {
-          look.senses = Senses { at, is_asleep }
-          expect Set.of(look.senses.perceive(look.scene, look.events)) == noticed(look)
+          glance.senses = Senses { at, is_asleep }
+          expect Set.of(glance.senses.perceive(glance.scene, glance.events)) == noticed(glance)
         }
       }
     }
@@ -237,12 +234,12 @@ test "wherever he stood when something happened, he'd notice all that he could a
 
 test "on every turn of a day, he remembers all that he could perceive and no more" {
   set_time_limit(120s)
-  check_memory(scripted_day(plays.best_day))
+  check_what_he_learned(scripted_day(plays.best_day))
 
   var searches = Set<(Thing, Bool)>()
   for seed in 0..150 {
     day = random_day(u64(seed))
-    check_memory(day)
+    check_what_he_learned(day)
     for given in day.game.owner.verdicts {
       searches.add((given.thing, sightings_at_scene(day, given).is_empty()))
     }
@@ -256,7 +253,7 @@ test "on later days too, he remembers what he perceives, believes his eyes and s
   set_time_limit(120s)
   for seed in 0..48 {
     day = random_later_day(u64(seed))
-    check_memory(day)
+    check_what_he_learned(day)
     _ = check_steadying(day)
     for given in day.game.owner.verdicts {
       for pet in Pet.all { _ = check_against_his_eyes(day, given, pet) }
@@ -275,7 +272,7 @@ test "on days when she keeps hiding, he never sees her under a rug, and misses n
       scripted_day("3j 3l 2k", Game.new(:saturday))
     }
 
-    check_memory(day)
+    check_what_he_learned(day)
     for given in day.game.owner.verdicts {
       for pet in Pet.all { _ = check_against_his_eyes(day, given, pet) }
     }
@@ -286,10 +283,10 @@ test "on days when she keeps hiding, he never sees her under a rug, and misses n
       }
     }
 
-    for look in day.turns.map(turn => turn.first) {
-      if is_under_a_rug(look) and is_in_sight(look, look.scene.cat.at) {
-        hidden_at.add(look.scene.cat.at)
-        unseen.extend(look.events)
+    for glance in day.turns.map(turn => turn.first) {
+      if is_under_a_rug(glance) and is_in_sight(glance, glance.scene.cat.at) {
+        hidden_at.add(glance.scene.cat.at)
+        unseen.extend(glance.events)
       }
     }
   }
@@ -308,7 +305,7 @@ fn first_learned(day: Day, gap: Spot) -> (Time, Fact)? {
   }
 
   accidents = day.game.owner.verdicts.filter(given => given.conclusion == :accident)
-  for search, room in Set.of(accidents.map(given => room_of(day, given.thing))).keys() {
+  for search, room in Set.of(accidents.map(given => day.room_of(given.thing))).keys() {
     if gaps_in(room).has(gap) { return (:night(search), :saw_gap(gap)) }
   }
 
@@ -344,7 +341,7 @@ test "what he takes into the next day is what really first told him of each gap"
 
 // The event really happened on this turn, with both the pet and the thing in his sight.
 fn is_watched(turn: Turn, event: Event, pet: Pet, thing: Thing) -> Bool {
-  Look { scene, events, .. } = turn.first
+  Glance { scene, events, .. } = turn.first
   events.has(event)
     and not (pet == :cat and is_under_a_rug(turn.first))
     and is_in_sight(turn.first, scene.spot_of(pet))
@@ -393,7 +390,7 @@ test "when he can clear neither, he blames the one that more really points to" {
 }
 
 // What felled the thing, and how matters stood just then. Only a slam comes after his own move.
-fn moment_of_fall(day: Day, given: Verdict) -> (Cause, Look) {
+fn moment_of_fall(day: Day, given: Verdict) -> (Cause, Glance) {
   turn = day.turns[given.crash.turn]
   cause = Cause.all.first_where(cause => turn.events().has(:fell(given.thing, cause)))
     else panic("it fell on the turn of its crash")
@@ -402,8 +399,8 @@ fn moment_of_fall(day: Day, given: Verdict) -> (Cause, Look) {
 
 // Sets a verdict on one pet against what was really in front of him, and returns what that was.
 fn check_against_his_eyes(day: Day, given: Verdict, pet: Pet) -> (Cause, Pet, Reach) {
-  (cause, look) = moment_of_fall(day, given)
-  reach = view_of_reach(look, pet, given.thing)
+  (cause, glance) = moment_of_fall(day, given)
+  reach = view_of_reach(glance, pet, given.thing)
   if reach == :empty {
     expect given.conclusion != :blames(pet) and given.conclusion != :undecided
     expect given.finding(pet).marks.is_empty()
@@ -411,7 +408,7 @@ fn check_against_his_eyes(day: Day, given: Verdict, pet: Pet) -> (Cause, Pet, Re
 
   // Where climbing and routes leave the pet a chance, just that view clears it, and it's never the
   // one that did it.
-  perch = look.scene.placement(given.thing).at
+  perch = glance.scene.placement(given.thing).at
   if not model.clears(day.memory_at(given), pet, perch, given.crash.turn) {
     is_cleared = given.finding(pet).alibi.clears()
     expect is_cleared == (reach == :empty)
@@ -460,12 +457,12 @@ test "he never blames or doubts a pet that he could see wasn't within reach" {
 fn check_steadying(day: Day) -> Int {
   var ever_seen = Set<Thing>(), still_teetering = Set<Thing>(), most = 0
   for turn, game in day.shown {
-    for look in [day.turns[turn].first, day.turns[turn].last] {
+    for glance in [day.turns[turn].first, day.turns[turn].last] {
       for thing in Thing.all {
-        placement = look.scene.placement(thing)
+        placement = glance.scene.placement(thing)
         if placement.condition is not :teetering(_) {
           _ = still_teetering.swap_remove(thing)
-        } else if is_in_sight(look, placement.at) {
+        } else if is_in_sight(glance, placement.at) {
           ever_seen.add(thing)
           still_teetering.add(thing)
         }
@@ -493,7 +490,7 @@ test "he does no chore while anything that he has seen teetering still is" {
 
 fn is_searched(script: Str) -> Bool {
   day = scripted_day(script)
-  check_memory(day)
+  check_what_he_learned(day)
   expect day.game.owner.verdicts.size == 1
   day.game.owner.memory.any(seen => seen.fact is :saw_gap(_))
 }
