@@ -1,6 +1,6 @@
 // These tests read the map back as a player would.
 import extra/tui { Color }
-import ./days { random_day, random_hiding_day, random_later_day }
+import ./days { hiding_day, later_day, random_day }
 import ./fixtures { bedroom_rug, dog_basket, garden_gap, kitchen_gap, living_room_rug, study_gap }
 import ./plays
 import ./screens { screen_after }
@@ -130,12 +130,8 @@ test "all but walls, shut doors and what's teetering are lit exactly when he can
   set_time_limit(120s)
   var views = Set<(Spot, Bool)>()
   for seed in 0..4 {
-    for day in [
-      random_day(u64(seed)),
-      random_later_day(u64(5 * seed)),
-      random_hiding_day(u64(seed)),
-    ] {
-      for game in day.shown {
+    for recipe in [random_day(seed), later_day(5 * seed), hiding_day(seed)] {
+      for game in recipe.play().shown {
         map = drawn(game, is_ascii: seed % 2 == 0)
         expect map.size == house.spots.size
         for spot, square in map {
@@ -161,7 +157,7 @@ test "only a person, a pet or a sausage hides that a gap is known, or that a doo
   for seed in 0..12 {
     is_ascii = seed % 8 < 4
     noon = Game.starting_on(if seed < 8 { :friday } else { :saturday })
-    for game in random_day(u64(seed), openings[seed % 4], noon).shown {
+    for game in random_day(seed, openings[seed % 4], noon).play().shown {
       (scene, map) = (game.scene, drawn(game, is_ascii))
       for spot in house.gaps + house.doors {
         if [scene.cat.at, scene.dog.at, game.owner.at].has(spot) { continue }

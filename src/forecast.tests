@@ -1,6 +1,6 @@
 // Sets the sidebar's forecasts against the verdicts that follow them.
 import ./alibi { Alibi }
-import ./days { Day, random_day, random_hiding_day, random_later_day, scripted_day }
+import ./days { Day, check_each, fridays, hiding_days, later_days, scripted_day }
 import ./game { Forecast, Game }
 import ./house { Room }
 import ./memory { knows_gap }
@@ -92,8 +92,7 @@ fn check_forecasts(day: Day) -> List<Timing> {
 
 test "a forecast that nothing overtakes comes true" {
   set_time_limit(120s)
-  var timings = Set.of(check_forecasts(scripted_day(plays.best_day)))
-  for seed in 0..80 { timings.extend(check_forecasts(random_day(u64(seed)))) }
+  timings = check_each(fridays(80) + [scripted_day(plays.best_day)], check_forecasts)
 
   // Chance seldom lands on the turn when an alibi runs out, so the next test does that.
   expect timings.has_all(Set.of([Timing.no_route, :in_time, :late, :no_alibi]))
@@ -104,20 +103,17 @@ test "a forecast comes true on a Saturday or a Sunday, whichever gaps he has bro
 
   // Chance seldom has her break something in a shut room, by a gap that he doesn't know.
   by_the_gap = scripted_day("145. k 5h 3j 5h 3l 3k 5l", Game.new(:saturday))
-  var timings = Set.of(check_forecasts(by_the_gap))
-  timings.extend(check_forecasts(scripted_day(plays.best_saturday, Game.new(:saturday))))
-  timings.extend(check_forecasts(scripted_day(plays.best_sunday, Game.starting_on(:sunday))))
-  for seed in 0..48 { timings.extend(check_forecasts(random_later_day(u64(seed)))) }
+  won_days = [
+    scripted_day(plays.best_saturday, Game.new(:saturday)),
+    scripted_day(plays.best_sunday, Game.starting_on(:sunday)),
+  ]
+  timings = check_each(later_days(48) + [by_the_gap] + won_days, check_forecasts)
   expect timings.has_all(Set.of([Timing.no_route, :in_time, :late, :no_alibi]))
 }
 
 test "a forecast comes true on days when she keeps hiding" {
   set_time_limit(120s)
-  var timings = Set<Timing>()
-  for seed in 0..48 {
-    timings.extend(check_forecasts(random_hiding_day(u64(seed))))
-  }
-
+  timings = check_each(hiding_days(48), check_forecasts)
   expect timings.has_all(Set.of([Timing.in_time, :no_alibi]))
 }
 
@@ -126,7 +122,7 @@ test "an alibi lasts for just as many turns as the sidebar says" {
   ready = "h 5j 8h k 8l 6k 2h 18. 6h"
   :alibi_for(turns) = plays.game_after(ready).forecast(:ship) else panic("she has an alibi")
   for delay in 1..=turns + 2 {
-    day = scripted_day(ready + ".".repeat(delay - 1) + "h 14l")
+    day = scripted_day(ready + ".".repeat(delay - 1) + "h 14l").play()
     expect check_forecasts(day).has(timing(:alibi_for(turns), delay))
     expect day.game.owner.verdicts[0].spares_cat() == (delay <= turns)
   }
@@ -135,7 +131,7 @@ test "an alibi lasts for just as many turns as the sidebar says" {
 test "a forecast doesn't count on a shut door that he won't look at again" {
   // She leaves the teacup teetering, and has him shut her in the bedroom. When he goes to write, he
   // slams the study door behind him, and judges the crash without going back to the hall.
-  day = scripted_day(plays.shut_in_the_bedroom, Game.new(:sunday))
+  day = scripted_day(plays.shut_in_the_bedroom, Game.new(:sunday)).play()
   given = day.game.owner.verdicts[0]
   expect not alibi_by_routes(day, given).clears() and given.cat.alibi is :out_of_reach(_)
   expect check_forecasts(day) == [:no_alibi]

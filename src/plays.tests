@@ -72,6 +72,9 @@ pub const teacup_trap = "k 5h 3j 4h"
 // She leaves that trap for the bedroom, where he shuts her in.
 pub const shut_in_the_bedroom = teacup_trap + "3l 3k 4l 6j 9l 4k 110."
 
+// On Saturday, she knocks the teacup off from under the living room's rug, in front of him.
+pub const knock_from_the_rug = "3j 3l 2k"
+
 // The dog wags the trophy off, and leaves muddy prints in the bedroom.
 pub const trophy_job = sausage_to_the_hall + "17l . 3k l k 3l d 3h 3j 4h . 4j 22."
 

@@ -1,4 +1,4 @@
-import ./days { random_day, random_hiding_day, random_later_day, scripted_day }
+import ./days { Day, check_each, fridays, hiding_days, later_days, scripted_day }
 import ./fixtures { dog_basket, garden_gap, kitchen_gap, study_gap }
 import ./game { Game }
 import ./memory { Lesson, Time }
@@ -114,7 +114,7 @@ test "seeing her elsewhere as it falls beside a rug clears her" {
 }
 
 test "if she knocks it off from under a rug in front of him, she's neither caught nor cleared" {
-  expect verdict_after("3j 3l 2k", Game.new(:saturday)) == """
+  expect verdict_after(plays.knock_from_the_rug, Game.new(:saturday)) == """
     The teacup
      [1] 12:05  I saw the cat in the living room.
      [2] 12:07  I saw the dog in the hall.
@@ -492,18 +492,21 @@ fn check_explanation(given: Verdict, memory: [Observation]) -> List<Journey> {
   check_reasoning(of_cat, :cat, given, memory) + check_reasoning(of_dog, :dog, given, memory)
 }
 
+// Returns each journey's pet and heading, and whether it was possible.
+fn check_report(day: Day) -> List<(Pet, Heading, Bool)> {
+  day.game.owner.verdicts.flat_map(given => {
+    // The gaps that he brought come first, and then today's observations in order.
+    expect given.evidence().map(seen => (seen.fact is not :recalled(_), seen.turn)).is_sorted()
+
+    memory = day.memory_at(given)
+    journeys = check_explanation(given, memory)
+    journeys.map(journey => (journey.pet, journey.heading, journey.is_possible(memory)))
+  })
+}
+
 test "every sentence of his reasoning agrees with the plain model" {
   set_time_limit(120s)
-  var kinds = Set<(Pet, Heading, Bool)>()
-  for seed in 0..80 {
-    day = if seed == 0 { scripted_day(plays.best_day) } else { random_day(u64(seed)) }
-    for given in day.game.owner.verdicts {
-      memory = day.memory_at(given)
-      for journey in check_explanation(given, memory) {
-        kinds.add((journey.pet, journey.heading, journey.is_possible(memory)))
-      }
-    }
-  }
+  kinds = check_each(fridays(80) + [scripted_day(plays.best_day)], check_report)
 
   // Each pet had journeys both ways that were possible, and others that weren't.
   expect kinds.size == 8
@@ -511,40 +514,38 @@ test "every sentence of his reasoning agrees with the plain model" {
 
 test "his reasoning agrees with the model on later days, and lists the gaps that he brought first" {
   set_time_limit(120s)
-  for seed in 0..48 {
-    day = random_later_day(u64(seed))
-    for given in day.game.owner.verdicts {
-      _ = check_explanation(given, day.memory_at(given))
-      expect given.evidence().map(seen => (seen.fact is not :recalled(_), seen.turn)).is_sorted()
-    }
-  }
+  _ = check_each(later_days(48), check_report)
 }
 
-// This goes by where the pet really was, and not by any route.
-test "he knows that a pet was within reach just if he noticed it there on the turn of the crash" {
-  set_time_limit(120s)
-  var known = Set<Pet>(), a_route_of_no_turns = Set<Pet>()
-  for seed in 0..40 {
-    for day in [random_day(u64(seed)), random_later_day(u64(seed)), random_hiding_day(u64(seed))] {
-      for given in day.game.owner.verdicts {
-        turn = given.crash.turn
-        scene = day.turns[turn].last.scene
-        for pet in Pet.all {
-          at = scene.spot_of(pet)
-          was_there = model.reach_of(pet, scene.placement(given.thing).at).has(at)
-          was_noticed = [Fact.saw(pet, at), :heard(pet, at)].any(
-            fact => day.game.owner.memory.has(Observation { turn, fact })
-          )
+type Remark = was_within_reach | takes_no_turns
 
-          told = reasoning(given, pet, given.evidence())
-          expect told.count("was within reach") == if was_there and was_noticed { 1 } else { 0 }
-          if was_there and was_noticed { known.add(pet) }
-          if told.contains("takes no turns") { a_route_of_no_turns.add(pet) }
-        }
-      }
+// Returns what he said of each pet. This goes by where the pet really was, and not by any route.
+fn check_remarks_on_reach(day: Day) -> List<(Pet, Remark)> {
+  var remarks = List<(Pet, Remark)>()
+  for given in day.game.owner.verdicts {
+    turn = given.crash.turn
+    scene = day.turns[turn].last.scene
+    for pet in Pet.all {
+      at = scene.spot_of(pet)
+      was_there = model.reach_of(pet, scene.placement(given.thing).at).has(at)
+      was_noticed = [Fact.saw(pet, at), :heard(pet, at)].any(
+        fact => day.game.owner.memory.has(Observation { turn, fact })
+      )
+
+      told = reasoning(given, pet, given.evidence())
+      expect told.count("was within reach") == if was_there and was_noticed { 1 } else { 0 }
+      if was_there and was_noticed { remarks.push((pet, :was_within_reach)) }
+      if told.contains("takes no turns") { remarks.push((pet, :takes_no_turns)) }
     }
   }
 
-  // He said each of those of each pet.
-  expect known.size == 2 and a_route_of_no_turns.size == 2
+  remarks
+}
+
+test "he knows that a pet was within reach just if he noticed it there on the turn of the crash" {
+  set_time_limit(120s)
+  remarks = check_each(fridays(40) + later_days(40) + hiding_days(40), check_remarks_on_reach)
+
+  // He made both remarks of each pet.
+  expect remarks.size == 4
 }

@@ -1,5 +1,5 @@
 // Plays days of random mischief, and checks the rules in NOTES.md against what really happened.
-import ./days { Day, random_day, random_hiding_day, random_later_day, scripted_day }
+import ./days { Day, check_each, fridays, hiding_days, later_days, scripted_day }
 import ./game { Game }
 import ./house { Direction, Pet, Spot, Thing }
 import ./memory { knows_gap }
@@ -65,7 +65,8 @@ fn check_verdict(day: Day, given: Verdict) {
   }
 }
 
-fn check(day: Day) {
+// Returns the day's verdicts.
+fn check_rules(day: Day) -> List<Verdict> {
   check_memory_is_true(day)
   verdicts = day.game.owner.verdicts
   for given in verdicts { check_verdict(day, given) }
@@ -76,46 +77,37 @@ fn check(day: Day) {
 
   expect report.lines(day.game.scene.day, verdicts).count(line => line.text.starts_with("Verdict:"))
     == verdicts.size
+  verdicts
+}
+
+fn conclusions(verdicts: Set<Verdict>) -> Set<Conclusion> {
+  Set.of(verdicts.map(given => given.conclusion))
 }
 
 test "the rules hold on days that reach every kind of verdict" {
   set_time_limit(120s)
-  var conclusions = Set<Conclusion>()
-  for seed in 0..150 {
-    day = random_day(u64(seed))
-    check(day)
-    conclusions.extend(day.game.owner.verdicts.map(given => given.conclusion))
-  }
-
-  expect conclusions.size == 4
+  verdicts = check_each(fridays(150), check_rules)
+  expect conclusions(verdicts).size == 4
 }
 
 test "the rules hold on Saturdays and Sundays, whichever gaps he has brought" {
   set_time_limit(120s)
-  var conclusions = Set<Conclusion>(), cited = Set<Spot>()
-  for seed in 0..=64 {
-    // Chance seldom puts the kitchen's gap on a shortest route, so the last day does.
-    day = if seed < 64 {
-      random_later_day(u64(seed))
-    } else {
-      scripted_day(plays.vase_job, Game.starting_on(:saturday))
-    }
 
-    check(day)
-    for given in day.game.owner.verdicts {
-      conclusions.add(given.conclusion)
-      for seen in given.evidence() {
-        if seen.fact is :recalled(lesson) { cited.add(lesson.gap) }
-      }
-    }
+  // Chance seldom puts the kitchen's gap on a shortest route.
+  by_the_kitchen = scripted_day(plays.vase_job, Game.starting_on(:saturday))
+  verdicts = check_each(later_days(64) + [by_the_kitchen], check_rules)
+
+  var cited = Set<Spot>()
+  for seen in verdicts.keys().flat_map(given => given.evidence()) {
+    if seen.fact is :recalled(lesson) { cited.add(lesson.gap) }
   }
 
-  expect conclusions.size == 4 and cited.size == 3
+  expect conclusions(verdicts).size == 4 and cited.size == 3
 }
 
 test "the rules hold on days when she keeps hiding" {
   set_time_limit(120s)
-  for seed in 0..48 { check(random_hiding_day(u64(seed))) }
+  _ = check_each(hiding_days(48), check_rules)
 }
 
 test "what she does out of his sight and hearing leaves no mark on his memory" (

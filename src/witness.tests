@@ -1,6 +1,8 @@
 // He knows only what he saw or heard, and he knows all of that. These tests set his senses and his
 // memory against a plain model, which is written from NOTES.md and calls nothing in senses.stet.
-import ./days { Day, Glance, Turn, random_day, random_hiding_day, random_later_day, scripted_day }
+import ./days {
+  Day, Glance, Turn, check_each, fridays, hiding_days, later_days, random_day, scripted_day,
+}
 import ./fixtures { bedroom_rug, garden_gap, kitchen_gap, living_room_rug, study_gap }
 import ./game { Game }
 import ./house { Pet, Room, Spot, Thing, Walker }
@@ -11,7 +13,6 @@ import ./plays
 import ./scene { Cause, Event, Scene }
 import ./senses { Senses }
 import ./verdict { Verdict }
-import ./weekday { Weekday }
 
 // A room's walls are the squares beside its floor, corners included.
 fn is_in_his_room(eye: Spot, spot: Spot) -> Bool {
@@ -190,14 +191,16 @@ fn learned(day: Day, turn: Size) -> Set<Fact> {
   facts
 }
 
-// On each turn he remembers all that he should have learned, and no more.
-fn check_what_he_learned(day: Day) {
+// On each turn he remembers all that he should have learned, and no more. Returns each broken
+// thing, and whether he searched its room.
+fn check_what_he_learned(day: Day) -> List<(Thing, Bool)> {
   memory = day.game.owner.memory
   expect memory.map(seen => seen.turn).is_sorted() and Set.of(memory).size == memory.size
 
   var remembered = List.filled(day.turns.size, Set<Fact>())
   for seen in memory { remembered[seen.turn].add(seen.fact) }
   for turn, facts in remembered { expect (turn, facts) == (turn, learned(day, turn)) }
+  day.game.owner.verdicts.map(given => (given.thing, not sightings_at_scene(day, given).is_empty()))
 }
 
 const floor: List<Spot> = house.spots.filter(spot => Walker.owner.can_stand(spot))
@@ -219,8 +222,8 @@ test "he sees just what's in sight, from every square and with any doors open" {
 // His timetable seldom leaves him with half a view, so this tries him everywhere.
 test "wherever he stood when something happened, he'd notice all that he could and no more" {
   set_time_limit(120s)
-  for seed in 0..12 {
-    for turn in random_day(u64(seed)).turns.filter(turn => not turn.first.events.is_empty()) {
+  for recipe in fridays(12) {
+    for turn in recipe.play().turns.filter(turn => not turn.first.events.is_empty()) {
       var glance = copy turn.first
       for at in floor {
         for is_asleep in [false, true] {
@@ -234,65 +237,42 @@ test "wherever he stood when something happened, he'd notice all that he could a
 
 test "on every turn of a day, he remembers all that he could perceive and no more" {
   set_time_limit(120s)
-  check_what_he_learned(scripted_day(plays.best_day))
-
-  var searches = Set<(Thing, Bool)>()
-  for seed in 0..150 {
-    day = random_day(u64(seed))
-    check_what_he_learned(day)
-    for given in day.game.owner.verdicts {
-      searches.add((given.thing, sightings_at_scene(day, given).is_empty()))
-    }
-  }
+  searches = check_each(fridays(150) + [scripted_day(plays.best_day)], check_what_he_learned)
 
   // Each thing's room was searched on some days, and not on others.
   expect searches.size == 10
 }
 
-test "on later days too, he remembers what he perceives, believes his eyes and steadies things" {
+test "on later days too, he remembers all that he could perceive and no more" {
   set_time_limit(120s)
-  for seed in 0..48 {
-    day = random_later_day(u64(seed))
-    check_what_he_learned(day)
-    _ = check_steadying(day)
-    for given in day.game.owner.verdicts {
-      for pet in Pet.all { _ = check_against_his_eyes(day, given, pet) }
+  _ = check_each(later_days(48), check_what_he_learned)
+}
+
+// Returns her rug and what had just happened, for each turn when she hid in his sight.
+fn check_she_is_hidden(day: Day) -> List<(Spot, List<Event>)> {
+  for seen in day.game.owner.memory {
+    if seen.fact is :saw(:cat, _) | :saw_nudge(:cat, _) | :saw_knock_off(:cat, _) {
+      expect not is_under_a_rug(day.turns[seen.turn].first)
     }
   }
+
+  day.turns
+    .map(turn => turn.first)
+    .filter(glance => is_under_a_rug(glance) and is_in_sight(glance, glance.scene.cat.at))
+    .map(glance => (glance.scene.cat.at, glance.events))
 }
 
 test "on days when she keeps hiding, he never sees her under a rug, and misses nothing else" {
   set_time_limit(120s)
-  var hidden_at = Set<Spot>(), unseen = Set<Event>()
-  for seed in 0..=48 {
-    // Chance seldom has her push a thing from under a rug in front of him, so the last day does.
-    day = if seed < 48 {
-      random_hiding_day(u64(seed))
-    } else {
-      scripted_day("3j 3l 2k", Game.new(:saturday))
-    }
 
-    check_what_he_learned(day)
-    for given in day.game.owner.verdicts {
-      for pet in Pet.all { _ = check_against_his_eyes(day, given, pet) }
-    }
-
-    for seen in day.game.owner.memory {
-      if seen.fact is :saw(:cat, _) | :saw_nudge(:cat, _) | :saw_knock_off(:cat, _) {
-        expect not is_under_a_rug(day.turns[seen.turn].first)
-      }
-    }
-
-    for glance in day.turns.map(turn => turn.first) {
-      if is_under_a_rug(glance) and is_in_sight(glance, glance.scene.cat.at) {
-        hidden_at.add(glance.scene.cat.at)
-        unseen.extend(glance.events)
-      }
-    }
-  }
+  // Chance seldom has her push a thing from under a rug in front of him.
+  recipes = hiding_days(48) + [scripted_day(plays.knock_from_the_rug, Game.new(:saturday))]
+  _ = check_each(recipes, check_what_he_learned)
+  hidden = check_each(recipes, check_she_is_hidden).keys()
 
   // With the rug in his sight, she hid under each, and meowed, nudged and knocked things off.
-  expect hidden_at == Set.of(rugs) and unseen.has(:meowed)
+  unseen = hidden.flat_map(((_, events)) => events)
+  expect Set.of(hidden.map(((rug, _)) => rug)) == Set.of(rugs) and unseen.has(:meowed)
   expect unseen.any(event => event is :nudged(_)) and unseen.any(event => event is :fell(_, :paw))
 }
 
@@ -312,27 +292,31 @@ fn first_learned(day: Day, gap: Spot) -> (Time, Fact)? {
   none
 }
 
-// Chance doesn't win a day, so this has him end each one as if she had.
-test "what he takes into the next day is what really first told him of each gap" {
-  set_time_limit(120s)
-  var kinds = Set<(Clue, Bool)>()
-  for seed in 0..48 {
-    day = if seed % 3 == 0 { random_later_day(u64(seed)) } else { random_day(u64(seed)) }
-    (today, owner) = (day.game.scene.day, day.game.owner)
-    lessons = night.lessons(today, owner.memory, night.rooms_to_search(owner.verdicts))
-    for gap in house.gaps {
-      kept = lessons.filter(lesson => lesson.gap == gap)
-      brought = recalled(day).filter(fact => fact is :recalled(lesson) and lesson.gap == gap)
-      if not brought.is_empty() {
-        expect kept.map(lesson => Fact.recalled(lesson)) == brought
-      } else if first_learned(day, gap) is some((time, fact)) {
-        expect kept.map(lesson => (lesson.day, lesson.time, lesson.fact())) == [(today, time, fact)]
-        kinds.add((kept[0].clue, time is :night(_)))
-      } else {
-        expect kept == []
-      }
+// Chance doesn't win a day, so this has him end each one as if she had. Returns the clue to each
+// gap that he learned, and whether he found it at night.
+fn check_lessons(day: Day) -> List<(Clue, Bool)> {
+  (today, owner) = (day.game.scene.day, day.game.owner)
+  all = night.lessons(today, owner.memory, night.rooms_to_search(owner.verdicts))
+  var kinds = List<(Clue, Bool)>()
+  for gap in house.gaps {
+    kept = all.filter(lesson => lesson.gap == gap)
+    brought = recalled(day).filter(fact => fact is :recalled(lesson) and lesson.gap == gap)
+    if not brought.is_empty() {
+      expect kept.map(lesson => Fact.recalled(lesson)) == brought
+    } else if first_learned(day, gap) is some((time, fact)) {
+      expect kept.map(lesson => (lesson.day, lesson.time, lesson.fact())) == [(today, time, fact)]
+      kinds.push((kept[0].clue, time is :night(_)))
+    } else {
+      expect kept == []
     }
   }
+
+  kinds
+}
+
+test "what he takes into the next day is what really first told him of each gap" {
+  set_time_limit(120s)
+  kinds = check_each(fridays(48) + later_days(48), check_lessons)
 
   // He learned by seeing her, by prints, and by searching both at a wreck and at night.
   expect kinds.has((:saw(:cat), false)) and kinds.has((:saw_prints(:cat), false))
@@ -363,27 +347,31 @@ fn strongest_sign(day: Day, given: Verdict, pet: Pet) -> Sign {
   if has_nudged or left_prints { :nudge_or_prints } else { :nothing }
 }
 
+// Returns the cat's sign and the dog's, for each verdict that clears neither.
+fn check_blame(day: Day) -> List<(Sign, Sign)> {
+  var signs = List<(Sign, Sign)>()
+  for given in day.game.owner.verdicts {
+    if given.cat.alibi.clears() or given.dog.alibi.clears() { continue }
+
+    (cat, dog) = (strongest_sign(day, given, :cat), strongest_sign(day, given, :dog))
+    signs.push((cat, dog))
+    expect (given.conclusion == :blames(:cat)) == (Int(cat) > Int(dog))
+    expect (given.conclusion == :blames(:dog)) == (Int(dog) > Int(cat))
+  }
+
+  signs
+}
+
 test "when he can clear neither, he blames the one that more really points to" {
   set_time_limit(120s)
 
   // Chance seldom has him watch one pet break the vase without clearing the other: her among the
   // dog's prints, or the dog with her beside it.
-  scripts: List<Text> = [
-    plays.trophy_job + "4k 5h 5k 7l 2j 4h 2j 2m 3h 2j h j 37. 4h",
-    plays.sausage_to_the_hall + "30. j 6l 5. d 14.",
+  watched = [
+    scripted_day(plays.trophy_job + "4k 5h 5k 7l 2j 4h 2j 2m 3h 2j h j 37. 4h"),
+    scripted_day(plays.sausage_to_the_hall + "30. j 6l 5. d 14."),
   ]
-  var signs = Set<(Sign, Sign)>()
-  for seed in 0..150 + scripts.size {
-    day = if seed < 150 { random_day(u64(seed)) } else { scripted_day(scripts[seed - 150]) }
-    for given in day.game.owner.verdicts {
-      if given.cat.alibi.clears() or given.dog.alibi.clears() { continue }
-
-      (cat, dog) = (strongest_sign(day, given, :cat), strongest_sign(day, given, :dog))
-      signs.add((cat, dog))
-      expect (given.conclusion == :blames(:cat)) == (Int(cat) > Int(dog))
-      expect (given.conclusion == :blames(:dog)) == (Int(dog) > Int(cat))
-    }
-  }
+  signs = check_each(fridays(150) + watched, check_blame)
 
   // Every pair of signs came up, except that only one pet can knock a thing off.
   expect signs.size == 8
@@ -398,7 +386,7 @@ fn moment_of_fall(day: Day, given: Verdict) -> (Cause, Glance) {
 }
 
 // Sets a verdict on one pet against what was really in front of him, and returns what that was.
-fn check_against_his_eyes(day: Day, given: Verdict, pet: Pet) -> (Cause, Pet, Reach) {
+fn check_finding(day: Day, given: Verdict, pet: Pet) -> (Cause, Pet, Reach) {
   (cause, glance) = moment_of_fall(day, given)
   reach = view_of_reach(glance, pet, given.thing)
   if reach == :empty {
@@ -418,32 +406,25 @@ fn check_against_his_eyes(day: Day, given: Verdict, pet: Pet) -> (Cause, Pet, Re
   (cause, pet, reach)
 }
 
+fn check_against_his_eyes(day: Day) -> List<(Cause, Pet, Reach)> {
+  day.game.owner.verdicts.flat_map(given => Pet.all.map(pet => check_finding(day, given, pet)))
+}
+
 test "he never blames or doubts a pet that he could see wasn't within reach" {
   set_time_limit(120s)
 
-  // Chance seldom leaves a thing teetering until he slams a door, so the last days start that way.
+  // Chance seldom leaves a thing teetering until he slams a door, so 30 more Fridays start so.
   traps: List<Text> = [plays.trophy_trap, plays.trophy_trap + "25.", plays.baited_trap + "25."]
+  trapped = List.filled_by(30, index => random_day(120 + index, opening: traps[index % traps.size]))
 
   // Those are all beside a rug, so here's a trap that isn't. Then she knocks a thing off from under
   // a rug.
-  more: List<(Text, Weekday)> = [
-    (plays.teacup_trap + "140.", :sunday),
-    (plays.shut_in_the_bedroom, :sunday),
-    ("3j 3l 2k", :saturday),
+  scripted = [
+    scripted_day(plays.teacup_trap + "140.", Game.new(:sunday)),
+    scripted_day(plays.shut_in_the_bedroom, Game.new(:sunday)),
+    scripted_day(plays.knock_from_the_rug, Game.new(:saturday)),
   ]
-  var kinds = Set<(Cause, Pet, Reach)>()
-  for seed in 0..150 + more.size {
-    day = if seed < 150 {
-      random_day(u64(seed), opening: if seed < 120 { "" } else { traps[seed % traps.size] })
-    } else {
-      (script, weekday) = more[seed - 150]
-      scripted_day(script, Game.new(weekday))
-    }
-
-    for given in day.game.owner.verdicts {
-      for pet in Pet.all { kinds.add(check_against_his_eyes(day, given, pet)) }
-    }
-  }
+  kinds = check_each(fridays(120) + trapped + scripted, check_against_his_eyes)
 
   // Away from the rugs, every kind came up but four: a pet can't knock a thing off from out of
   // reach, and a slam leaves him no half view of either pet's.
@@ -453,9 +434,14 @@ test "he never blames or doubts a pet that he could see wasn't within reach" {
   expect kinds.has((:paw, :cat, :has_cover)) and kinds.has((:slam, :cat, :has_cover))
 }
 
-// Checks his task on each turn, and returns the most things that he had to steady at one time.
-fn check_steadying(day: Day) -> Int {
-  var ever_seen = Set<Thing>(), still_teetering = Set<Thing>(), most = 0
+test "he believes his eyes on later days too, and on days when she keeps hiding" {
+  set_time_limit(120s)
+  _ = check_each(later_days(48) + hiding_days(48), check_against_his_eyes)
+}
+
+// Checks his task on each turn, and returns how many things he had to steady on each.
+fn check_steadying(day: Day) -> List<Int> {
+  var ever_seen = Set<Thing>(), still_teetering = Set<Thing>(), counts = List<Int>()
   for turn, game in day.shown {
     for glance in [day.turns[turn].first, day.turns[turn].last] {
       for thing in Thing.all {
@@ -469,7 +455,7 @@ fn check_steadying(day: Day) -> Int {
       }
     }
 
-    most = max(most, still_teetering.size)
+    counts.push(still_teetering.size)
     match game.owner.task(game.scene.day, turn) {
       :chore(_) => expect still_teetering.keys() == []
       :steady(thing) =>
@@ -478,19 +464,23 @@ fn check_steadying(day: Day) -> Int {
     }
   }
 
-  most
+  counts
 }
 
 test "he does no chore while anything that he has seen teetering still is" {
   set_time_limit(120s)
-  var most = 0
-  for seed in 0..150 { most = max(most, check_steadying(random_day(u64(seed)))) }
-  expect most >= 2
+  counts = check_each(fridays(150), check_steadying)
+  expect counts.any(count => count >= 2)
+}
+
+test "he steadies things before his chores on later days too" {
+  set_time_limit(120s)
+  _ = check_each(later_days(48), check_steadying)
 }
 
 fn is_searched(script: Str) -> Bool {
-  day = scripted_day(script)
-  check_what_he_learned(day)
+  day = scripted_day(script).play()
+  _ = check_what_he_learned(day)
   expect day.game.owner.verdicts.size == 1
   day.game.owner.memory.any(seen => seen.fact is :saw_gap(_))
 }
