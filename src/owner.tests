@@ -1,3 +1,5 @@
+import ./days { Day, check_each, fridays, later_days }
+import ./perception { is_in_sight }
 import ./plays { game_after }
 
 fn clock_teetering() -> Scene { game_after("50. 6l 2j").scene }
@@ -30,4 +32,43 @@ test "from inside the wreck's room, he's sure to see only its own door and those
   expect house.doors.filter(
     door => owner.is_sure_to_see(door, Thing.trophy.home(:friday), Scene.new())
   ) == doors
+}
+
+// Checks his task on each turn, and returns how many things he had to steady on each.
+fn check_steadying(day: Day) -> List<Int> {
+  var ever_seen = Set<Thing>(), still_teetering = Set<Thing>(), counts = List<Int>()
+  for turn, game in day.shown {
+    for glance in [day.turns[turn].first, day.turns[turn].last] {
+      for thing in Thing.all {
+        placement = glance.scene.placement(thing)
+        if placement.condition is not :teetering(_) {
+          _ = still_teetering.swap_remove(thing)
+        } else if is_in_sight(glance, placement.at) {
+          ever_seen.add(thing)
+          still_teetering.add(thing)
+        }
+      }
+    }
+
+    counts.push(still_teetering.size)
+    match game.owner.task(game.scene.day, turn) {
+      :chore(_) => expect still_teetering.keys() == []
+      :steady(thing) =>
+        expect ever_seen.has(thing) and game.scene.placement(thing).condition is not :broken(_)
+      :investigate(_) => {}
+    }
+  }
+
+  counts
+}
+
+test "he does no chore while anything that he has seen teetering still is" {
+  set_time_limit(120s)
+  counts = check_each(fridays(150), check_steadying)
+  expect counts.any(count => count >= 2)
+}
+
+test "he steadies things before his chores on later days too" {
+  set_time_limit(120s)
+  _ = check_each(later_days(48), check_steadying)
 }
