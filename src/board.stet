@@ -1,11 +1,19 @@
 // Draws the house from above. Each square is two columns wide, so that it looks square.
 import extra/tui { Frame, Run, Style }
 import ./game { Game }
-import ./house { Room, Spot, Thing, Tile }
+import ./house { Room, Spot, Thing }
 import ./memory
 import ./scene { Scene }
 
 pub const columns = 2 * house.width
+
+// The colors are from the terminal's palette of 256.
+const dark_floor: u8 = 233
+const dark_gap: u8 = 236
+const lit_floor: u8 = 58
+const wall_gray: u8 = 240
+const door_brown: u8 = 179
+const teetering_red: u8 = 160
 
 pub table Sprite | emoji: Str | ascii: Str | color: u8 {
   cat            | "🐈"       | "@@"       | 214
@@ -35,15 +43,16 @@ pub fn Sprite.glyph(self, is_ascii: Bool) -> Str {
   if is_ascii { @ascii } else { @emoji }
 }
 
-pub fn Sprite.run(self, is_ascii: Bool, background: u8 = 233) -> Run {
+pub fn Sprite.run(self, is_ascii: Bool, background: u8 = dark_floor) -> Run {
   Run {
     text: @glyph(is_ascii),
     style: Style { color: :numbered(@color), background: :numbered(background), bold: true },
   }
 }
 
-// The colors are from the terminal's palette of 256. Each tile can be told by its glyph alone.
 pub data Look { glyph: Str, color: u8, background: u8 }
+
+fn Look.new(glyph: Str, color: u8, background: u8) -> Look { Look { glyph, color, background } }
 
 pub fn Look.run(self) -> Run {
   Run {
@@ -52,32 +61,21 @@ pub fn Look.run(self) -> Run {
   }
 }
 
-pub table look(tile: Tile) -> Look {
-  :wall  => Look { glyph: "##", color: 240, background: 240 }
-  :gap   => Look { glyph: "()", color: 87, background: 236 }
-  :door  => Look { glyph: "/ ", color: 179, background: 233 }
-  :floor => Look { glyph: "  ", color: 240, background: 233 }
-  :mud   => Look { glyph: "~~", color: 137, background: 233 }
-  :low   => Look { glyph: "--", color: 180, background: 94 }
-  :high  => Look { glyph: "==", color: 153, background: 24 }
+// What a square is, under whoever or whatever is on it. Each can be told by its glyph alone. It
+// looks `lit` while the owner can see it, and otherwise `dark`.
+pub table Ground | dark: Look                         | lit: Look {
+  wall           | Look("##", wall_gray, wall_gray)   | Look("##", wall_gray, wall_gray)
+  shut_door      | Look("[]", 232, door_brown)        | Look("[]", 232, door_brown)
+  open_door      | Look("/ ", door_brown, dark_floor) | Look("/.", door_brown, lit_floor)
+  secret_gap     | Look("()", 87, dark_gap)           | Look("()", 87, lit_floor)
+  known_gap      | Look("><", 203, dark_gap)          | Look("><", 203, lit_floor)
+  floor          | Look("  ", wall_gray, dark_floor)  | Look(" .", 143, lit_floor)
+  rug            | Look("%%", 177, dark_floor)        | Look("%%", 177, lit_floor)
+  basket         | Look("\\/", 174, 52)               | Look("\\/", 174, lit_floor)
+  mud            | Look("~~", 137, dark_floor)        | Look("~~", 180, lit_floor)
+  low            | Look("--", 180, 94)                | Look("--", 230, 136)
+  high           | Look("==", 153, 24)                | Look("==", 195, 32)
 }
-
-// How a tile looks while the owner can see it.
-pub table lit_look(tile: Tile) -> Look {
-  :wall  => look(:wall)
-  :gap   => Look { ..look(:gap), background: 58 }
-  :door  => Look { glyph: "/.", color: 179, background: 58 }
-  :floor => Look { glyph: " .", color: 143, background: 58 }
-  :mud   => Look { glyph: "~~", color: 180, background: 58 }
-  :low   => Look { glyph: "--", color: 230, background: 136 }
-  :high  => Look { glyph: "==", color: 195, background: 32 }
-}
-
-pub const shut_door = Look { glyph: "[]", color: 232, background: 179 }
-pub const rug = Look { glyph: "%%", color: 177, background: 233 }
-const known_gap = Look { glyph: "><", color: 203, background: 236 }
-const basket = Look { glyph: "\\/", color: 174, background: 52 }
-const teetering_background: u8 = 160
 
 // Where each room's name is written on the wall, as a column and a row.
 table label_position(room: Room) -> (Int, Int) {
@@ -113,12 +111,20 @@ fn sprite_at(game: Game, spot: Spot) -> Sprite? {
   none
 }
 
-// What's drawn in place of a square's tile.
-fn marking_at(game: Game, spot: Spot) -> Look? {
-  if is_known_gap(game, spot) { return known_gap }
-  if spot == house.dog_basket { return basket }
-  if house.rugs.has(spot) { return rug }
-  none
+fn ground_at(game: Game, spot: Spot) -> Ground {
+  match spot.tile() {
+    :wall => :wall
+    :door if game.scene.is_shut(spot) => :shut_door
+    :door => :open_door
+    :gap if is_known_gap(game, spot) => :known_gap
+    :gap => :secret_gap
+    :floor if spot == house.dog_basket => :basket
+    :floor if house.rugs.has(spot) => :rug
+    :floor => :floor
+    :mud => :mud
+    :low => :low
+    :high => :high
+  }
 }
 
 // It has the background of lit floor, or of lit furniture.
@@ -130,44 +136,34 @@ spec fn keeps_its_colors(scene: Scene, spot: Spot) -> Bool {
     or (scene.thing_at(spot) is some(thing) and scene.placement(thing).condition is :teetering(_))
 }
 
-fn ground_at(game: Game, spot: Spot) -> Look {
+fn look_at(game: Game, spot: Spot) -> Look {
   claim if not keeps_its_colors(game.scene, spot) {
     result.is_lit() == game.owner.senses().sees(game.scene, spot)
   }
 
   scene = game.scene
-  if scene.is_shut(spot) { return shut_door }
-
-  is_lit = game.owner.senses().sees(scene, spot)
-  if marking_at(game, spot) is some(marking) {
-    return if is_lit {
-      Look { ..marking, background: lit_look(:floor).background }
-    } else {
-      marking
-    }
+  ground = ground_at(game, spot)
+  look = if game.owner.senses().sees(scene, spot) { ground.lit } else { ground.dark }
+  if scene.thing_at(spot) is some(thing) and scene.is_teetering(thing) {
+    return Look { ..look, background: teetering_red }
   }
 
-  ground = if is_lit { lit_look(spot.tile()) } else { look(spot.tile()) }
-  if scene.thing_at(spot) is some(thing) and scene.placement(thing).condition is :teetering(_) {
-    return Look { ..ground, background: teetering_background }
-  }
-
-  ground
+  look
 }
 
 pub fn draw(edit frame: Frame, game: Game, is_ascii: Bool) {
   for spot in house.spots {
-    ground = ground_at(game, spot)
+    look = look_at(game, spot)
     run = if sprite_at(game, spot) is some(sprite) {
-      sprite.run(is_ascii, ground.background)
+      sprite.run(is_ascii, look.background)
     } else {
-      ground.run()
+      look.run()
     }
 
     frame.put(2 * spot.x, spot.y, run.text, run.style)
   }
 
-  label = Style { color: :numbered(253), background: :numbered(look(:wall).background) }
+  label = Style { color: :numbered(253), background: :numbered(wall_gray) }
   for room in Room.all {
     (column, row) = label_position(room)
     frame.put(column, row, " {room.title} ", label)

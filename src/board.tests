@@ -4,7 +4,7 @@ import ./days { hiding_day, later_day, random_day }
 import ./fixtures { bedroom_rug, dog_basket, garden_gap, kitchen_gap, living_room_rug, study_gap }
 import ./plays
 import ./screens { screen_after }
-import ./squares { Square, dark_basket, dark_gap, lit_floor }
+import ./squares { Square }
 import ./weekday { Weekday }
 
 // A square's background while he can't see it, and while he can.
@@ -17,9 +17,9 @@ fn backgrounds(game: Game, spot: Spot) -> (Color, Color) {
   match spot.tile() {
     :wall => (:numbered(240), :numbered(240))
     :door if not scene.open_doors.has(spot) => (:numbered(179), :numbered(179))
-    :floor if spot == dog_basket => (dark_basket, lit_floor)
-    :door | :floor | :mud => (:numbered(233), lit_floor)
-    :gap => (dark_gap, lit_floor)
+    :floor if spot == dog_basket => (squares.dark_basket, squares.lit_floor)
+    :door | :floor | :mud => (:numbered(233), squares.lit_floor)
+    :gap => (squares.dark_gap, squares.lit_floor)
     :low => (:numbered(94), :numbered(136))
     :high => (:numbered(24), :numbered(32))
   }
@@ -60,21 +60,21 @@ test "a gap that he knows is lit while he can see it, even with her in it" {
   noon = Game.starting_on(:saturday)
   beside = screen_after("k 5h 5.", noon)
   expect beside.time() == "12:11"
-  expect beside.square(study_gap) == Square { glyph: "><", background: lit_floor }
-  expect beside.square(kitchen_gap) == Square { glyph: "><", background: dark_gap }
-  expect beside.square(garden_gap) == Square { glyph: "><", background: dark_gap }
+  expect beside.square(study_gap) == Square { glyph: "><", background: squares.lit_floor }
+  expect beside.square(kitchen_gap) == Square { glyph: "><", background: squares.dark_gap }
+  expect beside.square(garden_gap) == Square { glyph: "><", background: squares.dark_gap }
 
   inside = screen_after("k 5h 5. l", noon)
   expect inside.time() == "12:12" and inside.shows("He can see you.")
-  expect inside.square(study_gap) == Square { glyph: "@@", background: lit_floor }
+  expect inside.square(study_gap) == Square { glyph: "@@", background: squares.lit_floor }
 }
 
 test "her prints show in a gap only until he knows it" {
   through_the_mud = "h 5j 5l 5j 3l 3h"
   (script, time, glyph, background) = each(
-    ("65." + through_the_mud, "1:27", "><", dark_gap),
-    (through_the_mud + "24.", "12:46", ":.", dark_gap),
-    (through_the_mud + "25.", "12:47", "><", lit_floor),
+    ("65." + through_the_mud, "1:27", "><", squares.dark_gap),
+    (through_the_mud + "24.", "12:46", ":.", squares.dark_gap),
+    (through_the_mud + "25.", "12:47", "><", squares.lit_floor),
   )
   screen = screen_after(script)
   expect screen.time() == time and screen.square(garden_gap) == Square { glyph, background }
@@ -87,11 +87,13 @@ test "a sausage is drawn over a gap that he knows" {
 }
 
 test "the dog's basket is lit while he can see it" {
-  (script, time, background) =
-    each(("h 5j 8h 3j 5l", "12:22", dark_basket), ("h 5j 8h 3j 5l 175.", "3:17", lit_floor))
+  (script, time, background) = each(
+    ("h 5j 8h 3j 5l", "12:22", squares.dark_basket),
+    ("h 5j 8h 3j 5l 175.", "3:17", squares.lit_floor),
+  )
   screen = screen_after(script)
   expect screen.time() == time and screen.square(dog_basket) == Square { glyph: "@@", background }
-  expect screen.shows("He can see you.") == (background == lit_floor)
+  expect screen.shows("He can see you.") == (background == squares.lit_floor)
 }
 
 test "both rugs are on the map every day, in a color of their own" {
@@ -101,8 +103,8 @@ test "both rugs are on the map every day, in a color of their own" {
   runs = screen.runs.flat_map(row => row)
   [in_his_sight, elsewhere] = runs.filter(run => run.text == "%%").reversed() else panic("two rugs")
   expect runs.filter(run => run.style.color == elsewhere.style.color) == [elsewhere, in_his_sight]
-  expect in_his_sight.style.background == lit_look(:floor).run().style.background
-  expect elsewhere.style.background == look(:floor).run().style.background
+  expect in_his_sight.style.background == Ground.floor.lit.run().style.background
+  expect elsewhere.style.background == Ground.floor.dark.run().style.background
 }
 
 test "whoever or whatever is on a rug's square is drawn instead" {

@@ -1,8 +1,8 @@
 // The page that opens the game and explains it.
 import extra/term_ui as ui
 import extra/tui { Run, Style }
-import ./board { Sprite }
-import ./house { Thing, Tile }
+import ./board { Ground, Look, Sprite }
+import ./house { Thing }
 
 const story = """
   Break all five precious things by six o'clock, and be in the clear for every one. Walk into a thing to nudge it. At an edge it teeters, and then it falls.
@@ -60,20 +60,18 @@ fn legend(is_ascii: Bool) {
   ui.styled_text(cast.flat_map(((sprite, name)) => entry(sprite.run(is_ascii), name)))
   ui.styled_text(
     Thing.all.flat_map(thing => entry(board.sprite_of(thing).run(is_ascii), thing.name))
-      + entry(board.rug.run(), "rug")
+      + entry(Ground.rug.dark.run(), "rug")
   )
 
-  tiles: List<(Tile, Str)> = [
-    (:low, "low"),
-    (:high, "high (climb from low)"),
-    (:gap, "gap"),
-    (:mud, "mud"),
+  looks: List<(Look, Str)> = [
+    (Ground.low.dark, "low"),
+    (Ground.high.dark, "high (climb from low)"),
+    (Ground.secret_gap.dark, "gap"),
+    (Ground.mud.dark, "mud"),
+    (Ground.shut_door.dark, "door"),
+    (Ground.floor.lit, "in his sight"),
   ]
-  ui.styled_text(
-    tiles.flat_map(((tile, name)) => entry(board.look(tile).run(), name))
-      + entry(board.shut_door.run(), "door")
-      + entry(board.lit_look(:floor).run(), "in his sight")
-  )
+  ui.styled_text(looks.flat_map(((look, name)) => entry(look.run(), name)))
 }
 
 fn entry(symbol: Run, name: Str) -> List<Run> { [symbol, Run { text: " {name}  " }] }

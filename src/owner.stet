@@ -126,8 +126,7 @@ fn Owner.notice(edit self, scene: Scene, events: [Event]) {
   }
 
   for thing in Thing.all {
-    placement = scene.placement(thing)
-    if placement.condition is :teetering(_) and @senses().sees(scene, placement.at) {
+    if scene.is_teetering(thing) and @senses().sees(scene, scene.placement(thing).at) {
       @to_steady.push_unique(thing)
     }
   }

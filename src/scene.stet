@@ -79,6 +79,10 @@ pub fn Scene.spot_of(self, pet: Pet) -> Spot {
 
 pub fn Scene.placement(self, thing: Thing) -> Placement { @placements[Int(thing)] }
 
+pub fn Scene.is_teetering(self, thing: Thing) -> Bool {
+  @placement(thing).condition is :teetering(_)
+}
+
 // Finds only a thing that's still in one piece.
 pub fn Scene.thing_at(self, spot: Spot) -> Thing? {
   for thing in Thing.all {

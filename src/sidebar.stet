@@ -18,8 +18,7 @@ pub fn show(game: Game, is_ascii: Bool) {
   ui.label("If it fell next turn", style: heading)
   for thing in Thing.all {
     (text, color) = thing_status(game, thing)
-    is_teetering = game.scene.placement(thing).condition is :teetering(_)
-    name = "{thing.name}{if is_teetering { "!" } else { "" }}".pad_end(8)
+    name = "{thing.name}{if game.scene.is_teetering(thing) { "!" } else { "" }}".pad_end(8)
     ui.label("{board.sprite_of(thing).glyph(is_ascii)} {name}{text}", style: Style { color })
   }
 

@@ -4,6 +4,7 @@ import ./house { Spot }
 
 pub data Square { glyph: Text, background: Color }
 
+// These are written out again, so that a test notices if the map changes one.
 pub const lit_floor = Color.numbered(58)
 pub const dark_gap = Color.numbered(236)
 pub const dark_basket = Color.numbered(52)
