@@ -1,8 +1,9 @@
 // The state of the interface, and what the player can do to it.
 import ./game { Game }
 import ./news
-import ./report { Line }
+import ./report
 import ./scene { Action }
+import ./wording { Line }
 
 pub data App {
   is_ascii: Bool = false,

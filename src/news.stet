@@ -2,23 +2,23 @@
 import ./game { Game }
 import ./house { Thing }
 import ./memory { knows_gap }
-import ./report { Line }
 import ./scene { Event }
 import ./timetable
+import ./wording { Line }
 
 // The news of the turn that led from one game to the other.
 pub fn between(before: Game, after: Game) -> List<Line> {
   var lines = after.events.map(event => tell(event, after))
   for gap in house.gaps {
     if knows_gap(after.owner.memory, gap) and not knows_gap(before.owner.memory, gap) {
-      lines.push(Line { tone: :bad_news, text: "He now knows about {report.place(gap)}." })
+      lines.push(Line { tone: :bad_news, text: "He now knows about {wording.place(gap)}." })
     }
   }
 
   for verdict in after.owner.verdicts[before.owner.verdicts.size..] {
     lines.push(Line {
-      tone: report.tone_of(verdict),
-      text: "\"{report.pronounce(verdict.conclusion)}\"",
+      tone: wording.tone_of(verdict),
+      text: "\"{wording.pronounce(verdict.conclusion)}\"",
     })
   }
 

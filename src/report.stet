@@ -1,15 +1,13 @@
 // Puts the owner's verdicts into words, for the end of the day.
 import ./alibi { Leg }
 import ./game
-import ./house { Pet, Room, Spot, Thing }
+import ./house { Pet, Spot, Thing }
 import ./memory { Fact, Observation }
 import ./night
 import ./timetable
-import ./verdict { Conclusion, Verdict }
+import ./verdict { Verdict }
 import ./weekday { Weekday }
-
-pub type Tone = heading | evidence | reasoning | good_news | bad_news | plain
-pub data Line { tone: Tone, text: Text }
+import ./wording { Line, place, pronounce, room_off_hall, tone_of }
 
 // `earlier` has the verdicts of the won days that led to this one.
 pub fn lines(day: Weekday, verdicts: [Verdict], earlier: [Verdict] = []) -> List<Line> {
@@ -89,17 +87,6 @@ fn time_of(seen: Observation) -> Text {
     :turn(turn) => "{lesson.day.short_title} {timetable.clock(turn)}"
     :night(_) => "{lesson.day.short_title} night"
   }
-}
-
-pub fn tone_of(verdict: Verdict) -> Tone {
-  if verdict.spares_cat() { :good_news } else { :bad_news }
-}
-
-pub table pronounce(conclusion: Conclusion) -> Str {
-  :blames(:cat) => "It was the cat."
-  :blames(:dog) => "It was the dog. Bad dog!"
-  :accident     => "Neither could have done it. It must have been an accident."
-  :undecided    => "It could have been either, so the cat isn't in the clear."
 }
 
 table pronoun(pet: Pet) -> Str {
@@ -182,17 +169,4 @@ fn describe(fact: Fact) -> Text {
 
 fn furniture(perch: Spot) -> Str {
   if perch.tile() == :high { "a high shelf" } else { "a low table" }
-}
-
-pub fn place(spot: Spot) -> Text {
-  if spot.room() is some(room) { return "the {room.title}" }
-  if spot.tile() != :gap { return "the {room_off_hall(spot).title} doorway" }
-
-  rooms = Room.all.filter(room => room.touches(spot))
-  "the gap between the {rooms.map(room => "{room.title}").join(" and the ")}"
-}
-
-fn room_off_hall(doorway: Spot) -> Room {
-  Room.all.first_where(room => room != :hall and room.touches(doorway))
-    else panic("every doorway joins a room to the hall")
 }

@@ -4,6 +4,8 @@ import ./game { Game }
 import ./memory { Lesson, Time }
 import ./model { Heading, Journey }
 import ./plays { game_after }
+import ./verdict { Conclusion }
+import ./wording { Tone }
 
 fn text_after(script: Str) -> Text {
   lines(:friday, game_after(script).owner.verdicts).map(line => line.text).join("\n")
@@ -252,23 +254,6 @@ test "gaps from earlier days are listed oldest first" {
   }
 
   expect told[3].text.starts_with(" [3] 12:00")
-}
-
-test "every square that a pet can be on has a name" {
-  expect place(study_gap) == "the gap between the study and the living room"
-  expect place(Spot(10, 6)) == "the living room doorway"
-  for spot in house.spots.filter(spot => spot.tile() != :wall) {
-    expect place(spot).starts_with("the ")
-  }
-}
-
-test place {
-  Spot(2, 6)  => "the study doorway"
-  Spot(19, 6) => "the bedroom doorway"
-  Spot(2, 9)  => "the kitchen doorway"
-  Spot(15, 9) => "the dining room doorway"
-  Spot(22, 9) => "the garden doorway"
-  garden_gap  => "the gap between the dining room and the garden"
 }
 
 test describe {

@@ -6,8 +6,8 @@ import ./board
 import ./game { Game }
 import ./help
 import ./house { Direction }
-import ./report { Tone }
 import ./sidebar
+import ./wording { Tone }
 
 const news_rows = 5
 
