@@ -25,7 +25,7 @@ pub fn lines(day: Weekday, verdicts: [Verdict], earlier: [Verdict] = []) -> List
 
 fn summary(verdicts: [Verdict]) -> List<Line> {
   broken = verdicts.count(verdict => game.fell_in_time(verdict))
-  on_dog = verdicts.count(verdict => verdict.conclusion == :blames(:dog))
+  on_dog = dogs_share(verdicts)
   on_cat = verdicts.count(verdict => not verdict.spares_cat())
   headline = match game.outcome(verdicts) {
     :won => Line { tone: :good_news, text: "YOU WIN. {reward(on_dog)}" }
@@ -44,9 +44,13 @@ fn summary(verdicts: [Verdict]) -> List<Line> {
 }
 
 fn weekend_tally(verdicts: [Verdict]) -> List<Line> {
-  on_dog = verdicts.count(verdict => verdict.conclusion == :blames(:dog))
+  on_dog = dogs_share(verdicts)
   text = "The weekend is yours. The dog took the blame for {on_dog} of {verdicts.size}."
   [Line { tone: :good_news, text }]
+}
+
+fn dogs_share(verdicts: [Verdict]) -> Int {
+  verdicts.count(verdict => verdict.conclusion == :blames(:dog))
 }
 
 fn tonight(verdicts: [Verdict]) -> List<Line> {
@@ -56,7 +60,8 @@ fn tonight(verdicts: [Verdict]) -> List<Line> {
   [Line { tone: :plain, text: "Tonight he'll search {others}{last}." }]
 }
 
-// Friday has only three things that are low enough for the dog.
+// The ranks are the same every day. Saturday and Sunday have four things that are low enough for
+// the dog, but Friday has only three, so three earns the highest.
 table reward(blamed_on_dog: Int) -> Str {
   0    => "Rank: Poltergeist. He's telephoning a priest."
   1    => "Rank: Innocent Bystander. You get the warm chair."
@@ -95,23 +100,21 @@ table pronoun(pet: Pet) -> Str {
 }
 
 fn reasoning(verdict: Verdict, pet: Pet, evidence: [Observation]) -> Text {
-  finding = verdict.finding(pet)
-  if finding.alibi == :cannot_climb {
-    return "The {pet.name}: I know that {pronoun(pet)} can't climb that high {cite([verdict.wreck], evidence)}. Cleared."
+  (finding, who) = (verdict.finding(pet), pronoun(pet))
+  arguments: List<Text> = match finding.alibi {
+    :cannot_climb => ["I know that {who} can't climb that high {cite([verdict.wreck], evidence)}."]
+    :out_of_reach(view) => [
+      "I could see that {who} wasn't within reach of it {cite([view], evidence)}.",
+    ]
+    :journey(_, _) => finding.alibi.deciding_legs().map(leg => argue(leg, pet, verdict, evidence))
   }
 
-  if finding.alibi is :out_of_reach(view) {
-    return "The {pet.name}: I could see that {pronoun(pet)} wasn't within reach of it {cite([view], evidence)}. Cleared."
-  }
-
-  arguments = finding.alibi.deciding_legs().map(leg => argue(leg, pet, verdict, evidence))
-  marks =
-    finding.marks.map(mark => "And {pronoun(pet)} {clue(mark.fact)} {cite([mark], evidence)}.")
+  marks = finding.marks.map(mark => "And {who} {accusation(mark.fact)} {cite([mark], evidence)}.")
   ending = if finding.alibi.clears() { "Cleared." } else { "Not cleared." }
   "The {pet.name}: {(arguments + marks).join(" ")} {ending}"
 }
 
-fn clue(mark: Fact) -> Str {
+fn accusation(mark: Fact) -> Str {
   match mark {
     :saw_knock_off(_, _) => "was seen to knock it off"
     :saw_nudge(_, _) => "was seen to nudge it"
@@ -121,25 +124,32 @@ fn clue(mark: Fact) -> Str {
 }
 
 fn argue(leg: Leg, pet: Pet, verdict: Verdict, evidence: [Observation]) -> Text {
-  spot = leg.sighting.whereabouts(pet) else panic("a sighting says where the pet was")
-  number = cite([leg.sighting], evidence)
-  (sighting, thing) = ("{place(spot)} {number}", "the {verdict.thing.name}")
-  is_before = leg.sighting.turn <= verdict.crash.turn
-  (from, to) = if is_before { (sighting, thing) } else { (thing, sighting) }
-  given = if leg.route_evidence.is_empty() {
-    ""
-  } else {
-    ", given {cite(leg.route_evidence, evidence)}"
+  if leg.puts_pet_at_crash() {
+    return "I know that {pronoun(pet)} was within reach of it {cite([leg.sighting], evidence)}."
   }
 
-  needed = leg.turns_needed else return "I know of no route from {from} to {to}{given}."
-  if leg.puts_pet_at_crash() {
-    return "I know that {pronoun(pet)} was within reach of it {number}."
-  }
+  (ends, given) = (route_ends(leg, pet, verdict, evidence), route_grounds(leg, evidence))
+  needed = leg.turns_needed else return "I know of no route {ends}{given}."
 
   turns = if needed == 0 { "no turns" } else { needed.with_noun("turn", "turns") }
   had = if leg.turns_had == 0 { "no time at all" } else { "{leg.turns_had}" }
-  "My shortest route from {from} to {to} takes {turns}{given}, and {pronoun(pet)} had {had}."
+  "My shortest route {ends} takes {turns}{given}, and {pronoun(pet)} had {had}."
+}
+
+// For example, "from the hall [1] to the vase".
+fn route_ends(leg: Leg, pet: Pet, verdict: Verdict, evidence: [Observation]) -> Text {
+  spot = leg.sighting.whereabouts(pet) else panic("a sighting says where the pet was")
+  sighting = "{place(spot)} {cite([leg.sighting], evidence)}"
+  if leg.sighting.turn <= verdict.crash.turn {
+    "from {sighting} to the {verdict.thing.name}"
+  } else {
+    "from the {verdict.thing.name} to {sighting}"
+  }
+}
+
+// For example, ", given [2][4]". It's empty if no gap or door bears on the route.
+fn route_grounds(leg: Leg, evidence: [Observation]) -> Text {
+  if leg.route_evidence.is_empty() { "" } else { ", given {cite(leg.route_evidence, evidence)}" }
 }
 
 fn cite(cited: [Observation], evidence: [Observation]) -> Text {
