@@ -1,6 +1,6 @@
 // The state of the interface, and what the player can do to it.
+import ./attempt { Attempt }
 import ./game { Game }
-import ./news
 import ./report
 import ./scene { Action }
 import ./wording { Line }
@@ -10,46 +10,29 @@ pub data App {
   shows_help: Bool = false,
   // The report is asking whether to lose this day. Leaving the report takes the question away.
   is_confirming_replay: Bool = false,
-  game: Game = Game.new(),
-  news: List<Line> = [],
   // Why the last key did nothing.
   notice: Text = "",
-  // Where Undo leads today, most recent last.
-  past: List<Frozen<Checkpoint>> = [],
-  // The days that led to this one, oldest first.
-  won_days: List<Frozen<WonDay>> = [],
+  today: Attempt,
+  // The days that led to this one, oldest first. Each is as it stood before the night's search.
+  won_days: List<Frozen<Attempt>> = [],
 }
 
-pub data Checkpoint { game: Game, news_count: Size }
-
-// A day as it stood at its report, before the night's search.
-pub data WonDay { game: Game, news: List<Line>, past: List<Frozen<Checkpoint>> }
+pub fn App.new(take noon: Game = Game.new(), is_ascii: Bool = false) -> App {
+  App { is_ascii, today: Attempt.new(noon) }
+}
 
 pub fn App.play(edit self, action: Action) {
-  if @game.is_over() { return }
+  if @today.game.is_over() { return }
 
-  before = @checkpoint()
-  @game.play(action) catch refusal {
+  @today.play(action) catch refusal {
     @notice = refusal.message
     return
   }
 
   @notice.clear()
-  @news.extend(news.between(before.game, @game))
-  @past.push(before)
 }
 
-// The cat sits still until the day is over. One Undo takes all of that back.
-pub fn App.end_day(edit self) {
-  @past.push(@checkpoint())
-  while not @game.is_over() {
-    @game.play(:wait) catch _ { panic("she can always wait") }
-  }
-}
-
-fn App.checkpoint(self) -> Frozen<Checkpoint> {
-  Frozen.of(Checkpoint { game: @game, news_count: @news.size })
-}
+pub fn App.end_day(edit self) { @today.end_day() }
 
 pub fn App.open_help(edit self) {
   @is_confirming_replay = false
@@ -58,39 +41,36 @@ pub fn App.open_help(edit self) {
 
 pub fn App.undo(edit self) {
   @is_confirming_replay = false
-  if @past.pop() is some(checkpoint) {
-    @game = checkpoint.game
-    @news.truncate(checkpoint.news_count)
-    @notice.clear()
-  } else if @won_days.pop() is some(yesterday) {
-    (@game, @news, @past) = (yesterday.game, yesterday.news, yesterday.past)
-    @notice.clear()
+  if not @today.undo() {
+    yesterday = @won_days.pop() else return
+    @today = yesterday.into_owned()
   }
+
+  @notice.clear()
 }
 
-// Goes back to this day's noon, which is its first checkpoint.
 pub fn App.replay_day(edit self) {
   @is_confirming_replay = false
-  noon = @past.first() else return
-  @game = noon.game
-  @past.clear()
-  @news.clear()
+  @today = Attempt.new(@today.noon())
   @notice.clear()
 }
 
 // Goes on from a won day to the next, or from Sunday to a fresh Friday.
 pub fn App.start_next_day(edit self) {
-  if not @game.is_won() { return }
+  if not @today.game.is_won() { return }
 
-  self = if @game.next_day() is some(noon) {
-    today = Frozen.of(WonDay { game: @game, news: @news, past: @past })
-    App { is_ascii: @is_ascii, game: noon, won_days: @won_days + [today] }
+  @is_confirming_replay = false
+  if @today.game.next_day() is some(noon) {
+    @won_days.push(Frozen.of(replace(edit @today, Attempt.new(noon))))
   } else {
-    App { is_ascii: @is_ascii }
+    @won_days.clear()
+    @today = Attempt.new(Game.new())
   }
+
+  @notice.clear()
 }
 
 pub fn App.report(self) -> List<Line> {
   earlier = @won_days.flat_map(day => day.game.owner.verdicts)
-  report.lines(@game.scene.day, @game.owner.verdicts, earlier)
+  report.lines(@today.game.scene.day, @today.game.owner.verdicts, earlier)
 }

@@ -16,18 +16,18 @@ fn App.take_step(edit self, step: Step) {
 }
 
 // Presses keys, and keeps a plain list of the steps that still stand.
-type Player { app: App = App {}, standing: List<Step> = [] }
+type Player { app: App = App.new(), standing: List<Step> = [] }
 
 fn Player.play(edit self, script: Str) {
   for action in plays.actions(script) {
-    turn = @app.game.scene.turn
+    turn = @app.today.game.scene.turn
     @app.play(action)
-    if @app.game.scene.turn > turn { @standing.push(:play(action)) }
+    if @app.today.game.scene.turn > turn { @standing.push(:play(action)) }
   }
 }
 
 fn Player.end_day(edit self) {
-  if @app.game.is_over() { return }
+  if @app.today.game.is_over() { return }
   @app.end_day()
   @standing.push(:end_day)
 }
@@ -46,8 +46,8 @@ fn Player.replay_day(edit self) {
 }
 
 fn Player.start_next_day(edit self) {
-  if game.outcome(@app.game.owner.verdicts) == :won {
-    if @app.game.scene.day == :sunday { @standing.clear() } else { @standing.push(:next_day) }
+  if game.outcome(@app.today.game.owner.verdicts) == :won {
+    if @app.today.game.scene.day == :sunday { @standing.clear() } else { @standing.push(:next_day) }
   }
 
   @app.start_next_day()
@@ -55,17 +55,17 @@ fn Player.start_next_day(edit self) {
 
 fn Player.win_day(edit self, edit rng: random.Rng) {
   @replay_day()
-  @play(match @app.game.scene.day {
+  @play(match @app.today.game.scene.day {
     :friday => if rng.below(2) == 0 { plays.best_day } else { plays.seen_in_the_gap }
     :saturday => plays.best_saturday
     :sunday => plays.best_sunday
   })
 
-  expect @app.game.is_won()
+  expect @app.today.game.is_won()
 }
 
 fn Player.check(self) {
-  var straight = App {}
+  var straight = App.new()
   for step in @standing { straight.take_step(step) }
   expect App { ..@app, notice: "" } == straight
 }
@@ -76,7 +76,7 @@ test "undone and replayed play leaves no trace, on any day of the weekend" {
   for seed in 0..6 {
     var rng = random.new(u64(seed)), player = Player {}
     for _ in 0..16 {
-      before = player.app.game.scene.day
+      before = player.app.today.game.scene.day
       match rng.below(8) {
         0..=2 => {
           player.win_day(edit rng)
@@ -89,7 +89,7 @@ test "undone and replayed play leaves no trace, on any day of the weekend" {
         else => player.start_next_day()
       }
 
-      crossings.add((before, player.app.game.scene.day))
+      crossings.add((before, player.app.today.game.scene.day))
       player.check()
     }
   }

@@ -6,15 +6,15 @@ import ./plays
 import ./screens { Sitting, screen_after }
 
 test "she stays hidden while he comes into the bedroom, naps and leaves" {
-  var sitting = Sitting.new(App { is_ascii: true }), has_napped = false
+  var sitting = Sitting.new(App.new(is_ascii: true)), has_napped = false
   for turn in 107..=177 {
     screen = sitting.type_keys(if turn == 107 { "85. h 5j 9l 5k 2l" } else { "." })
-    expect sitting.app.game.scene.turn == turn and screen.square(bedroom_rug).glyph == "@@"
+    expect sitting.app.today.game.scene.turn == turn and screen.square(bedroom_rug).glyph == "@@"
     expect screen.shows("Hidden. Noticed at 1:38.")
-    if sitting.app.game.owner.is_asleep { has_napped = true }
+    if sitting.app.today.game.owner.is_asleep { has_napped = true }
   }
 
-  expect has_napped and sitting.app.game.owner.at.room() != :bedroom
+  expect has_napped and sitting.app.today.game.owner.at.room() != :bedroom
 }
 
 test "if she hides after a crash, he doesn't search the room" {

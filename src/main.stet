@@ -37,7 +37,8 @@ fn run_on_screen(edit app: App) -> ui.Ending {
 
 fn main() -> u8 {
   options = cli.read<Options>("blame-the-dog") catch e { return cli.report(e) }
-  var app = App { is_ascii: options.ascii, shows_help: true, game: Game.starting_on(options.day) }
+  var app = App.new(Game.starting_on(options.day), options.ascii)
+  app.open_help()
   ending = run_on_screen(edit app) catch e {
     return io.report(1, "blame-the-dog: can't use the terminal: {e}")
   }

@@ -22,7 +22,7 @@ pub data Screen { text: Text, runs: List<List<Run>> }
 
 // The 80 by 24 screen after the keys of this script, which is written as `plays.keys` reads it.
 pub fn screen_after(script: Str, noon: Game = Game.new(), is_ascii: Bool = true) -> Screen {
-  var sitting = Sitting.new(App { is_ascii, game: noon })
+  var sitting = Sitting.new(App.new(noon, is_ascii))
   sitting.type_keys(script)
 }
 

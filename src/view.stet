@@ -20,11 +20,11 @@ table keys(direction: Direction) -> [Key; 2] {
 
 // This runs again after every key, so change the state only inside a handler.
 pub fn show(edit app: App) {
-  ui.label("BLAME THE DOG   {app.game.scene.day.title}", style: Style { bold: true })
+  ui.label("BLAME THE DOG   {app.today.game.scene.day.title}", style: Style { bold: true })
   if app.shows_help {
     help_page(edit app)
   } else {
-    if app.game.is_over() { end_of_day(edit app) } else { afternoon(edit app) }
+    if app.today.game.is_over() { end_of_day(edit app) } else { afternoon(edit app) }
     if ui.is_pressed(:char('u')) { app.undo() }
     if ui.is_pressed(:char('?')) { app.open_help() }
   }
@@ -60,7 +60,7 @@ fn end_of_day(edit app: App) {
     key_line("r again to lose this day and start at noon  u undo  q quit")
     if ui.is_pressed(:char('r')) { app.replay_day() }
   } else {
-    key_line("arrows scroll  u undo  r play again  {offer_of_next_day(app.game)}q quit")
+    key_line("arrows scroll  u undo  r play again  {offer_of_next_day(app.today.game)}q quit")
     if ui.is_pressed(:char('r')) { app.is_confirming_replay = true }
   }
 
@@ -76,13 +76,16 @@ fn afternoon(edit app: App) {
   ui.row(height: :fixed(house.height), gap: 1, () => {
     ui.canvas(
       :fixed(board.columns),
-      draw: (edit frame) => board.draw(edit frame, app.game, app.is_ascii),
+      draw: (edit frame) => board.draw(edit frame, app.today.game, app.is_ascii),
     )
-    ui.column(width: :fill, () => sidebar.show(app.game, app.is_ascii))
+    ui.column(width: :fill, () => sidebar.show(app.today.game, app.is_ascii))
   })
 
   ui.spacer()
-  for line in app.news.last_items(news_rows) { ui.label(line.text, style: style_of(line.tone)) }
+  for line in app.today.news.last_items(news_rows) {
+    ui.label(line.text, style: style_of(line.tone))
+  }
+
   ui.label(app.notice, style: Style { color: :yellow })
   key_line("arrows move  space wait  d drop  m meow  u undo  e end the day  ? help  q quit")
 

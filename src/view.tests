@@ -41,7 +41,7 @@ test "u takes back a turn, or the ending of the day, and a refused move isn't a 
 }
 
 test "any keys can be pressed on a screen of any size" (columns: u8, rows: u8, choices: List<u8>) {
-  var sitting = Sitting.new(App {}, (Int(columns), Int(rows)))
+  var sitting = Sitting.new(App.new(), (Int(columns), Int(rows)))
   _ = sitting.screen()
   for choice in choices.first_items(30) {
     events = sitting.session.active_events()
@@ -100,18 +100,18 @@ test "r only asks without moving the report, and the arrows still scroll it" {
 }
 
 test "q quits while the report is asking" {
-  var sitting = Sitting.new(App {})
+  var sitting = Sitting.new(App.new())
   _ = sitting.type_keys("e r q")
   expect sitting.session.has_quit()
 }
 
 // How many of the weekend's moves still stand.
-fn moves_kept(app: App) -> Int { app.past.size + app.won_days.sum(day => day.past.size) }
+fn moves_kept(app: App) -> Int { app.today.past.size + app.won_days.sum(day => day.past.size) }
 
 // A won Sunday isn't among these reports, since its n is meant to start afresh.
 test "no key loses more than one move, but an r that answers the question" {
   set_time_limit(120s)
-  var at_report = Sitting.new(App {})
+  var at_report = Sitting.new(App.new())
   _ = at_report.type_keys(each(ship_report, "360.", best_day[..], to_saturday + "3l e"))
 
   var replays = 0
