@@ -5,20 +5,34 @@ import ./report
 import ./scene { Action }
 import ./wording { Line }
 
-pub data App {
-  is_ascii: Bool = false,
-  shows_help: Bool = false,
-  // The report is asking whether to lose this day. Leaving the report takes the question away.
-  is_confirming_replay: Bool = false,
+// What the screen shows over the day. The question is whether to lose the day and play it again.
+pub type Overlay = nothing | help | replay_question
+
+pub type App {
+  pub readonly is_ascii: Bool,
+  pub readonly overlay: Overlay = :nothing,
   // Why the last key did nothing.
-  notice: Text = "",
-  today: Attempt,
+  pub readonly notice: Text = "",
+  pub readonly today: Attempt,
   // The days that led to this one, oldest first. Each is as it stood before the night's search.
-  won_days: List<Frozen<Attempt>> = [],
+  pub readonly won_days: List<Frozen<Attempt>> = [],
 }
 
 pub fn App.new(take noon: Game = Game.new(), is_ascii: Bool = false) -> App {
   App { is_ascii, today: Attempt.new(noon) }
+}
+
+pub fn App.open_help(edit self) { @overlay = :help }
+
+pub fn App.close_help(edit self) { @overlay = :nothing }
+
+pub fn App.ask_to_replay(edit self) { @overlay = :replay_question }
+
+// A question or a notice is about one moment of the game, so it goes when the game moves on or
+// back.
+fn App.show_today(edit self) {
+  @overlay = :nothing
+  @notice.clear()
 }
 
 pub fn App.play(edit self, action: Action) {
@@ -29,37 +43,32 @@ pub fn App.play(edit self, action: Action) {
     return
   }
 
-  @notice.clear()
+  @show_today()
 }
 
-pub fn App.end_day(edit self) { @today.end_day() }
-
-pub fn App.open_help(edit self) {
-  @is_confirming_replay = false
-  @shows_help = true
+pub fn App.end_day(edit self) {
+  @today.end_day()
+  @show_today()
 }
 
 pub fn App.undo(edit self) {
-  @is_confirming_replay = false
   if not @today.undo() {
     yesterday = @won_days.pop() else return
     @today = yesterday.into_owned()
   }
 
-  @notice.clear()
+  @show_today()
 }
 
 pub fn App.replay_day(edit self) {
-  @is_confirming_replay = false
   @today = Attempt.new(@today.noon())
-  @notice.clear()
+  @show_today()
 }
 
 // Goes on from a won day to the next, or from Sunday to a fresh Friday.
 pub fn App.start_next_day(edit self) {
   if not @today.game.is_won() { return }
 
-  @is_confirming_replay = false
   if @today.game.next_day() is some(noon) {
     @won_days.push(Frozen.of(replace(edit @today, Attempt.new(noon))))
   } else {
@@ -67,7 +76,7 @@ pub fn App.start_next_day(edit self) {
     @today = Attempt.new(Game.new())
   }
 
-  @notice.clear()
+  @show_today()
 }
 
 pub fn App.report(self) -> List<Line> {

@@ -21,7 +21,7 @@ table keys(direction: Direction) -> [Key; 2] {
 // This runs again after every key, so change the state only inside a handler.
 pub fn show(edit app: App) {
   ui.label("BLAME THE DOG   {app.today.game.scene.day.title}", style: Style { bold: true })
-  if app.shows_help {
+  if app.overlay == :help {
     help_page(edit app)
   } else {
     if app.today.game.is_over() { end_of_day(edit app) } else { afternoon(edit app) }
@@ -38,7 +38,7 @@ fn help_page(edit app: App) {
   help.show(app.is_ascii)
   key_line("arrows scroll for more  space play  q quit")
   for key in [Key.char(' '), :enter, :escape, :char('?')] {
-    if ui.is_pressed(key) { app.shows_help = false }
+    if ui.is_pressed(key) { app.close_help() }
   }
 }
 
@@ -56,12 +56,12 @@ fn end_of_day(edit app: App) {
     for line in app.report() { ui.text(line.text, style: style_of(line.tone)) }
   }))
 
-  if app.is_confirming_replay {
+  if app.overlay == :replay_question {
     key_line("r again to lose this day and start at noon  u undo  q quit")
     if ui.is_pressed(:char('r')) { app.replay_day() }
   } else {
     key_line("arrows scroll  u undo  r play again  {offer_of_next_day(app.today.game)}q quit")
-    if ui.is_pressed(:char('r')) { app.is_confirming_replay = true }
+    if ui.is_pressed(:char('r')) { app.ask_to_replay() }
   }
 
   if ui.is_pressed(:char('n')) { app.start_next_day() }
