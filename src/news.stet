@@ -50,6 +50,8 @@ fn describe(event: Event, game: Game) -> Text {
   }
 }
 
+// The game is as the turn left it. A thing that she nudged to the edge is standing too, if he
+// steadied it on the same turn.
 fn has_slid(thing: Thing, game: Game) -> Bool {
   game.scene.placement(thing).condition == :standing and not game.events.has(:steadied(thing))
 }

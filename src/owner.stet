@@ -212,7 +212,7 @@ fn Owner.examine(edit self, thing: Thing, scene: Scene) {
   if @turns_examining < turns_to_examine { return }
 
   @turns_examining = 0
-  searches_room = @has_seen_cat_in(scene.placement(thing).at.room(), since: thing)
+  searches_room = @has_noticed_cat_in(scene.placement(thing).at.room(), since: thing)
   @remember(scene.turn, senses.examine(scene, thing, searches_room))
   @verdicts.push(verdict.judge(@memory, thing) else panic("he has heard it and examined it"))
   _ = @unexplained.remove(0)
@@ -230,7 +230,7 @@ spec fn is_search_due(memory: [Observation], thing: Thing, scene: Scene) -> Bool
 
 // Finding her at the scene makes him wonder how she got in. Without this, she could sit beside a
 // wreck in a shut room and be cleared.
-fn Owner.has_seen_cat_in(self, room: Room?, since: Thing) -> Bool {
+fn Owner.has_noticed_cat_in(self, room: Room?, since: Thing) -> Bool {
   crash =
     @memory.first_where(seen => seen.fact == :heard_crash(since)) else panic("he heard the crash")
 

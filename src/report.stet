@@ -13,7 +13,7 @@ import ./wording { Line, place, pronounce, room_off_hall, tone_of }
 pub fn lines(day: Weekday, verdicts: [Verdict], earlier: [Verdict] = []) -> List<Line> {
   var all = summary(verdicts)
   if game.outcome(verdicts) == :won {
-    all.extend(if day == :sunday { weekend_tally(earlier + verdicts) } else { tonight(verdicts) })
+    all.extend(if day.is_last() { weekend_tally(earlier + verdicts) } else { tonight(verdicts) })
   }
 
   for verdict in verdicts {

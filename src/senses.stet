@@ -31,7 +31,7 @@ fn is_clear_between(scene: Scene, from: Spot, to: Spot) -> Bool {
 fn rounded(dividend: Int, divisor: Int) -> Int { (2 * dividend + divisor).floor_div(2 * divisor) }
 
 // Whether he'd see the pet if it were on this square.
-fn Senses.would_see(self, scene: Scene, pet: Pet, spot: Spot) -> Bool {
+pub fn Senses.would_see(self, scene: Scene, pet: Pet, spot: Spot) -> Bool {
   claim result == @is_exposed(scene, pet, spot)
 
   @sees(scene, spot) and not pet.is_hidden_at(spot)

@@ -28,12 +28,12 @@ pub fn show(game: Game, is_ascii: Bool) {
 
 fn cat_status(game: Game) {
   scene = game.scene
-  is_hidden = Pet.cat.is_hidden_at(scene.cat.at)
-  if not is_hidden and game.owner.senses().sees(scene, scene.cat.at) {
+  if game.owner.senses().would_see(scene, :cat, scene.cat.at) {
     ui.label("He can see you.", style: Style { color: :yellow, bold: true })
   } else {
     last = game.owner.memory.last_where(seen => seen.whereabouts(:cat) is not none)
       else panic("he sees her at noon")
+    is_hidden = Pet.cat.is_hidden_at(scene.cat.at)
     ui.label("{if is_hidden { "Hidden. Noticed" } else { "Last noticed" }} at {clock(last.turn)}.")
   }
 

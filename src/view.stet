@@ -69,7 +69,7 @@ fn end_of_day(edit app: App) {
 
 fn offer_of_next_day(game: Game) -> Str {
   if not game.is_won() { return "" }
-  if game.scene.day == :sunday { "n new weekend  " } else { "n next day  " }
+  if game.scene.day.is_last() { "n new weekend  " } else { "n next day  " }
 }
 
 fn afternoon(edit app: App) {

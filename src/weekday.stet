@@ -8,4 +8,6 @@ pub table Weekday | title: Str | short_title: Str {
 
 pub fn Weekday.next(self) -> Weekday? { Weekday.all.get(Int(self) + 1) }
 
+pub fn Weekday.is_last(self) -> Bool { @next() is none }
+
 pub fn Weekday.previous(self) -> Weekday? { Weekday.all.get(Int(self) - 1) }
