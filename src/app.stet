@@ -28,8 +28,7 @@ pub fn App.close_help(edit self) { @overlay = :nothing }
 
 pub fn App.ask_to_replay(edit self) { @overlay = :replay_question }
 
-// A question or a notice is about one moment of the game, so it goes when the game moves on or
-// back.
+// A question or a notice is about one moment, so every change of the game ends with this.
 fn App.show_today(edit self) {
   @overlay = :nothing
   @notice.clear()
