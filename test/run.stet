@@ -28,7 +28,15 @@ fn main() {
   terminal = Exec.stream(child, :input) else panic("it has no terminal")
   var screen = tui.Pane.new(80, 24, 0)
   wait_for(terminal, edit screen, "Break all five")
-  terminal.add(" kk".bytes)
+
+  // This is the first job in README.md.
+  (up, right, left) = ("\x1b[A", "\x1b[C", "\x1b[D")
+  terminal.add(" {" ".repeat(50)}{up}{left.repeat(10)}{right.repeat(8)}e".bytes)
+  wait_for(terminal, edit screen, "[3]  1:01  I heard the ship smash.")
+  wait_for(terminal, edit screen, "I know of no route from the living room [1] to the ship, given")
+  wait_for(terminal, edit screen, "It must have been an accident.")
+
+  terminal.add("rrkk".bytes)
   wait_for(terminal, edit screen, "That's a wall.")
   terminal.add("lllllljjjje".bytes)
   wait_for(terminal, edit screen, "Verdict: It was the cat.")
